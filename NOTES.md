@@ -1,0 +1,21 @@
+# Notes
+
+## Open questions about the spec
+- **What makes two runs different?** Taken as: they use different physical books. A library's second
+  copy of a volume therefore makes more runs, but no switch.
+- **What do condition grades do?** Taken as: the officer may set a lowest acceptable grade, and
+  worse holdings are then left out. By default every grade counts.
+- **What is "the last run"?** Taken as: the last one within the chosen switch limit and grade. A
+  batch that leaves only runs with more switches is flagged.
+- **Does a run depend on a holding if it uses only part of it?** Taken as yes.
+- **Can a bound book lack a volume in its middle?** Taken as yes. A run may use it, and fetch the
+  missing volume from another book.
+
+## Rules that must always hold
+1. A run that I'm shown has every published volume exactly once, and never splits a bound book.
+2. The count is exact: every complete run within my switch limit is counted once, and nothing else.
+3. No run has fewer switches than the ones that are listed.
+4. The number beside a holding is exactly how many runs I'd lose without it.
+5. A batch of withdrawals is never called safe unless a complete run survives all of it.
+6. Two withdrawals that jointly destroy the last run are flagged, even if each is harmless alone.
+7. A volume that was never published is never a gap.
