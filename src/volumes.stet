@@ -1,0 +1,114 @@
+// Sets of volume numbers, such as "1-12, 15". They're kept as ranges, so a long one costs nothing.
+import unicode
+
+pub type Volume = Int where it >= 0
+
+// The volumes from `first` to `last`, including both.
+pub data Span { first: Volume, last: Volume } where first <= last
+
+pub fn Span.has(self, volume: Int) -> Bool { @first <= volume <= @last }
+
+pub type Volumes { pub readonly spans: List<Span> }
+  // The spans are in order, and no two of them overlap or touch.
+  claim every i in 0..@spans.size {
+    every j in i + 1..@spans.size { @spans[i].last + 1 < @spans[j].first }
+  }
+
+pub fn Volumes.has(self, volume: Int) -> Bool { @spans.any(span => span.has(volume)) }
+
+pub fn Volumes.is_empty(self) -> Bool { @spans.is_empty() }
+
+// Returns these volumes apart from those in `cut`.
+pub fn Volumes.without_span(self, cut: Span) -> Volumes {
+  claim every volume: Int { result.has(volume) == (@has(volume) and not cut.has(volume)) }
+
+  var spans = List<Span>()
+  for span in @spans {
+    if span.first < cut.first {
+      spans.push(Span { ..span, last: min(span.last, cut.first - 1) })
+    }
+
+    if span.last > cut.last {
+      spans.push(Span { ..span, first: max(span.first, cut.last + 1) })
+    }
+  }
+
+  Volumes { spans }
+}
+
+// Returns these volumes apart from those in `cuts`, which may overlap and be in any order.
+pub fn Volumes.without(self, cuts: [Span]) -> Volumes {
+  claim every volume: Int {
+    result.has(volume) == (@has(volume) and not cuts.any(cut => cut.has(volume)))
+  }
+
+  var rest = self
+  for cut in cuts { rest = rest.without_span(cut) }
+  rest
+}
+
+// Returns the volumes that are in any of `spans`.
+pub fn Volumes.of(spans: [Span]) -> Volumes {
+  claim every volume: Int { result.has(volume) == spans.any(span => span.has(volume)) }
+
+  everything = Volumes { spans: [Span { first: 0, last: Int.max_value() }] }
+  everything.without(everything.without(spans).spans)
+}
+
+pub fn Volumes.of_list(numbers: [Volume]) -> Volumes {
+  Volumes.of(numbers.map(volume => Span { first: volume, last: volume }))
+}
+
+// Returns each volume, in order.
+pub fn Volumes.list(self) -> List<Volume> {
+  var numbers = List<Volume>()
+  for span in @spans {
+    for volume in span.first..=span.last { numbers.push(volume) }
+  }
+
+  numbers
+}
+
+pub fn Volumes.text(self) -> Text {
+  @spans
+    .map(span => if span.first == span.last { "{span.first}" } else { "{span.first}-{span.last}" })
+    .join(", ")
+}
+
+// Returns a phrase such as "volume 7" or "volumes 1-3, 7".
+pub fn Volumes.phrase(self) -> Text {
+  if @spans is [only] and only.first == only.last {
+    "volume {@text()}"
+  } else {
+    "volumes {@text()}"
+  }
+}
+
+pub data NotARange { text: Text }
+
+pub fn NotARange.message(self) -> Text {
+  "\"{@text}\" isn't a volume such as 7, or a rising range such as 1-12"
+}
+
+fn parse_volume(text: Str) -> Volume? { Volume.of(try unicode.trim(text).parse_digits(10)) }
+
+// Reads "7" or "1-12". Catalogs often print a range with an en dash, so that's accepted too.
+pub fn parse_span(text: Str) -> Span {
+  plain = text.replace("–", "-")
+  (start, end) = plain.cut('-')
+  if parse_volume(start) is some(first) and parse_volume(end else start) is some(last) {
+    if first <= last { return Span { first, last } }
+  }
+
+  fail NotARange { text: unicode.trim(text) }
+}
+
+const separators = ascii_set(",;")
+
+// Splits a list at its commas and semicolons. Blank text is an empty list.
+pub fn list_items(text: Str) -> List<Str> {
+  if unicode.trim(text).is_empty() { [] } else { text.split_in(separators).list() }
+}
+
+// Reads a list such as "1-12, 15; 20-22".
+pub fn parse(text: Str) -> Volumes { Volumes.of(list_items(text).map(item => parse_span(item))) }
