@@ -1,0 +1,57 @@
+// What a complete run is. Every run that the search finds is checked here before anyone sees it.
+import ./collection { Book, BookId, Collection, Usable }
+import ./volumes { Volume, Volumes }
+
+// One volume of a run, and the book that it comes from.
+pub data Pick { volume: Volume, book: BookId }
+
+pub data Run { picks: List<Pick> }
+
+pub spec fn Run.is_complete(self, collection: Collection, usable: [Bool]) -> Bool {
+  @covers_once(collection.published) and @takes_whole_books(collection.books, usable)
+}
+
+// The run has each published volume exactly once, in order, and no other.
+pub spec fn Run.covers_once(self, published: Volumes) -> Bool {
+  (every at in 1..@picks.size { @picks[at - 1].volume < @picks[at].volume }) and every volume: Int {
+    published.has(volume) == any pick in @picks { pick.volume == volume }
+  }
+}
+
+// Each volume comes from a usable book that has it, and so do all of that book's other volumes.
+pub spec fn Run.takes_whole_books(self, books: [Book], usable: [Bool]) -> Bool {
+  every pick in @picks {
+    pick.book < books.size
+      and pick.book < usable.size
+      and usable[pick.book]
+      and books[pick.book].volumes.has(pick.volume)
+      and every volume in books[pick.book].volumes { @picks.has(Pick { volume, book: pick.book }) }
+  }
+}
+
+pub fn Run.passes_check(self, collection: Collection, usable: Usable) -> Bool {
+  claim if result { @is_complete(collection, usable) }
+
+  for at in 1..@picks.size {
+    if @picks[at - 1].volume >= @picks[at].volume { return false }
+  }
+
+  taken = Set.of(@picks)
+  Volumes.of_list(@picks.map(pick => pick.volume)) == collection.published and @picks.all(pick => {
+    inside = collection.books[pick.book].volumes
+    usable[pick.book]
+      and inside.has(pick.volume)
+      and inside.all(volume => taken.has(Pick { volume, book: pick.book }))
+  })
+}
+
+// How often one volume and the next published one come from different libraries.
+pub fn Run.switches(self, collection: Collection) -> Int {
+  var count = 0
+  for at in 1..@picks.size {
+    before = collection.books[@picks[at - 1].book].library
+    if collection.books[@picks[at].book].library != before { count += 1 }
+  }
+
+  count
+}
