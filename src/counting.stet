@@ -24,7 +24,7 @@ pub fn total(tally: Tally) -> Integer {
 //
 // Pairing every step with every next step would take the square of the number of libraries. So
 // the ways that switch are found as all the ways into a junction, less those from the same library.
-fn advance(
+pub fn advance(
   steps: [Step],
   tallies: [Tally],
   usable: Usable,
@@ -51,12 +51,12 @@ fn advance(
 }
 
 // There's one way to reach each step of the first layer, and it has no switch.
-fn starting_tallies(steps: [Step], width: Size) -> List<Tally> {
+pub fn starting_tallies(steps: [Step], width: Size) -> List<Tally> {
   List.filled(steps.size, List.filled_by(width, n => Integer.from_int(if n == 0 { 1 } else { 0 })))
 }
 
 // A run can't switch more often than once between each two volumes.
-fn tally_width(layers: [Layer], max_switches: Int) -> Size {
+pub fn tally_width(layers: [Layer], max_switches: Int) -> Size {
   min(max_switches, layers.size - 1) + 1
 }
 

@@ -1,0 +1,124 @@
+// These tests run the real main on a simulated machine.
+import server/scenarios { CommandResult, run_command, write_file }
+
+const example_holdings: [u8] = embed "../examples/holdings.csv"
+const example = "holdings.csv --volumes 1-30 --unpublished 15-18"
+
+fn with_tool(scene: fn()) {
+  files: [(Str, [u8])] = [("holdings.csv", example_holdings)]
+  scenarios.run(main, autostart: false, files: files, scene)
+}
+
+fn write_holdings(rows: Str) {
+  write_file("h.csv", "holding,library,volumes,gaps,bound,grade\n{rows}")
+}
+
+fn printed(exit_code: u8, text: Str) -> CommandResult {
+  CommandResult { exit_code, stdout: "{text}\n" }
+}
+
+fn refused(message: Str) -> CommandResult {
+  CommandResult { exit_code: 2, stderr: "runs: {message}\n" }
+}
+
+test "count gives the runs for each number of switches" with scenarios {
+  with_tool(() => {
+    expect run_command("count {example} -k 3") == printed(0, """
+      Complete runs with at most 3 switches: 165
+
+      Switches  Runs
+             2    16
+             3   149
+      """)
+
+    write_holdings("A,Ash,1-70,,,good\nA2,Ash,1-70,,,good")
+    expect run_command("count h.csv --volumes 1-70 -k 0").stdout
+      .starts_with("Complete runs with at most 0 switches: 1,180,591,620,717,411,303,424\n")
+  })
+}
+
+test "list shows the runs with the fewest switches" with scenarios {
+  with_tool(() => {
+    expect run_command("list {example} -k 3 --top 2") == printed(0, """
+      Complete runs with at most 3 switches: 165
+      With the fewest, 2 switches: 16
+
+      Run 1
+        1-12   Ashford  A1  good
+        13-14  Dunmore  D1  fair
+        19-30  Corwin   C1  good
+
+      Run 2
+        1-12       Ashford  A1  good
+        13-14, 19  Dunmore  D1  fair
+        20-30      Corwin   C1  good
+
+      ... and 14 more. Raise --top to see them.
+      """)
+
+    all = run_command("list {example} -k 3 --top 16").stdout
+    expect all.contains("Run 16\n") and not all.contains("... and")
+  })
+}
+
+test "depends ranks the holdings by the runs that use them" with scenarios {
+  with_tool(() => {
+    expect run_command("depends {example} -k 2 --min-grade fair") == printed(0, """
+      Complete runs graded fair or better with at most 2 switches: 16
+
+      Holding  Library  Volumes             Grade  Runs  Share
+      A1       Ashford  1-12                good     16   100%  essential
+      C1       Corwin   19-30               good     13    81%
+      B1       Bayview  7-14, 19-20, 22-24  fine     12    75%
+      D1       Dunmore  12-14, 19, 21-30    fair      7    43%
+      B2       Bayview  1-3                 poor      0     0%  below --min-grade
+      """)
+
+    // Neither share is rounded to all or nothing.
+    write_holdings("A,Ash,1-9,,,good\nA2,Ash,1-9,,,good\nB,Bay,1-9,,1-9,good")
+    expect run_command("depends h.csv --volumes 1-9 -k 0") == printed(0, """
+      Complete runs with at most 0 switches: 513
+
+      Holding  Library  Volumes  Grade  Runs  Share
+      A        Ash      1-9      good    511    99%
+      A2       Ash      1-9      good    511    99%
+      B        Bay      1-9      good      1    <1%
+      """)
+  })
+}
+
+test "if there's no run, each command says why and exits with 1" with scenarios {
+  with_tool(() => {
+    command = each("count", "list", "depends")
+    expect run_command("{command} {example} -k 1") == printed(1, """
+      Complete runs with at most 1 switch: 0
+      A complete run takes at least 2 switches.
+      """)
+    expect run_command("{command} {example} -k 2 --min-grade fine") == printed(1, """
+      Complete runs graded fine or better with at most 2 switches: 0
+      No library has a copy graded fine or better of volumes 1-6, 21, 25-30.
+      """)
+
+    write_holdings("A,Ash,1-2,,1-2,good\nB,Bay,2-3,,2-3,good")
+    expect run_command("{command} h.csv --volumes 1-3 -k 2") == printed(1, """
+      Complete runs with at most 2 switches: 0
+      Every volume is held, but any complete run would split a bound book.
+      """)
+  })
+}
+
+test "bad input is refused with 2" with scenarios {
+  with_tool(() => {
+    expect run_command("count none.csv --volumes 1 -k 1")
+      == refused("none.csv: no such file or folder")
+    expect run_command("count holdings.csv --volumes 1-29 -k 1")
+      == refused("holdings.csv: line 5: volumes: the journal's --volumes don't include 30")
+    expect run_command("count holdings.csv --volumes 9-1 -k 1")
+      == refused("--volumes: \"9-1\" isn't a volume such as 7, or a rising range such as 1-12")
+    expect run_command("count holdings.csv --volumes 1 --unpublished 1 -k 1")
+      == refused("--volumes has no published volume")
+    expect run_command("count {example} -k -1")
+      == refused("--max-switches must be at least 0 (see --help)")
+    expect run_command("count {example}").exit_code == 2
+  })
+}
