@@ -1,0 +1,129 @@
+import random
+import ./collection { Grade }
+import ./model { World }
+
+// Proposes withdrawing each of the named holdings whole, and returns the fatal groups and the
+// advice.
+fn judged(rows: Str, journal: Str, max_switches: Int, holdings: [Size]) -> Text {
+  survey = Survey.new(model.collection_of(rows, journal), :poor, max_switches)
+  batch = holdings.map(holding => Withdrawal {
+    line: 0,
+    holding,
+    books: survey.collection.holdings[holding].books,
+  })
+
+  match judge(survey, batch) {
+    :no_run_to_lose => "no run"
+    :safe(_) => "safe"
+    :unsafe(danger) => "{danger.fatal_groups}, cancel {danger.to_cancel}"
+  }
+}
+
+const two_copies = "A,Ash,1-3,,,good\nB,Bay,1-3,,,good"
+
+test "two withdrawals that are harmless separately are flagged together" {
+  expect judged(two_copies, "1-3", 0, [0]) == "safe"
+  expect judged(two_copies, "1-3", 0, [1]) == "safe"
+  expect judged(two_copies, "1-3", 0, [0, 1]) == "[[0, 1]], cancel [1]"
+}
+
+test "three withdrawals are flagged, though any two are harmless" {
+  expect judged("{two_copies}\nC,Cove,1-3,,,good", "1-3", 0, [0, 1, 2]) == "[[0, 1, 2]], cancel [2]"
+}
+
+test "every fatal pair is flagged, even if one cancellation mends them all" {
+  expect judged("A,Ash,1-2,,,good\nB,Bay,1,,,good\nC,Cove,2,,,good", "1-2", 1, [1, 2, 0])
+    == "[[0, 2], [1, 2]], cancel [2]"
+}
+
+test "a batch that leaves only runs with too many switches is flagged" {
+  rows = "A,Ash,1-2,,,good\nB,Bay,1,,,good\nC,Cove,2,,,good"
+  expect judged(rows, "1-2", 0, [0]) == "[[0]], cancel [0]"
+  expect judged(rows, "1-2", 1, [0]) == "safe"
+}
+
+test "an empty or repeated batch, and a collection that has no run" {
+  expect judged(two_copies, "1-3", 0, []) == "safe"
+  expect judged(two_copies, "1-3", 0, [0, 0]) == "safe"
+  expect judged(two_copies, "1-4", 3, []) == "no run"
+  expect judged(two_copies, "1-4", 3, [0]) == "no run"
+}
+
+// Up to 8 withdrawals, each of some of one holding's books. They may overlap.
+fn random_batch(world: World, seed: u64) -> List<Withdrawal> {
+  var rng = random.new(seed +% 1), batch = List<Withdrawal>()
+  if world.holding_count == 0 { return batch }
+  for line in 0..rng.below(9) {
+    holding = rng.below(world.holding_count)
+    var books = List<BookId>()
+    for id, book in world.books {
+      if book.holding == holding and rng.below(3) > 0 { books.push(id) }
+    }
+
+    batch.push(Withdrawal { line, holding, books })
+  }
+
+  batch
+}
+
+// Returns the size of the largest fatal group, or 0.
+fn compare_with_model(seed: u64) -> Int {
+  world = model.random_world(seed)
+  batch = random_batch(world, seed)
+  runs = world.runs().map(run => run.books)
+  all = List.filled_by(batch.size, at => Size(at))
+  match judge(
+    Survey.new(world.collection, Grade.all[world.lowest_grade], world.max_switches),
+    batch,
+  ) {
+    :no_run_to_lose => expect runs.is_empty()
+    :safe(run) => expect left_after(runs, batch, all).has(books_of(run))
+    :unsafe(danger) => {
+      expect not runs.is_empty() and left_after(runs, batch, all).is_empty()
+      for group in danger.fatal_groups {
+        expect is_minimal_and_fatal(runs, batch, group)
+          and danger.fatal_groups.count(other => other == group) == 1
+      }
+
+      for second in all {
+        expect danger.fatal_groups.has([second]) == is_minimal_and_fatal(runs, batch, [second])
+        for first in 0..second {
+          expect danger.fatal_groups.has([first, second])
+            == is_minimal_and_fatal(runs, batch, [first, second])
+        }
+      }
+
+      rest = all.filter(at => not danger.to_cancel.has(at))
+      expect left_after(runs, batch, rest).has(books_of(danger.survivor))
+      for canceled in danger.to_cancel {
+        expect danger.fatal_groups.any(group => group.all(at => at == canceled or rest.has(at)))
+      }
+
+      return danger.fatal_groups.map(group => group.size).max()
+        else panic("an unsafe batch has a fatal group")
+    }
+  }
+
+  0
+}
+
+fn books_of(run: Run) -> List<Int> { run.picks.map(pick => Int(pick.book)) }
+
+fn left_after(runs: [List<Int>], batch: [Withdrawal], group: [Size]) -> List<List<Int>> {
+  runs.filter(books => not group.any(at => batch[at].books.any(book => books.has(book))))
+}
+
+fn is_minimal_and_fatal(runs: [List<Int>], batch: [Withdrawal], group: [Size]) -> Bool {
+  left_after(runs, batch, group).is_empty()
+    and group.all(
+      spared => not left_after(runs, batch, group.filter(at => at != spared)).is_empty()
+    )
+}
+
+test "the verdict agrees with the model" (seed: u64) { _ = compare_with_model(seed) }
+
+test "it agrees on enough batches to meet fatal groups of each size" {
+  var sizes = Set<Int>()
+  for seed in 0..1_000 { sizes.add(compare_with_model(u64(seed))) }
+  expect sizes.has_all(Set.of([0, 1, 2, 3, 4]))
+}
