@@ -23,6 +23,7 @@ pub data Book { holding: HoldingId, library: LibraryId, volumes: List<Volume> }
 
 pub data Collection {
   published: Volumes,
+  unpublished: Volumes,
   libraries: List<Text> = [],
   holdings: List<Holding> = [],
   books: List<Book> = [],

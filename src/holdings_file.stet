@@ -8,7 +8,7 @@ const columns: [Str] = ["holding", "library", "volumes", "gaps", "bound", "grade
 
 // `journal` is every volume number that the journal spans, including the `unpublished` ones.
 pub fn read(text: Str, journal: Volumes, unpublished: Volumes) -> Collection {
-  var collection = Collection { published: journal.without(unpublished.spans) }
+  var collection = Collection { published: journal.without(unpublished.spans), unpublished }
   var first_lines = Map<Text, Int>(), library_ids = Map<Text, LibraryId>()
   sheet.each_row(text, columns, (line, cells) => {
     [name, library_name, listed_text, gaps, bound, grade] = cells else panic("one for each column")

@@ -7,6 +7,7 @@ import ./report { Report }
 import ./sheet { Mistake }
 import ./survey { Survey }
 import ./volumes { Volumes }
+import ./withdrawals_file
 
 // Joins libraries' partial holdings of a journal into complete runs.
 data Options {
@@ -18,9 +19,10 @@ data Options {
 }
 
 type Command =
-  | count(holdings: cli.File)          // count the complete runs
+  | count(holdings: cli.File)  // count the complete runs
   | list(holdings: cli.File, Listing)  // list the runs with the fewest switches
-  | depends(holdings: cli.File)        // show how many runs depend on each holding
+  | depends(holdings: cli.File)  // show how many runs depend on each holding
+  | withdraw(holdings: cli.File, withdrawals: cli.File)  // check a batch of withdrawals
 
 data Listing {
   top: RunLimit = 10,  // list at most N runs
@@ -70,6 +72,11 @@ fn answer(options: Options) -> Report {
     :count(holdings) => report.count(read_survey(options, holdings))
     :list(holdings, listing) => report.list(read_survey(options, holdings), listing.top)
     :depends(holdings) => report.depends(read_survey(options, holdings))
+    :withdraw(holdings, withdrawals) => {
+      survey = read_survey(options, holdings)
+      batch = read_file(withdrawals, text => withdrawals_file.read(text, survey.collection))
+      report.withdraw(survey, batch)
+    }
   }
 }
 

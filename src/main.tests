@@ -2,10 +2,14 @@
 import server/scenarios { CommandResult, run_command, write_file }
 
 const example_holdings: [u8] = embed "../examples/holdings.csv"
+const example_withdrawals: [u8] = embed "../examples/withdrawals.csv"
 const example = "holdings.csv --volumes 1-30 --unpublished 15-18"
 
 fn with_tool(scene: fn()) {
-  files: [(Str, [u8])] = [("holdings.csv", example_holdings)]
+  files: [(Str, [u8])] = [
+    ("holdings.csv", example_holdings),
+    ("withdrawals.csv", example_withdrawals),
+  ]
   scenarios.run(main, autostart: false, files: files, scene)
 }
 
@@ -87,22 +91,83 @@ test "depends ranks the holdings by the runs that use them" with scenarios {
   })
 }
 
+test "withdraw flags two withdrawals that jointly destroy the last run" with scenarios {
+  with_tool(() => {
+    expect run_command("withdraw {example} withdrawals.csv -k 3") == printed(1, """
+      UNSAFE: these withdrawals would destroy the last complete run.
+      Complete runs with at most 3 switches: 165
+      Left after the whole batch: 0
+
+      Line  Holding  Library  Volumes  Runs left if alone
+         2  B2       Bayview  1-3                     165
+         3  C1       Corwin   25-30                    45  fatal with others
+         4  B1       Bayview  7-10                     91
+         5  D1       Dunmore  28-30                    49  fatal with others
+
+      What destroys the last run:
+        After lines 3, 5 together, no library has a copy of volumes 28-30.
+
+      Cancel line 5, and any others can go ahead. This run would remain:
+        1-10          Ashford  A1  good
+        11-14, 19-20  Bayview  B1  fine
+        21-30         Dunmore  D1  fair
+      """)
+  })
+}
+
+test "withdraw judges by the switch limit and the lowest grade" with scenarios {
+  with_tool(() => {
+    write_holdings("A,Ash,1-2,,,good\nB,Bay,1,,,poor")
+    write_file("w.csv", "holding,volumes\nA,1")
+    expect run_command("withdraw h.csv w.csv --volumes 1-2 -k 1") == printed(0, """
+      SAFE: a complete run survives all of these withdrawals together.
+      Complete runs with at most 1 switch: 2
+      Left after the whole batch: 1
+
+      Line  Holding  Library  Volumes  Runs left if alone
+         2  A        Ash      1                         1
+
+      This run would remain:
+        1  Bay  B  poor
+        2  Ash  A  good
+      """)
+
+    (options, why) = each(
+      ("-k 0", "a complete run takes at least 1 switch"),
+      ("-k 1 --min-grade fair", "no library has a copy graded fair or better of volume 1"),
+    )
+    stricter = run_command("withdraw h.csv w.csv --volumes 1-2 {options}")
+    expect stricter.exit_code == 1 and stricter.stdout.contains("0  fatal alone\n")
+    expect stricter.stdout.contains("  After line 2 alone, {why}.\n")
+  })
+}
+
+test "withdraw approves nothing if there's no run to begin with" with scenarios {
+  with_tool(() => {
+    expect run_command("withdraw {example} withdrawals.csv -k 1") == printed(1, """
+      NOT JUDGED: there's no complete run even before these withdrawals.
+      Complete runs with at most 1 switch: 0
+      Why: a complete run takes at least 2 switches.
+      """)
+  })
+}
+
 test "if there's no run, each command says why and exits with 1" with scenarios {
   with_tool(() => {
     command = each("count", "list", "depends")
     expect run_command("{command} {example} -k 1") == printed(1, """
       Complete runs with at most 1 switch: 0
-      A complete run takes at least 2 switches.
+      Why: a complete run takes at least 2 switches.
       """)
     expect run_command("{command} {example} -k 2 --min-grade fine") == printed(1, """
       Complete runs graded fine or better with at most 2 switches: 0
-      No library has a copy graded fine or better of volumes 1-6, 21, 25-30.
+      Why: no library has a copy graded fine or better of volumes 1-6, 21, 25-30.
       """)
 
     write_holdings("A,Ash,1-2,,1-2,good\nB,Bay,2-3,,2-3,good")
     expect run_command("{command} h.csv --volumes 1-3 -k 2") == printed(1, """
       Complete runs with at most 2 switches: 0
-      Every volume is held, but any complete run would split a bound book.
+      Why: every volume is held, but any complete run would split a bound book.
       """)
   })
 }
@@ -120,5 +185,10 @@ test "bad input is refused with 2" with scenarios {
     expect run_command("count {example} -k -1")
       == refused("--max-switches must be at least 0 (see --help)")
     expect run_command("count {example}").exit_code == 2
+
+    write_file("w.csv", "holding,volumes\nA1,1-6")
+    expect run_command("withdraw {example} w.csv -k 3") == refused(
+      "w.csv: line 2: A1 has volumes 5-8 bound together, so withdraw all of them or none"
+    )
   })
 }

@@ -8,6 +8,7 @@ import ./run { Run }
 import ./search
 import ./survey { Survey }
 import ./volumes { Volumes }
+import ./withdrawals { Danger, Group, Withdrawal }
 
 // `has_run` is true if an acceptable run exists, after any withdrawals.
 pub data Report { text: Text, has_run: Bool }
@@ -37,19 +38,19 @@ fn headline(survey: Survey, runs: Integer) -> Text {
 fn obstacle(survey: Survey, usable: Usable) -> Text {
   missing = survey.collection.missing(usable)
   if not missing.is_empty() {
-    return "No library has a copy{grade_rule(survey)} of {missing.phrase()}.\n"
+    return "no library has a copy{grade_rule(survey)} of {missing.phrase()}"
   }
 
   if search.fewest_switches(survey.layers, usable) is some(fewest) {
-    return "A complete run takes at least {switches(fewest)}.\n"
+    return "a complete run takes at least {switches(fewest)}"
   }
 
-  "Every volume is held, but any complete run would split a bound book.\n"
+  "every volume is held, but any complete run would split a bound book"
 }
 
 fn no_run(survey: Survey) -> Report {
   Report {
-    text: headline(survey, Integer.from_int(0)) + obstacle(survey, survey.usable),
+    text: headline(survey, Integer.from_int(0)) + "Why: {obstacle(survey, survey.usable)}.\n",
     has_run: false,
   }
 }
@@ -141,4 +142,76 @@ pub fn depends(survey: Survey) -> Report {
 
   columns = unicode.format_table(rows, [:left, :left, :left, :left, :right, :right])
   Report { text: "{headline(survey, runs)}\n{columns}", has_run: true }
+}
+
+pub fn withdraw(survey: Survey, batch: [Withdrawal]) -> Report {
+  match withdrawals.judge(survey, batch) {
+    :no_run_to_lose => {
+      verdict = "NOT JUDGED: there's no complete run even before these withdrawals.\n"
+      Report { text: verdict + no_run(survey).text, has_run: false }
+    }
+    :safe(survivor) => {
+      text = "SAFE: a complete run survives all of these withdrawals together.\n"
+        + effects(survey, batch, [])
+        + "\nThis run would remain:\n{run_table(survey, survivor)}"
+      Report { text, has_run: true }
+    }
+    :unsafe(danger) => {
+      text = "UNSAFE: these withdrawals would destroy the last complete run.\n"
+        + effects(survey, batch, danger.fatal_groups)
+        + advice(survey, batch, danger)
+      Report { text, has_run: false }
+    }
+  }
+}
+
+// Shows what the whole batch would leave, and what each withdrawal would if it were the only one.
+fn effects(survey: Survey, batch: [Withdrawal], fatal_groups: [Group]) -> Text {
+  runs = survey.count(survey.usable)
+  left = survey.count(withdrawals.usable_after(survey, batch, withdrawals.everything_in(batch)))
+  lost = dependence.runs_using(survey, batch.map(withdrawal => withdrawal.books))
+  var flags = Map<Size, Str>()
+  for group in fatal_groups {
+    for at in group {
+      flags[at] = if group.size == 1 { "fatal alone" } else { "fatal with others" }
+    }
+  }
+
+  collection = survey.collection
+  var rows: List<List<Text>> = [["Line", "Holding", "Library", "Volumes", "Runs left if alone"]]
+  for at, withdrawal in batch {
+    holding = collection.holdings[withdrawal.holding]
+    var row: List<Text> = [
+      "{withdrawal.line}",
+      holding.name,
+      collection.libraries[holding.library],
+      collection.volumes_in(withdrawal.books).text(),
+      with_commas(runs.sub(lost[at])),
+    ]
+    if flags.get(at) is some(flag) { row.push(flag) }
+    rows.push(row)
+  }
+
+  columns = unicode.format_table(rows, [:right, :left, :left, :left, :right])
+  "{headline(survey, runs)}Left after the whole batch: {with_commas(left)}\n\n{columns}"
+}
+
+// Returns a phrase such as "line 3" or "lines 3, 5".
+fn lines(batch: [Withdrawal], group: Group) -> Text {
+  numbers = group.map(at => "{batch[at].line}").join(", ")
+  if group.size == 1 { "line {numbers}" } else { "lines {numbers}" }
+}
+
+fn advice(survey: Survey, batch: [Withdrawal], danger: Danger) -> Text {
+  var text = "\nWhat destroys the last run:\n"
+  for group in danger.fatal_groups {
+    how = if group.size == 1 { "alone" } else { "together" }
+    consequence = obstacle(survey, withdrawals.usable_after(survey, batch, group))
+    text.add("  After {lines(batch, group)} {how}, {consequence}.\n")
+  }
+
+  text.add(
+    "\nCancel {lines(batch, danger.to_cancel)}, and any others can go ahead. This run would remain:\n"
+  )
+  text + run_table(survey, danger.survivor)
 }

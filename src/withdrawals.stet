@@ -53,7 +53,7 @@ pub fn judge(survey: Survey, batch: [Withdrawal]) -> Verdict {
   for at, withdrawal in batch {
     if not breaks(withdrawal, left) {
       approved.push(at)
-    } else if survivor(survey, batch, approved + [at]) is some(run) {
+    } else if survivor(survey, batch, (copy approved) + [at]) is some(run) {
       approved.push(at)
       left = run
     } else {
@@ -110,7 +110,7 @@ fn minimal_fatal_group(
     var too_few = 0, enough = candidate_count
     while enough - too_few > 1 {
       middle = (too_few + enough) / 2
-      if survivor(survey, batch, group + approved[..middle]) is none {
+      if survivor(survey, batch, (copy group) + approved[..middle]) is none {
         enough = middle
       } else {
         too_few = middle

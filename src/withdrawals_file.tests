@@ -1,0 +1,28 @@
+import ./model
+import ./sheet { Mistake }
+
+// Returns the volumes of each withdrawal, or the mistake.
+fn withdrawn(rows: Str) -> Text {
+  collection = model.collection_of("A1,Ash,1-8,4,1-2,good\nA2,Ash,9,,,good", "1-9", "6")
+  batch = read("holding,volumes\n{rows}", collection) catch Mistake(e) {
+    return "{e.line}: {e.message}"
+  }
+
+  batch.map(withdrawal => collection.volumes_in(withdrawal.books).text()).join(" / ")
+}
+
+test "a row withdraws some of a holding's books, or all of them" {
+  expect withdrawn("a1,\nA2,9") == "1-3, 5, 7-8 / 9"
+  expect withdrawn("A1,1-2;8") == "1-2, 8"
+  expect withdrawn("A1,3-7") == "3, 5, 7"
+  expect withdrawn("") == ""
+}
+
+test "a doubtful row is refused" {
+  expect withdrawn("A2,\nA3,") == "3: there's no holding called \"A3\""
+  expect withdrawn("A1,7-9") == "2: A1 doesn't have volume 9"
+  expect withdrawn("A1,4") == "2: A1 doesn't have volume 4"
+  expect withdrawn("A1,6") == "2: A1 doesn't have volume 6"
+  expect withdrawn("A1,2-3")
+    == "2: A1 has volumes 1-2 bound together, so withdraw all of them or none"
+}
