@@ -70,12 +70,12 @@ test "depends ranks the holdings by the runs that use them" with scenarios {
     expect run_command("depends {example} -k 2 --min-grade fair") == printed(0, """
       Complete runs graded fair or better with at most 2 switches: 16
 
-      Holding  Library  Volumes             Grade  Runs  Share
-      A1       Ashford  1-12                good     16   100%  essential
-      C1       Corwin   19-30               good     13    81%
-      B1       Bayview  7-14, 19-20, 22-24  fine     12    75%
-      D1       Dunmore  12-14, 19, 21-30    fair      7    43%
-      B2       Bayview  1-3                 poor      0     0%  below --min-grade
+      Holding  Library  Volumes  Grade  Runs  Share
+      A1       Ashford  1-12     good     16   100%  essential
+      C1       Corwin   19-30    good     13    81%
+      B1       Bayview  7-24     fine     12    75%
+      D1       Dunmore  12-30    fair      7    43%
+      B2       Bayview  1-3      poor      0     0%  below --min-grade
       """)
 
     // Neither share is rounded to all or nothing.

@@ -130,7 +130,7 @@ pub fn depends(survey: Survey) -> Report {
     var row: List<Text> = [
       holding.name,
       collection.libraries[holding.library],
-      collection.volumes_in(holding.books).text(),
+      holding.listed.text(),
       holding.grade.name,
       with_commas(using[id]),
       share(using[id], runs),
@@ -185,7 +185,7 @@ fn effects(survey: Survey, batch: [Withdrawal], fatal_groups: [Group]) -> Text {
       "{withdrawal.line}",
       holding.name,
       collection.libraries[holding.library],
-      collection.volumes_in(withdrawal.books).text(),
+      withdrawal.listed.text(),
       with_commas(runs.sub(lost[at])),
     ]
     if flags.get(at) is some(flag) { row.push(flag) }

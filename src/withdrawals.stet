@@ -3,9 +3,10 @@ import ./collection { BookId, HoldingId, Usable }
 import ./run { Run }
 import ./search
 import ./survey { Survey }
+import ./volumes { Volumes }
 
-// One row of the withdrawals file.
-pub data Withdrawal { line: Int, holding: HoldingId, books: List<BookId> }
+// One row of the withdrawals file. `listed` is its ranges as written, which may pass over gaps.
+pub data Withdrawal { line: Int, holding: HoldingId, listed: Volumes, books: List<BookId> }
 
 // Some of a batch's withdrawals, by their positions in it.
 pub type Group = List<Size>

@@ -8,6 +8,7 @@ fn judged(rows: Str, journal: Str, max_switches: Int, holdings: [Size]) -> Text 
   survey = Survey.new(model.collection_of(rows, journal), :poor, max_switches)
   batch = holdings.map(holding => Withdrawal {
     line: 0,
+    listed: Volumes.of([]),
     holding,
     books: survey.collection.holdings[holding].books,
   })
@@ -60,7 +61,7 @@ fn random_batch(world: World, seed: u64) -> List<Withdrawal> {
       if book.holding == holding and rng.below(3) > 0 { books.push(id) }
     }
 
-    batch.push(Withdrawal { line, holding, books })
+    batch.push(Withdrawal { line, holding, listed: Volumes.of([]), books })
   }
 
   batch

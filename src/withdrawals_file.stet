@@ -15,13 +15,9 @@ pub fn read(text: Str, collection: Collection) -> List<Withdrawal> {
     [name, named] = cells else panic("one for each column")
     holding = ids.get(unicode.name_key(name))
       else fail BadRow { message: "there's no holding called \"{name}\"" }
-    books = if named.is_empty() {
-      collection.holdings[holding].books
-    } else {
-      books_named(collection, collection.holdings[holding], sheet.volumes_cell("volumes", named))
-    }
-
-    batch.push(Withdrawal { line, holding, books })
+    whole = collection.holdings[holding]
+    listed = if named.is_empty() { whole.listed } else { sheet.volumes_cell("volumes", named) }
+    batch.push(Withdrawal { line, holding, listed, books: books_named(collection, whole, listed) })
   })
 
   batch
