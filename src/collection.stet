@@ -47,13 +47,28 @@ pub fn Collection.volumes_in(self, books: [BookId]) -> Volumes {
 
 // Returns the consortium's gaps: the published volumes that no usable book has.
 pub fn Collection.missing(self, usable: Usable) -> Volumes {
+  require usable.size == @books.size
+
   // A volume that was never published is never a gap.
   claim every volume: Int {
     if result.has(volume) { @published.has(volume) }
   }
 
+  // Every other volume is one, unless a usable book has it.
+  claim every volume: Volume {
+    if @published.has(volume) {
+      result.has(volume)
+        == every id, book in @books { not (usable[id] and book.volumes.has(volume)) }
+    }
+  }
+
   var held = List<Volume>()
   for id, book in @books {
+    invariant every volume: Volume {
+      held.has(volume)
+        == any earlier in 0..id { usable[earlier] and @books[earlier].volumes.has(volume) }
+    }
+
     if usable[id] { held.extend(book.volumes) }
   }
 

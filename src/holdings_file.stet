@@ -8,6 +8,12 @@ const columns: [Str] = ["holding", "library", "volumes", "gaps", "bound", "grade
 
 // `journal` is every volume number that the journal spans, including the `unpublished` ones.
 pub fn read(text: Str, journal: Volumes, unpublished: Volumes) -> Collection {
+  claim if succeeds {
+    every volume: Int {
+      result.published.has(volume) == (journal.has(volume) and not unpublished.has(volume))
+    }
+  }
+
   var collection = Collection { published: journal.without(unpublished.spans), unpublished }
   var first_lines = Map<Text, Int>(), library_ids = Map<Text, LibraryId>()
   sheet.each_row(text, columns, (line, cells) => {

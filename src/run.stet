@@ -47,6 +47,10 @@ pub fn Run.passes_check(self, collection: Collection, usable: Usable) -> Bool {
 
 // How often one volume and the next published one come from different libraries.
 pub fn Run.switches(self, collection: Collection) -> Int {
+  claim result == range_list(1, @picks.size).count(at => {
+    collection.books[@picks[at - 1].book].library != collection.books[@picks[at].book].library
+  })
+
   var count = 0
   for at in 1..@picks.size {
     before = collection.books[@picks[at - 1].book].library

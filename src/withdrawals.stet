@@ -22,10 +22,28 @@ pub data Danger {
   survivor: Run,  // a run that the rest would leave
 }
 
+// The run is complete, is graded well enough, and keeps within the switch limit.
+spec fn is_acceptable(run: Run, survey: Survey) -> Bool {
+  run.is_complete(survey.collection, survey.usable)
+    and run.switches(survey.collection) <= survey.max_switches
+}
+
+// The run needs none of the withdrawal's books.
+spec fn outlives(run: Run, withdrawal: Withdrawal) -> Bool {
+  every pick in run.picks { not withdrawal.books.has(pick.book) }
+}
+
 pub fn everything_in(batch: [Withdrawal]) -> Group { List.filled_by(batch.size, at => at) }
 
 // Returns which books would be usable after the withdrawals in `group`.
 pub fn usable_after(survey: Survey, batch: [Withdrawal], group: [Size]) -> Usable {
+  claim result.size == survey.usable.size
+  claim every book: BookId {
+    if book < result.size {
+      result[book] == (survey.usable[book] and every at in group { not batch[at].books.has(book) })
+    }
+  }
+
   var usable = copy survey.usable
   for at in group {
     for book in batch[at].books { usable[book] = false }
@@ -36,6 +54,10 @@ pub fn usable_after(survey: Survey, batch: [Withdrawal], group: [Size]) -> Usabl
 
 // Returns the best run that would be left after the withdrawals in `group`.
 fn survivor(survey: Survey, batch: [Withdrawal], group: [Size]) -> Run? {
+  claim if result is some(run) {
+    is_acceptable(run, survey) and every at in group { outlives(run, batch[at]) }
+  }
+
   usable = usable_after(survey, batch, group)
   search.best_runs(survey.collection, survey.layers, usable, survey.max_switches, 1).first()
 }
@@ -45,6 +67,18 @@ fn breaks(withdrawal: Withdrawal, run: Run) -> Bool {
 }
 
 pub fn judge(survey: Survey, batch: [Withdrawal]) -> Verdict {
+  // A batch is never called safe unless a complete run survives all of it.
+  claim if result is :safe(run) {
+    is_acceptable(run, survey) and every withdrawal in batch { outlives(run, withdrawal) }
+  }
+
+  // Following the advice is safe too.
+  claim if result is :unsafe(danger) {
+    is_acceptable(danger.survivor, survey) and every at, withdrawal in batch {
+      danger.to_cancel.has(at) or outlives(danger.survivor, withdrawal)
+    }
+  }
+
   if survivor(survey, batch, everything_in(batch)) is some(run) { return :safe(run) }
   today = survivor(survey, batch, []) else return :no_run_to_lose
 
@@ -52,6 +86,10 @@ pub fn judge(survey: Survey, batch: [Withdrawal]) -> Verdict {
   var fatal_groups = fatal_singles_and_pairs(survey, batch, today)
   var approved = Group(), to_cancel = Group(), left = today
   for at, withdrawal in batch {
+    invariant is_acceptable(left, survey)
+    invariant every earlier in 0..at { to_cancel.has(earlier) or approved.has(earlier) }
+    invariant every earlier in approved { earlier < at and outlives(left, batch[earlier]) }
+
     if not breaks(withdrawal, left) {
       approved.push(at)
     } else if survivor(survey, batch, (copy approved) + [at]) is some(run) {
