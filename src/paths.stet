@@ -1,0 +1,42 @@
+// The slow and obvious way to count the paths through the layers, which counting.stet is proved to
+// agree with. None of this runs.
+import ./choices { Layer, Step }
+
+pub spec fn is_usable(step: Step, usable: [Bool]) -> Bool {
+  step.book < usable.size and usable[step.book]
+}
+
+// How many paths lead from the first layer to `step` of layer `at`, with exactly `switches`
+// switches.
+pub spec fn reaching(layers: [Layer], usable: [Bool], at: Int, step: Step, switches: Int) -> Int {
+  decreases at
+
+  if switches < 0 { return 0 }
+  if not 0 < at < layers.size {
+    return if switches == 0 { 1 } else { 0 }
+  }
+
+  layers[at - 1].steps.sum(previous => {
+    if is_usable(previous, usable) and previous.to == step.from {
+      reaching(
+        layers,
+        usable,
+        at - 1,
+        previous,
+        if previous.library == step.library { switches } else { switches - 1 },
+      )
+    } else {
+      0
+    }
+  })
+}
+
+// How many paths cross all the layers with exactly `switches` switches.
+pub spec fn complete(layers: [Layer], usable: [Bool], switches: Int) -> Int {
+  last = layers.last() else return 0
+  last.steps.sum(step => if is_usable(step, usable) {
+    reaching(layers, usable, layers.size - 1, step, switches)
+  } else {
+    0
+  })
+}
