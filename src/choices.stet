@@ -10,6 +10,9 @@ import ./volumes { Volume }
 // Junctions are numbered afresh between each two layers.
 pub type Junction = Size
 
+// A junction, and either one library or, with none, all of them.
+pub type Source = (Junction, LibraryId?)
+
 pub data Step { from: Junction, to: Junction, book: BookId, library: LibraryId }
 pub data Layer { volume: Volume, steps: List<Step> }
 

@@ -3,8 +3,8 @@
 part counting_proof
 
 import big { Integer }
-import ./choices { Junction, Layer, Step }
-import ./collection { LibraryId, Usable }
+import ./choices { Layer, Source, Step }
+import ./collection { Usable }
 import ./paths
 
 // Item n is a number of ways that involve n switches.
@@ -43,9 +43,6 @@ pub fn total(tally: Tally) -> Integer {
 
   sum
 }
-
-// A junction, and either one library or, with none, all of them.
-type Source = (Junction, LibraryId?)
 
 fn add_at(edit totals: Map<Source, Tally>, source: Source, more: Tally) {
   proved require every _, tally in totals { tally.size == more.size }

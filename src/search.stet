@@ -1,11 +1,41 @@
 // Finds the runs with the fewest switches.
-import ./choices { Junction, Layer, Step }
-import ./collection { Collection, LibraryId, Usable }
+part search_proof
+
+import ./choices { Layer, Source, Step }
+import ./collection { Collection, Usable }
+import ./paths
 import ./run { Pick, Run }
 
 // For each step of a layer, the fewest switches between it and the end of a run. That's none if its
 // book isn't usable, or if no run can be finished from there.
 type Distances = List<Int?>
+
+fn lower(edit nearest: Map<Source, Int>, source: Source, distance: Int) {
+  claim is_at_most(nearest.get(source), distance)
+  claim every other: Source, bound: Int {
+    if is_at_most((old nearest).get(other), bound) { is_at_most(nearest.get(other), bound) }
+  }
+
+  edit best = nearest.get_or_insert(source, distance)
+  best = min(best, distance)
+}
+
+// Returns the least distance from each junction, both in all and for each library.
+fn nearest_by_source(steps: [Step], distances: Distances) -> Map<Source, Int> {
+  require distances.size == steps.size
+  claim covers(result, steps, distances, steps.size)
+
+  var nearest = Map<Source, Int>()
+  for at, step in steps {
+    invariant covers(nearest, steps, distances, at)
+
+    distance = distances[at] else continue
+    lower(edit nearest, (step.from, none), distance)
+    lower(edit nearest, (step.from, some(step.library)), distance)
+  }
+
+  nearest
+}
 
 // Returns the distances of `steps`, given those of `next`, the layer after it.
 fn distances_before(
@@ -14,19 +44,14 @@ fn distances_before(
   next: [Step],
   next_distances: Distances,
 ) -> Distances {
-  var by_junction = Map<Junction, Int>(), by_library = Map<(Junction, LibraryId), Int>()
-  for at, step in next {
-    distance = next_distances[at] else continue
-    edit best = by_junction.get_or_insert(step.from, distance)
-    best = min(best, distance)
-    edit best_of_library = by_library.get_or_insert((step.from, step.library), distance)
-    best_of_library = min(best_of_library, distance)
-  }
+  require next_distances.size == next.size
+  claim misses_no_step(steps, result, usable, next, next_distances)
 
+  nearest = nearest_by_source(next, next_distances)
   steps.map(step => {
     if not usable[step.book] { return none }
-    switching = (try by_junction.get(step.to)) + 1
-    if by_library.get((step.to, step.library)) is some(staying) {
+    switching = (try nearest.get((step.to, none))) + 1
+    if nearest.get((step.to, some(step.library))) is some(staying) {
       min(staying, switching)
     } else {
       switching
@@ -35,10 +60,15 @@ fn distances_before(
 }
 
 fn all_distances(layers: [Layer], usable: Usable) -> List<Distances> {
+  require layers.size > 0
+  claim are_sound_from(result, layers, usable, 0)
+
   last = layers.size - 1
   var distances = List.filled(layers.size, List<Int?>())
   distances[last] = layers[last].steps.map(step => if usable[step.book] { 0 } else { none })
   for at in reverse 0..last {
+    invariant are_sound_from(distances, layers, usable, at)
+
     distances[at] =
       distances_before(layers[at].steps, usable, layers[at + 1].steps, distances[at + 1])
   }
@@ -46,11 +76,27 @@ fn all_distances(layers: [Layer], usable: Usable) -> List<Distances> {
   distances
 }
 
-fn least(distances: Distances) -> Int? { distances.filter_map(distance => distance).min() }
+fn least(distances: Distances) -> Int? {
+  claim is_least(result, distances)
+
+  distances.filter_map(distance => distance).min()
+}
 
 // Returns the fewest switches that any complete run has, or none if there's no complete run.
 pub fn fewest_switches(layers: [Layer], usable: Usable) -> Int? {
-  least(all_distances(layers, usable)[0])
+  claim every n: Int {
+    if paths.complete(layers, usable, n) != 0 { is_at_most(result, n) }
+  }
+
+  distances = all_distances(layers, usable)
+  fewest = least(distances[0])
+  prove every n: Int {
+    if paths.complete(layers, usable, n) != 0 { is_at_most(fewest, n) }
+  } by {
+    no_path_is_shorter(distances, layers, usable, fewest, n)
+  }
+
+  fewest
 }
 
 // Returns up to `limit` of the runs that have the fewest switches, or no runs if that's more than
@@ -67,11 +113,29 @@ pub fn best_runs(
     run.is_complete(collection, usable) and run.switches(collection) <= max_switches
   }
 
+  // No run within the limit is overlooked, and none has fewer switches than those returned.
+  claim every n in 0..=max_switches {
+    if paths.complete(layers, usable, n) != 0 {
+      (limit <= 0 or result.size > 0) and every run in result { run.switches(collection) <= n }
+    }
+  }
+
   distances = all_distances(layers, usable)
-  fewest = least(distances[0]) else return []
+  best = least(distances[0])
+  prove every n: Int {
+    if paths.complete(layers, usable, n) != 0 { is_at_most(best, n) }
+  } by {
+    no_path_is_shorter(distances, layers, usable, best, n)
+  }
+
+  fewest = best else return []
   if fewest > max_switches { return [] }
 
   runs = shortest_paths(layers, distances, fewest, limit)
+  if runs.is_empty() and limit > 0 {
+    panic("the distances promised a run that the search didn't find")
+  }
+
   if not runs.all(
     run => run.passes_check(collection, usable) and run.switches(collection) == fewest
   ) {
