@@ -21,25 +21,14 @@ fn add_to(edit sum: Tally, more: Tally) {
   claim sum.size == old sum.size
     and every n: Int { ways(sum, n) == ways(old sum, n) + ways(more, n) }
 
-  for switches, count in more {
-    invariant sum.size == more.size
-    invariant every n in 0..sum.size {
-      sum[n].value() == (old sum)[n].value() + if n < switches { more[n].value() } else { 0 }
-    }
-
-    sum[switches] = sum[switches].add(count)
-  }
+  for switches, count in more { sum[switches] = sum[switches].add(count) }
 }
 
 pub fn total(tally: Tally) -> Integer {
   claim result.value() == tally.sum(count => count.value())
 
   var sum = Integer.from_int(0)
-  for at, count in tally {
-    invariant sum.value() == tally[..at].sum(count => count.value())
-
-    sum = sum.add(count)
-  }
+  for count in tally { sum = sum.add(count) }
 
   sum
 }

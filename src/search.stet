@@ -27,8 +27,6 @@ fn nearest_by_source(steps: [Step], distances: Distances) -> Map<Source, Int> {
 
   var nearest = Map<Source, Int>()
   for at, step in steps {
-    invariant covers(nearest, steps, distances, at)
-
     distance = distances[at] else continue
     lower(edit nearest, (step.from, none), distance)
     lower(edit nearest, (step.from, some(step.library)), distance)
@@ -67,8 +65,6 @@ fn all_distances(layers: [Layer], usable: Usable) -> List<Distances> {
   var distances = List.filled(layers.size, List<Int?>())
   distances[last] = layers[last].steps.map(step => if usable[step.book] { 0 } else { none })
   for at in reverse 0..last {
-    invariant are_sound_from(distances, layers, usable, at)
-
     distances[at] =
       distances_before(layers[at].steps, usable, layers[at + 1].steps, distances[at + 1])
   }
