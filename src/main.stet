@@ -11,8 +11,8 @@ import ./withdrawals_file
 
 // Joins libraries' partial holdings of a journal into complete runs.
 data Options {
-  volumes: Text,              // the journal's volumes, such as 1-40
-  unpublished: Text?,         // those that were never published, such as 15-18,22
+  volumes: Required,          // the journal's volumes, such as 1-40
+  unpublished: List<Text>,    // those that were never published, such as 15-18,22
   max_switches: SwitchLimit,  // how often a run may change library
   min_grade: Grade = :poor,   // leave out holdings in worse condition
   command: Command,
@@ -28,6 +28,7 @@ data Listing {
   top: RunLimit = 10,  // list at most N runs
 }
 
+type Required = List<Text> where it.size > 0, "give the journal's range, such as 1-40"
 type SwitchLimit = Int where it >= 0
 type RunLimit = Int where it >= 1
 
@@ -44,8 +45,11 @@ Listing is cli.Cli { top as "--top N" }
 // Why the command couldn't give an answer.
 data Refusal { message: Text }
 
-fn volumes_option(name: Str, text: Str) -> Volumes {
-  volumes.parse(text) catch e { fail Refusal { message: "{name}: {e.message()}" } }
+// An option that's given several times names all of their volumes.
+fn volumes_option(name: Str, uses: [Text]) -> Volumes {
+  volumes.parse(uses.filter(text => not text.is_blank()).join(",")) catch e {
+    fail Refusal { message: "{name}: {e.message()}" }
+  }
 }
 
 // Reads a file and parses it, and names the file in any failure.
@@ -58,7 +62,7 @@ fn read_file<T: Owned>(file: cli.File, parse: fn(Str) -> T fails Mistake) -> T {
 
 fn read_survey(options: Options, holdings: cli.File) -> Survey {
   journal = volumes_option("--volumes", options.volumes)
-  unpublished = volumes_option("--unpublished", options.unpublished else "")
+  unpublished = volumes_option("--unpublished", options.unpublished)
   if journal.without(unpublished.spans).is_empty() {
     fail Refusal { message: "--volumes has no published volume" }
   }

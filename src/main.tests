@@ -41,6 +41,13 @@ test "count gives the runs for each number of switches" with scenarios {
   })
 }
 
+test "a repeated range option adds to the earlier ones" with scenarios {
+  with_tool(() => {
+    in_parts = "--volumes 1-20 --volumes 21-30 --unpublished 15-16 --unpublished 17-18"
+    expect run_command("count holdings.csv {in_parts} -k 3") == run_command("count {example} -k 3")
+  })
+}
+
 test "list shows the runs with the fewest switches" with scenarios {
   with_tool(() => {
     expect run_command("list {example} -k 3 --top 2") == printed(0, """
@@ -185,6 +192,8 @@ test "bad input is refused with 2" with scenarios {
     expect run_command("count {example} -k -1")
       == refused("--max-switches must be at least 0 (see --help)")
     expect run_command("count {example}").exit_code == 2
+    expect run_command("count holdings.csv -k 1")
+      == refused("--volumes: give the journal's range, such as 1-40 (see --help)")
 
     write_file("w.csv", "holding,volumes\nA1,1-6")
     expect run_command("withdraw {example} w.csv -k 3") == refused(
