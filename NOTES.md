@@ -19,3 +19,21 @@
 5. A batch of withdrawals is never called safe unless a complete run survives all of it.
 6. Two withdrawals that jointly destroy the last run are flagged, even if each is harmless alone.
 7. A volume that was never published is never a gap.
+
+## Other rules
+- Volumes are whole numbers from 0 up. Parts, supplements and new series need numbers of their own.
+- Names of libraries, holdings and columns match whatever their case and surrounding spaces.
+- All of a file's columns have to be there, even if they're blank. A wholly blank row is skipped.
+- The first mistake in a file stops the command, which gives its line.
+- A holding is refused if it goes outside `--volumes` or has no published volume, if a gap or a bound
+  book goes outside its own ranges, or if a volume is in two of its bound books.
+- Any range may name volumes that were never published, and they're ignored.
+- A withdrawal is refused if it takes part of a bound book, goes outside its holding's ranges or
+  takes nothing. It may pass over the holding's gaps, and may overlap another withdrawal.
+- If there's no run before the withdrawals, the batch isn't judged, and the exit code is 1.
+- The advice lets earlier withdrawals go ahead first. No cancellation in it is needless, but another
+  order might need fewer.
+- Tied runs are listed by the first volume where they differ, with the higher row of the file first.
+- `depends` puts the most used holding first, and rounds shares down, so only an essential holding
+  shows 100%.
+- `--volumes` and `--unpublished` may be repeated, and their ranges add up.
