@@ -54,3 +54,9 @@ test "the counts agree with the model" (seed: u64) {
     expect ways.to_int() == expected.count(run => run.switches == switches)
   }
 }
+
+test "the random consortia include long ones that have runs" {
+  worlds = List.filled_by(200, seed => model.random_world(u64(seed)))
+  long = worlds.filter(world => world.published.size > 10 and world.holdings.size > 6)
+  expect long.count(world => not world.runs().is_empty()) >= 3
+}

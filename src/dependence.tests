@@ -8,7 +8,7 @@ test "the runs that use a holding, or any set of books, agree with the model" (s
   runs = world.runs()
 
   by_holding = runs_using(survey, world.collection.holdings.map(holding => holding.books))
-  expect by_holding.size == world.holding_count
+  expect by_holding.size == world.holdings.size
   for holding, count in by_holding {
     expect count.to_int()
       == runs.count(run => run.books.any(id => world.books[id].holding == holding))

@@ -1,3 +1,4 @@
+import ./model
 import ./sheet { Mistake }
 
 const heading = "holding,library,volumes,gaps,bound,grade\n"
@@ -72,4 +73,17 @@ test "a mistake is refused with its line" {
 test "no cell can crash the reader" (listed: Text, gaps: Text, bound: Text) {
   _ = mistake_in("{heading}A1,Ash,{listed},,,good")
   _ = mistake_in("{heading}A1,Ash,1-9,{gaps},{bound},good")
+}
+
+test "reads the books that a random file was written from" (seed: u64) {
+  world = model.random_world(seed)
+  collection = world.collection
+  expect collection.books.size == world.books.size
+  for id, plain in world.books {
+    book = collection.books[id]
+    expect book.volumes.map(volume => Int(volume)) == plain.volumes
+    expect book.holding == plain.holding and collection.holdings[book.holding].books.has(id)
+    expect collection.libraries[book.library] == "L{plain.library}"
+    expect Int(collection.holdings[book.holding].grade) == plain.grade
+  }
 }

@@ -1,10 +1,11 @@
-// A slow, plain model of SPEC.md, and small random consortia to compare it with the program on.
-// The model tries sets of books one by one, and calls none of the code that it checks.
+// A slow, plain model of SPEC.md, and random consortia to compare it with the program on.
+// The model lists the runs one by one, and calls none of the code that it checks.
 import random
 import ./collection { Collection }
 import ./holdings_file
 import ./volumes
 
+pub data PlainHolding { library: Int, grade: Int, listed: List<Int> }
 pub data PlainBook { holding: Int, library: Int, grade: Int, volumes: List<Int> }
 
 // A run's books are listed by volume, so a bound book appears once for each of its volumes.
@@ -12,30 +13,59 @@ pub data PlainRun { books: List<Int>, switches: Int }
 
 pub data World {
   published: List<Int>,
-  holding_count: Int,
+  unpublished: List<Int>,
+  holdings: List<PlainHolding>,
   books: List<PlainBook>,
   lowest_grade: Int,
   max_switches: Int,
-  collection: Collection,  // what the program read from the same holdings, written as a file
+  rows: Text,              // the same holdings, written as a file
+  collection: Collection,  // what the program read from that
 }
 
-const grade_names: [Str] = ["poor", "fair", "good", "fine"]
+pub const grade_names: [Str] = ["poor", "fair", "good", "fine"]
 
-fn numbers(list: [Int], separator: Str) -> Text { list.map(n => "{n}").join(separator) }
+// Writes rising numbers as ranges, such as "1-3, 7".
+pub fn ranges(numbers: [Int], separator: Str = ", ") -> Text {
+  var parts = List<Text>()
+  for first in numbers {
+    if numbers.has(first - 1) { continue }
+    var last = first
+    while numbers.has(last + 1) { last += 1 }
+    parts.push(if first == last { "{first}" } else { "{first}-{last}" })
+  }
+
+  parts.join(separator)
+}
 
 pub fn collection_of(rows: Str, journal: Str, unpublished: Str = "") -> Collection {
   text = "holding,library,volumes,gaps,bound,grade\n{rows}"
   holdings_file.read(text, volumes.parse(journal), volumes.parse(unpublished))
 }
 
-// Makes up to 6 volumes, 3 libraries and 6 holdings, with gaps, second copies, volumes that were
-// never published, and bound books whose volumes needn't be consecutive.
+// A holding is left out if the model might then have to list more runs than this.
+const max_runs = 6.pow(6)
+
+fn most_runs(published: [Int], books: [PlainBook]) -> Int {
+  var product = 1
+  for volume in published {
+    product *= max(books.count(book => book.volumes[0] == volume), 1)
+  }
+
+  product
+}
+
+// Makes a consortium with gaps, second copies, volumes that were never published, and bound books
+// whose volumes needn't be consecutive. Most have up to 6 volumes, 3 libraries and 6 holdings. One
+// in four has up to 18 volumes, 5 libraries and 14 holdings, and longer books.
 pub fn random_world(seed: u64) -> World {
   var rng = random.new(seed)
-  last = 1 + rng.below(6)
-  anchor = 1 + rng.below(last)  // This one is always published.
+  is_large = rng.below(4) == 0
+  length = if is_large { 7 + rng.below(12) } else { 1 + rng.below(6) }
+  start = [0, 1, 1, 97][rng.below(4)]
+  last = start + length - 1
+  anchor = start + rng.below(length)  // This one is always published.
   var published = List<Int>(), unpublished = List<Int>()
-  for volume in 1..=last {
+  for volume in start..=last {
     if volume != anchor and rng.below(6) == 0 {
       unpublished.push(volume)
     } else {
@@ -43,44 +73,53 @@ pub fn random_world(seed: u64) -> World {
     }
   }
 
-  var rows = "", books = List<PlainBook>(), holding = 0
-  for _ in 0..2 + rng.below(5) {
-    library = rng.below(3)
+  var rows = "", holdings = List<PlainHolding>(), books = List<PlainBook>()
+  for _ in 0..2 + rng.below(if is_large { 13 } else { 5 }) {
+    library = rng.below(if is_large { 5 } else { 3 })
     grade = rng.below(4)
-    first = if rng.below(2) == 0 { 1 } else { 1 + rng.below(last) }
+    first = if rng.below(2) == 0 { start } else { start + rng.below(length) }
     end = if rng.below(2) == 0 { last } else { first + rng.below(last - first + 1) }
-    var gaps = List<Int>(), contents = List<List<Int>>()
+    var listed = List<Int>(), gaps = List<Int>(), bindings = List<List<Int>>()
     for volume in first..=end {
       if rng.below(6) == 0 {
+        if rng.below(3) == 0 { continue }  // The ranges leave it out, so it needn't be a gap.
         gaps.push(volume)
-      } else if published.has(volume) {
-        if contents.is_empty() or rng.below(3) > 0 {
-          contents.push([volume])
-        } else {
-          contents[rng.below(contents.size)].push(volume)
-        }
+      }
+
+      listed.push(volume)
+      if bindings.is_empty() or rng.below(3) >= (if is_large { 2 } else { 1 }) {
+        bindings.push([volume])
+      } else if is_large and rng.below(4) > 0 {
+        bindings[bindings.size - 1].push(volume)
+      } else {
+        bindings[rng.below(bindings.size)].push(volume)
       }
     }
 
-    if contents.is_empty() { continue }
-    for inside in contents {
-      books.push(PlainBook { holding, library, grade, volumes: inside })
-    }
+    added = bindings
+      .map(binding => binding.filter(volume => published.has(volume) and not gaps.has(volume)))
+      .filter(inside => not inside.is_empty())
+      .sorted()
+      .map(inside => PlainBook { holding: holdings.size, library, grade, volumes: inside })
+    if added.is_empty() or most_runs(published, (copy books) + added) > max_runs { continue }
 
-    bound = contents.filter(inside => inside.size > 1).map(inside => numbers(inside, "+")).join(";")
-    rows.add(
-      "H{holding},L{library},{first}-{end},{numbers(gaps, ";")},{bound},{grade_names[grade]}\n"
-    )
-    holding += 1
+    rng.shuffle(edit bindings)
+    bound = bindings.filter(inside => inside.size > 1).map(inside => ranges(inside, "+")).join(";")
+    rows.add("H{holdings.size},L{library},\"{ranges(listed)}\",{ranges(gaps, ";")},")
+    rows.add("{bound},{grade_names[grade]}\n")
+    holdings.push(PlainHolding { library, grade, listed })
+    books.append(added)
   }
 
   World {
-    collection: collection_of(rows, "1-{last}", numbers(unpublished, ",")),
+    collection: collection_of(rows, "{start}-{last}", ranges(unpublished)),
     published,
-    holding_count: holding,
+    unpublished,
+    holdings,
     books,
     lowest_grade: if rng.below(3) == 0 { rng.below(4) } else { 0 },
-    max_switches: rng.below(last + 1),
+    max_switches: rng.below(length + 1),
+    rows,
   }
 }
 
@@ -88,19 +127,24 @@ pub fn World.usable(self) -> List<Bool> { @books.map(book => book.grade >= @lowe
 
 // Returns every complete run, however often it switches.
 pub fn World.all_runs(self) -> List<PlainRun> {
-  // Every set of good enough books in which no volume appears twice.
+  // Every set of good enough books that has each volume so far, and in which none appears twice.
   var sets: List<List<Int>> = [[]]
-  for id, book in @books {
-    if book.grade < @lowest_grade { continue }
-    with_room =
-      sets.filter(set => not set.any(other => @books[other].volumes.any(v => book.volumes.has(v))))
-    for set in with_room { sets.push(set + [id]) }
+  for volume in @published {
+    var larger = sets.filter(set => set.any(id => @books[id].volumes.has(volume)))
+    for id, book in @books {
+      if book.grade < @lowest_grade or not book.volumes.has(volume) { continue }
+      clashes = @books.map(other => other.volumes.any(v => book.volumes.has(v)))
+      for set in sets {
+        if not set.any(other => clashes[other]) { larger.push(set + [id]) }
+      }
+    }
+
+    sets = larger
   }
 
   var runs = List<PlainRun>()
   for set in sets {
     books = @published.flat_map(volume => set.filter(id => @books[id].volumes.has(volume)))
-    if books.size < @published.size { continue }
     var switches = 0
     for at in 1..books.size {
       if @books[books[at - 1]].library != @books[books[at]].library { switches += 1 }

@@ -53,9 +53,9 @@ test "an empty or repeated batch, and a collection that has no run" {
 // Up to 8 withdrawals, each of some of one holding's books. They may overlap.
 fn random_batch(world: World, seed: u64) -> List<Withdrawal> {
   var rng = random.new(seed +% 1), batch = List<Withdrawal>()
-  if world.holding_count == 0 { return batch }
+  if world.holdings.size == 0 { return batch }
   for line in 0..rng.below(9) {
-    holding = rng.below(world.holding_count)
+    holding = rng.below(world.holdings.size)
     var books = List<BookId>()
     for id, book in world.books {
       if book.holding == holding and rng.below(3) > 0 { books.push(id) }
