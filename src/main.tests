@@ -1,5 +1,7 @@
 // These tests run the real main on a simulated machine.
 import server/scenarios { CommandResult, run_command, write_file }
+import ./model
+import ./model_reports { Expected }
 
 const example_holdings: [u8] = embed "../examples/holdings.csv"
 const example_withdrawals: [u8] = embed "../examples/withdrawals.csv"
@@ -199,5 +201,24 @@ test "bad input is refused with 2" with scenarios {
     expect run_command("withdraw {example} w.csv -k 3") == refused(
       "w.csv: line 2: A1 has volumes 5-8 bound together, so withdraw all of them or none"
     )
+  })
+}
+
+fn outcome_of(command: Str) -> Expected {
+  outcome = run_command(command)
+  expect outcome.stderr == ""
+  Expected { exit_code: outcome.exit_code, lines: model_reports.unaligned(outcome.stdout) }
+}
+
+type Top = Int where 1 <= it <= 5
+
+test "count, list and depends print the model's answers" (seed: u64, top: Top) with scenarios {
+  world = model.random_world(seed)
+  options = model_reports.options(world)
+  with_tool(() => {
+    write_holdings(world.rows)
+    expect outcome_of("count h.csv {options}") == model_reports.count(world)
+    expect outcome_of("list h.csv {options} --top {top}") == model_reports.list(world, top)
+    expect outcome_of("depends h.csv {options}") == model_reports.depends(world)
   })
 }
