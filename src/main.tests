@@ -222,3 +222,40 @@ test "count, list and depends print the model's answers" (seed: u64, top: Top) w
     expect outcome_of("depends h.csv {options}") == model_reports.depends(world)
   })
 }
+
+// Returns what was printed.
+fn compare_withdraw(seed: u64) -> Text {
+  world = model.random_world(seed)
+  batch = model_reports.random_batch(world, seed)
+  write_holdings(world.rows)
+  write_file("w.csv", batch.file)
+  outcome = outcome_of("withdraw h.csv w.csv {model_reports.options(world)}")
+  expect outcome == model_reports.withdraw(world, batch)
+  outcome.lines.join("\n")
+}
+
+test "withdraw prints the model's answer" (seed: u64) with scenarios {
+  with_tool(() => { _ = compare_withdraw(seed) })
+}
+
+test "it does so on enough batches to meet each verdict, flag and reason" with scenarios {
+  set_time_limit(120s)
+  with_tool(() => {
+    var output = ""
+    for seed in 0..300 { output.add("\n{compare_withdraw(u64(seed))}") }
+    phrases: [Str] = [
+      "\nSAFE",
+      "\nUNSAFE",
+      "fatal alone",
+      "fatal with others",
+      "Cancel lines",
+      "Why: no library has a copy graded",
+      "Why: a complete run takes",
+      "Why: every volume is held",
+      "together, no library has a copy",
+      "together, a complete run takes",
+      "together, every volume is held",
+    ]
+    for phrase in phrases { expect output.contains(phrase) }
+  })
+}

@@ -1,5 +1,6 @@
 // What each command should print, worked out from the model's list of runs. A table's cells are
 // separated by one space here, so compare these with output that has been through `unaligned`.
+import random
 import ./model { PlainRun, World, grade_names, ranges }
 
 pub data Expected { exit_code: Int, lines: List<Text> }
@@ -138,4 +139,148 @@ pub fn depends(world: World) -> Expected {
   ]
   for (_, row) in rows.sorted_by(((lost, _)) => -lost) { lines.push(row) }
   Expected { exit_code: 0, lines }
+}
+
+pub data PlainWithdrawal { line: Int, holding: Int, listed: List<Int>, books: List<Int> }
+pub data Batch { withdrawals: List<PlainWithdrawal>, file: Text }
+
+// Up to 8 withdrawals, which may overlap. Each takes a whole holding, or some of its books, and
+// its ranges may pass over gaps and volumes that were never published.
+pub fn random_batch(world: World, seed: u64) -> Batch {
+  var rng = random.new(seed +% 1), batch = Batch { withdrawals: [], file: "volumes,holding\n" }
+  if world.holdings.is_empty() { return batch }
+  for line in 2..2 + rng.below(9) {
+    holding = rng.below(world.holdings.size)
+    is_whole = rng.below(3) == 0
+    var listed = copy world.holdings[holding].listed, books = List<Int>()
+    for id, book in world.books {
+      if book.holding != holding { continue }
+      if is_whole or rng.below(3) > 0 {
+        books.push(id)
+      } else {
+        listed.retain(volume => not book.volumes.has(volume))
+      }
+    }
+
+    if books.is_empty() {
+      batch.file.add(",\n")  // A blank row is skipped, but still has a line number.
+    } else {
+      cell = if is_whole { "" } else { ranges(listed, ";") }
+      batch.file.add("{cell},{["H", " h"][rng.below(2)]}{holding}\n")
+      batch.withdrawals.push(PlainWithdrawal { line, holding, listed, books })
+    }
+  }
+
+  batch
+}
+
+// A group is some of a batch's withdrawals, by their positions in it.
+fn books_in(batch: Batch, group: [Int]) -> List<Int> {
+  group.flat_map(at => batch.withdrawals[at].books)
+}
+
+fn left_after(runs: [PlainRun], batch: Batch, group: [Int]) -> List<PlainRun> {
+  gone = books_in(batch, group)
+  runs.filter(run => not run.books.any(book => gone.has(book)))
+}
+
+fn is_fatal(runs: [PlainRun], batch: Batch, group: [Int]) -> Bool {
+  gone = books_in(batch, group)
+  runs.all(run => run.books.any(book => gone.has(book)))
+}
+
+data Advice { approved: List<Int>, canceled: List<Int>, fatal_groups: List<List<Int>> }
+
+fn advise(runs: [PlainRun], batch: Batch) -> Advice {
+  var advice = Advice { approved: [], canceled: [], fatal_groups: [] }
+  for at in 0..batch.withdrawals.size {
+    if is_fatal(runs, batch, [at]) {
+      advice.fatal_groups.push([at])
+    } else {
+      for earlier in 0..at {
+        if is_fatal(runs, batch, [earlier, at]) and not is_fatal(runs, batch, [earlier]) {
+          advice.fatal_groups.push([earlier, at])
+        }
+      }
+    }
+
+    var group = (copy advice.approved) + [at]
+    if not is_fatal(runs, batch, group) {
+      advice.approved.push(at)
+      continue
+    }
+
+    // The cancellation is blamed on the earliest rows that are enough to explain it.
+    for spared in advice.approved.reversed() {
+      rest = group.filter(other => other != spared)
+      if is_fatal(runs, batch, rest) { group = rest }
+    }
+
+    advice.canceled.push(at)
+    advice.fatal_groups.push_unique(group)
+  }
+
+  advice.fatal_groups.sort_by(group => (group.size, group[..]))
+  advice
+}
+
+fn line_numbers(batch: Batch, group: [Int]) -> Text {
+  noun = if group.size == 1 { "line" } else { "lines" }
+  "{noun} {group.map(at => "{batch.withdrawals[at].line}").join(", ")}"
+}
+
+fn effects(world: World, runs: [PlainRun], batch: Batch, advice: Advice) -> List<Text> {
+  left = left_after(runs, batch, List.filled_by(batch.withdrawals.size, at => Int(at)))
+  var lines: List<Text> = [
+    headline(world, runs.size),
+    "Left after the whole batch: {left.size.with_commas()}",
+    "",
+    "Line Holding Library Volumes Runs left if alone",
+  ]
+  for at, withdrawal in batch.withdrawals {
+    alone = left_after(runs, batch, [at]).size
+    library = world.holdings[withdrawal.holding].library
+    var row = "{withdrawal.line} H{withdrawal.holding} L{library} {ranges(withdrawal.listed)}"
+    row.add(" {alone.with_commas()}")
+    if alone == 0 {
+      row.add(" fatal alone")
+    } else if advice.fatal_groups.any(group => group.has(at)) {
+      row.add(" fatal with others")
+    }
+
+    lines.push(row)
+  }
+
+  lines
+}
+
+pub fn withdraw(world: World, batch: Batch) -> Expected {
+  runs = world.runs()
+  if runs.is_empty() {
+    var lines: List<Text> = ["NOT JUDGED: there's no complete run even before these withdrawals."]
+    lines.append(no_run(world).lines)
+    return Expected { exit_code: 1, lines }
+  }
+
+  advice = advise(runs, batch)
+  remaining = run_table(world, best_of(left_after(runs, batch, advice.approved))[0])
+  var lines = effects(world, runs, batch, advice)
+  if advice.canceled.is_empty() {
+    lines.insert(0, "SAFE: a complete run survives all of these withdrawals together.")
+    lines.append(["", "This run would remain:"])
+    return Expected { exit_code: 0, lines: lines + remaining }
+  }
+
+  lines.insert(0, "UNSAFE: these withdrawals would destroy the last complete run.")
+  lines.append(["", "What destroys the last run:"])
+  all_runs = world.all_runs()
+  for group in advice.fatal_groups {
+    how = if group.size == 1 { "alone" } else { "together" }
+    why = obstacle(world, books_in(batch, group), left_after(all_runs, batch, group))
+    lines.push("After {line_numbers(batch, group)} {how}, {why}.")
+  }
+
+  cancel = line_numbers(batch, advice.canceled)
+  lines.append(["", "Cancel {cancel}, and any others can go ahead. This run would remain:"])
+  Expected { exit_code: 1, lines: lines + remaining }
 }
