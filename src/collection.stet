@@ -18,15 +18,77 @@ pub data Holding {
   books: List<BookId>,
 }
 
-// One thing on a shelf: a loose volume, or several bound together. Its volumes are in order.
-pub data Book { holding: HoldingId, library: LibraryId, volumes: List<Volume> }
+// One thing on a shelf: a loose volume, or several bound together.
+pub type Book {
+  pub readonly holding: HoldingId,
+  pub readonly library: LibraryId,
+  pub readonly volumes: List<Volume>,
+}
+  claim @volumes.size > 0 and volumes.is_rising(@volumes)
 
-pub data Collection {
-  published: Volumes,
-  unpublished: Volumes,
-  libraries: List<Text> = [],
-  holdings: List<Holding> = [],
-  books: List<Book> = [],
+pub type Collection {
+  pub readonly published: Volumes,
+  pub readonly unpublished: Volumes,
+  pub libraries: List<Text> = [],
+  pub readonly holdings: List<Holding> = [],
+  pub readonly books: List<Book> = [],
+}
+  claim every volume: Int { not (@published.has(volume) and @unpublished.has(volume)) }
+  claim every book in @books {
+    every volume in book.volumes { @published.has(volume) }
+  }
+  // Each book belongs to a holding, is in its library, and is within its ranges.
+  claim every book in @books {
+    book.holding < @holdings.size
+      and book.library == @holdings[book.holding].library
+      and every volume in book.volumes { @holdings[book.holding].listed.has(volume) }
+  }
+  // A holding lists all of its books, and no others.
+  claim every id, holding in @holdings {
+    every book: BookId {
+      holding.books.has(book) == (book < @books.size and @books[book].holding == id)
+    }
+  }
+
+// `journal` is every volume number that the journal spans, including the `unpublished` ones.
+pub fn Collection.new(journal: Volumes, take unpublished: Volumes) -> Collection {
+  Collection { published: journal.without(unpublished.spans), unpublished }
+}
+
+// Adds a holding, with a book for each item of `contents`.
+pub fn Collection.add_holding(
+  edit self,
+  take name: Text,
+  library: LibraryId,
+  grade: Grade,
+  take listed: Volumes,
+  contents: [List<Volume>],
+) {
+  proved require every inside in contents {
+    inside.size > 0
+      and volumes.is_rising(inside)
+      and every volume in inside { @published.has(volume) and listed.has(volume) }
+  }
+
+  claim @holdings.size == old @holdings.size + 1 and (old @holdings).is_prefix_of(@holdings)
+  claim @holdings.last() is some(added)
+    and added.name == old name
+    and added.library == library
+    and added.grade == grade
+    and added.listed == old listed
+  claim @books.size == old @books.size + contents.size and (old @books).is_prefix_of(@books)
+  claim every at, inside in contents {
+    book = @books[old @books.size + at]
+    book.holding == old @holdings.size and book.volumes == inside
+  }
+
+  first = @books.size
+  holding = @holdings.size
+  @books.append(contents.map(inside => Book { holding, library, volumes: inside }))
+  books = List.filled_by(contents.size, at => BookId(first + at))
+  prove every book in first..@books.size { books[book - first] == book }
+  prove every book: BookId { books.has(book) == (first <= book < @books.size) }
+  @holdings.push(Holding { name, library, grade, listed, books })
 }
 
 // For each book of a collection, whether a run may use it.

@@ -1,6 +1,6 @@
 // Reads the holdings file, and divides each holding into its books.
 import unicode
-import ./collection { Book, BookId, Collection, Grade, Holding, LibraryId }
+import ./collection { Collection, Grade, LibraryId }
 import ./sheet { BadRow }
 import ./volumes { Volume, Volumes }
 
@@ -14,10 +14,10 @@ pub fn read(text: Str, journal: Volumes, unpublished: Volumes) -> Collection {
     }
   }
 
-  var collection = Collection { published: journal.without(unpublished.spans), unpublished }
+  var collection = Collection.new(journal, unpublished)
   var first_lines = Map<Text, Int>(), library_ids = Map<Text, LibraryId>()
   sheet.each_row(text, columns, (line, cells) => {
-    [name, library_name, listed_text, gaps, bound, grade] = cells else panic("one for each column")
+    [name, library_name, listed, gaps, bound, grade] = cells else panic("one for each column")
     if name.is_empty() { fail BadRow { message: "the holding has no name" } }
     if library_name.is_empty() { fail BadRow { message: "the holding has no library" } }
     first_line = first_lines.get_or_insert(unicode.name_key(name), line)
@@ -28,18 +28,52 @@ pub fn read(text: Str, journal: Volumes, unpublished: Volumes) -> Collection {
     library = library_ids.get_or_insert(unicode.name_key(library_name), collection.libraries.size)
     if library == collection.libraries.size { collection.libraries.push(library_name) }
 
-    listed = sheet.volumes_cell("volumes", listed_text)
-    require_within("volumes", listed, journal, unpublished, "the journal's --volumes")
-    var books = List<BookId>()
-    for contents in divide(listed, sheet.volumes_cell("gaps", gaps), bound, unpublished) {
-      books.push(collection.books.size)
-      collection.books.push(Book { holding: collection.holdings.size, library, volumes: contents })
-    }
-
-    collection.holdings.push(Holding { name, library, grade: parse_grade(grade), listed, books })
+    add_row(edit collection, name, library, listed, gaps, bound, grade)
   })
 
   collection
+}
+
+fn add_row(
+  edit collection: Collection,
+  name: Str,
+  library: LibraryId,
+  listed_cell: Str,
+  gaps_cell: Str,
+  bound_cell: Str,
+  grade_cell: Str,
+) {
+  // The new holding's books are the ones that its row describes, and no other book changes.
+  claim (old collection.books).is_prefix_of(collection.books)
+  claim if succeeds {
+    added = collection.books[old collection.books.size..]
+    are_books_of(
+      added.map(book => book.volumes),
+      Shelf {
+        listed: volumes.parse(listed_cell),
+        gaps: volumes.parse(gaps_cell),
+        bindings: parse_bindings(bound_cell),
+      },
+      collection.unpublished,
+    ) and every book in added { book.holding == old collection.holdings.size }
+  }
+
+  listed = sheet.volumes_cell("volumes", listed_cell)
+  require_within(
+    "volumes",
+    listed,
+    collection.published,
+    collection.unpublished,
+    "the journal's --volumes",
+  )
+  shelf = Shelf {
+    listed,
+    gaps: sheet.volumes_cell("gaps", gaps_cell),
+    bindings: parse_bindings(bound_cell),
+  }
+
+  contents = divide(shelf, collection.unpublished)
+  collection.add_holding(name, library, parse_grade(grade_cell), shelf.listed, contents)
 }
 
 fn parse_grade(text: Str) -> Grade {
@@ -47,34 +81,102 @@ fn parse_grade(text: Str) -> Grade {
     else fail BadRow { message: "grade: \"{text}\" isn't poor, fair, good or fine" }
 }
 
+// What a row says that its holding has.
+data Shelf { listed: Volumes, gaps: Volumes, bindings: List<Volumes> }
+
+spec fn Shelf.holds(self, volume: Int, unpublished: Volumes) -> Bool {
+  @listed.has(volume) and not @gaps.has(volume) and not unpublished.has(volume)
+}
+
+// `inside` is all the volumes of `binding` that are held.
+spec fn fills(inside: [Volume], binding: Volumes, shelf: Shelf, unpublished: Volumes) -> Bool {
+  every volume: Volume {
+    inside.has(volume) == (binding.has(volume) and shelf.holds(volume, unpublished))
+  }
+}
+
+// `inside` is one of the bound books, or else one volume that's in none of them.
+spec fn is_book_of(inside: [Volume], shelf: Shelf, unpublished: Volumes) -> Bool {
+  is_bound = any binding in shelf.bindings { fills(inside, binding, shelf, unpublished) }
+  is_loose = inside.size == 1 and every binding in shelf.bindings { not binding.has(inside[0]) }
+  inside.size > 0
+    and volumes.is_rising(inside)
+    and (every volume in inside { shelf.holds(volume, unpublished) })
+    and (is_bound or is_loose)
+}
+
+// A binding makes one book, unless none of its volumes is held.
+spec fn is_kept(
+  binding: Volumes,
+  books: [List<Volume>],
+  shelf: Shelf,
+  unpublished: Volumes,
+) -> Bool {
+  fills([], binding, shelf, unpublished)
+    or any inside in books { fills(inside, binding, shelf, unpublished) }
+}
+
+// Each volume that's held is in exactly one of the books, and they're bound as the row says.
+spec fn are_books_of(books: [List<Volume>], shelf: Shelf, unpublished: Volumes) -> Bool {
+  (every inside in books { is_book_of(inside, shelf, unpublished) })
+    and (every binding in shelf.bindings { is_kept(binding, books, shelf, unpublished) })
+    and every volume: Volume {
+      books.count(inside => inside.has(volume)) == Int(shelf.holds(volume, unpublished))
+    }
+}
+
 // Returns the volumes in each book of one holding, in order of their first volumes.
-fn divide(listed: Volumes, gaps: Volumes, bound: Str, unpublished: Volumes) -> List<List<Volume>> {
-  require_within("gaps", gaps, listed, unpublished, "the holding's volumes")
-  held = listed.without(gaps.spans).without(unpublished.spans)
+fn divide(shelf: Shelf, unpublished: Volumes) -> List<List<Volume>> {
+  claim if succeeds { are_books_of(result, shelf, unpublished) }
+
+  require_within("gaps", shelf.gaps, shelf.listed, unpublished, "the holding's volumes")
+  held = shelf.listed.without(shelf.gaps.spans).without(unpublished.spans)
   if held.is_empty() {
     fail BadRow { message: "the holding has no published volume" }
   }
 
   var books = List<List<Volume>>(), in_a_binding = Set<Volume>()
-  for item in volumes.list_items(bound) {
-    binding = parse_binding(item)
-    require_within("bound", binding, listed, unpublished, "the holding's volumes")
-    contents = binding.without(gaps.spans).without(unpublished.spans).list()
-    for volume in contents {
-      if not in_a_binding.add(volume) {
-        fail BadRow { message: "bound: volume {volume} is in two books" }
-      }
+  for done, binding in shelf.bindings {
+    invariant every at in 0..done { is_kept(shelf.bindings[at], books, shelf, unpublished) }
+    invariant every inside in books { is_book_of(inside, shelf, unpublished) }
+    invariant every volume: Volume {
+      books.count(inside => inside.has(volume)) == Int(in_a_binding.has(volume))
     }
 
+    invariant every volume: Volume {
+      in_a_binding.has(volume)
+        == (shelf.holds(volume, unpublished)
+          and any at in 0..done { shelf.bindings[at].has(volume) })
+    }
+
+    require_within("bound", binding, shelf.listed, unpublished, "the holding's volumes")
+    contents = binding.without(shelf.gaps.spans).without(unpublished.spans).list()
+    if contents.first_where(volume => in_a_binding.has(volume)) is some(volume) {
+      fail BadRow { message: "bound: volume {volume} is in two books" }
+    }
+
+    in_a_binding.extend(contents)
     if not contents.is_empty() { books.push(contents) }
   }
 
-  for volume in held.list() {
-    if not in_a_binding.has(volume) { books.push([volume]) }
+  all = held.list()
+  for done, loose in all {
+    invariant every binding in shelf.bindings { is_kept(binding, books, shelf, unpublished) }
+    invariant every inside in books { is_book_of(inside, shelf, unpublished) }
+    invariant every volume: Volume {
+      books.count(inside => inside.has(volume))
+        == Int(in_a_binding.has(volume) or all[..done].has(volume))
+    }
+
+    if not in_a_binding.has(loose) { books.push([loose]) }
   }
 
   books.sort_by_int(contents => contents[0])
   books
+}
+
+fn parse_bindings(cell: Str) -> List<Volumes> {
+  volumes.list_items(cell).map(item => parse_binding(item))
 }
 
 // Reads one bound book: "3-5", or "3-5+9" if its volumes aren't consecutive.
@@ -86,6 +188,12 @@ fn parse_binding(text: Str) -> Volumes {
 
 // A cell may name a volume that was never published, but no other that's outside `allowed`.
 fn require_within(column: Str, named: Volumes, allowed: Volumes, unpublished: Volumes, what: Str) {
+  claim if succeeds {
+    every volume: Int {
+      if named.has(volume) { allowed.has(volume) or unpublished.has(volume) }
+    }
+  }
+
   outside = named.without(allowed.spans).without(unpublished.spans)
   if not outside.is_empty() {
     fail BadRow { message: "{column}: {what} don't include {outside.text()}" }

@@ -59,8 +59,17 @@ pub fn Volumes.of_list(numbers: [Volume]) -> Volumes {
   Volumes.of(numbers.map(volume => Span { first: volume, last: volume }))
 }
 
+pub spec fn is_rising(numbers: [Int]) -> Bool {
+  every later in 0..numbers.size {
+    every earlier in 0..later { numbers[earlier] < numbers[later] }
+  }
+}
+
 // Returns each volume, in order.
 pub fn Volumes.list(self) -> List<Volume> {
+  claim is_rising(result)
+  claim every volume: Volume { result.has(volume) == @has(volume) }
+
   var numbers = List<Volume>()
   for span in @spans {
     for volume in span.first..=span.last { numbers.push(volume) }
