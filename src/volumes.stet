@@ -120,4 +120,13 @@ pub fn list_items(text: Str) -> List<Str> {
 }
 
 // Reads a list such as "1-12, 15; 20-22".
-pub fn parse(text: Str) -> Volumes { Volumes.of(list_items(text).map(item => parse_span(item))) }
+pub fn parse(text: Str) -> Volumes {
+  // No item of the list is dropped.
+  claim if succeeds {
+    every volume: Int {
+      result.has(volume) == any item in list_items(text) { parse_span(item).has(volume) }
+    }
+  }
+
+  Volumes.of(list_items(text).map(item => parse_span(item)))
+}

@@ -1,4 +1,5 @@
 import ./model
+import ./model_reports
 import ./sheet { Mistake }
 
 // Returns the volumes of each withdrawal, or the mistake.
@@ -25,4 +26,26 @@ test "a doubtful row is refused" {
   expect withdrawn("A1,6") == "2: A1 doesn't have volume 6"
   expect withdrawn("A1,2-3")
     == "2: A1 has volumes 1-2 bound together, so withdraw all of them or none"
+}
+
+test "a file that could be read as less than was meant is refused" {
+  collection = model.collection_of("A1,Ash,1-8,,,good", "1-8")
+  text = each(
+    "A1,1\n",                                    // has no headings
+    "holding,volumes\nA1,1,3\n",                 // has a list without its quotes
+    "holding,volumes,Volumes\nA1,1,3\n",         // has a column twice
+    "holding,volumes,note\rA1,1,damp\r",         // could pass for one row of headings
+    "holding,volumes,note\nA1,1,\"damp\nA1,2,",  // could pass for one row with a long note
+    "holding,volumes,note\n,,A1\n",              // has a row with nothing but a note
+    "holding,volumes\nA1,1 3\n",                 // has a list without a separator
+  )
+  expect read(text, collection) fails Mistake { .. }
+}
+
+test "reads the books that a random batch was written from" (seed: u64) {
+  world = model.random_world(seed)
+  written = model_reports.random_batch(world, seed)
+  batch = read(written.file, world.collection)
+  expect batch.map(withdrawal => withdrawal.books.map(id => Int(id)))
+    == written.withdrawals.map(withdrawal => withdrawal.books)
 }
