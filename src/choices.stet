@@ -4,6 +4,8 @@
 // Steps meet at junctions. A junction stands for the bound books that have been started but not
 // finished, so a path has to take the rest of their volumes, and can't take those from anywhere
 // else.
+part choices_proof
+
 import ./collection { BookId, Collection, LibraryId }
 import ./volumes { Volume }
 
@@ -14,32 +16,112 @@ pub type Junction = Size
 pub type Source = (Junction, LibraryId?)
 
 pub data Step { from: Junction, to: Junction, book: BookId, library: LibraryId }
-pub data Layer { volume: Volume, steps: List<Step> }
+
+// For each junction, the books that are open there.
+type Junctions = List<List<BookId>>
+
+pub data Layer {
+  volume: Volume,
+  steps: List<Step>,
+  before: ProofOnly<Junctions>,
+  after: ProofOnly<Junctions>,
+}
 
 // Returns the layers in order of volume. If no path can reach some volume, its layer is empty and
 // is the last one.
 pub fn lay_out(collection: Collection) -> List<Layer> {
-  var starting_at = Map<Volume, List<BookId>>()
-  for id, book in collection.books { starting_at.get_or_insert(book.volumes[0], []).push(id) }
+  require not collection.published.is_empty()
+  claim are_laid_out(result, collection)
 
-  var layers = List<Layer>(), junctions: List<List<BookId>> = [[]]
-  for span in collection.published.spans {
+  starting_at = by_first_volume(collection)
+  no_books = List<BookId>()
+  var layers = List<Layer>(), junctions: Junctions = [[]]
+  for done, span in collection.published.spans {
+    invariant lead_to(layers, junctions, collection)
+    invariant follow(layers, collection.published.in_first_spans(done))
+
     for volume in span.first..=span.last {
-      var steps = List<Step>(), next = Map<List<BookId>, Junction>()
-      for from, open in junctions {
-        for book in candidates(collection, volume, open, starting_at.get_or_insert(volume, [])) {
-          to = next.get_or_insert(still_open(collection, volume, open, book), next.size)
-          steps.push(Step { from, to, book, library: collection.books[book].library })
-        }
+      invariant lead_to(layers, junctions, collection)
+      invariant follow(
+        layers,
+        collection.published.in_first_spans(done) + range_list(span.first, volume),
+      )
+
+      (layer, next) =
+        next_layer(collection, volume, junctions, starting_at.get(volume) else no_books)
+      proof one_more_layer(layers, junctions, layer, collection)
+      layers.push(layer)
+      if next.is_empty() {
+        proof collection.published.first_spans_come_first(done + 1, collection.published.spans.size)
+        return layers
       }
 
-      layers.push(Layer { volume, steps })
-      if next.is_empty() { return layers }
-      junctions = next.keys()
+      junctions = next
     }
   }
 
   layers
+}
+
+fn by_first_volume(collection: Collection) -> Map<Volume, List<BookId>> {
+  claim every volume: Volume {
+    start_at(result.get(volume) else [], collection, volume, collection.books.size)
+  }
+
+  var starting_at = Map<Volume, List<BookId>>()
+  for id, book in collection.books {
+    invariant every volume: Volume {
+      start_at(starting_at.get(volume) else [], collection, volume, id)
+    }
+
+    starting_at.get_or_insert(book.volumes[0], []).push(id)
+  }
+
+  starting_at
+}
+
+// Returns the layer for `volume`, and the junctions that it leads to.
+fn next_layer(
+  collection: Collection,
+  volume: Volume,
+  junctions: Junctions,
+  starting: [BookId],
+) -> (Layer, Junctions) {
+  proved require start_at(starting, collection, volume, collection.books.size)
+  claim is_right(result.0, collection) and result.0.volume == volume
+  claim result.0.before == junctions and result.0.after == result.1
+
+  var steps = List<Step>(), next = Map<List<BookId>, Junction>()
+  for from, open in junctions {
+    invariant is_numbered(next)
+    invariant every step in steps {
+      step.from < from and is_move(step, collection, volume, junctions, next.keys())
+    }
+
+    invariant every earlier in 0..from {
+      has_all_moves(steps, collection, volume, earlier, junctions[earlier])
+    }
+
+    books = candidates(collection, volume, open, starting)
+    for done, book in books {
+      invariant is_numbered(next)
+      invariant every step in steps {
+        step.from <= from and is_move(step, collection, volume, junctions, next.keys())
+      }
+
+      invariant every earlier in 0..from {
+        has_all_moves(steps, collection, volume, earlier, junctions[earlier])
+      }
+
+      invariant every id: BookId { moves(steps, from, id) == books[..done].count_of(id) }
+
+      to = next.get_or_insert(still_open(collection, volume, open, book), next.size)
+      steps.push(Step { from, to, book, library: collection.books[book].library })
+    }
+  }
+
+  after = next.keys()
+  (Layer { volume, steps, before: proof_only(junctions), after: proof_only(after) }, after)
 }
 
 // Returns the books that can supply `volume`: the open book that has it, or else any that starts
@@ -50,6 +132,11 @@ fn candidates(
   open: [BookId],
   starting: [BookId],
 ) -> List<BookId> {
+  proved require start_at(starting, collection, volume, collection.books.size)
+  claim every id: BookId {
+    result.count_of(id) == Int(can_supply(id, collection, volume, open))
+  }
+
   books = collection.books
   if open.first_where(id => books[id].volumes.has(volume)) is some(id) { return [id] }
   starting.filter(id => {
@@ -64,6 +151,8 @@ fn still_open(
   open: [BookId],
   book: BookId,
 ) -> List<BookId> {
+  claim stay_open(result, collection, volume, open, book)
+
   var unfinished = copy open
   unfinished.push_unique(book)
   unfinished.retain(id => collection.books[id].volumes.last() != volume)

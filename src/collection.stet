@@ -50,6 +50,16 @@ pub type Collection {
     }
   }
 
+// There's such a book, and it has the volume.
+pub spec fn Collection.has(self, id: Int, volume: Int) -> Bool {
+  0 <= id < @books.size and any own in @books[id].volumes { own == volume }
+}
+
+// The two books have a volume in common.
+pub spec fn Collection.overlap(self, id: Int, other: Int) -> Bool {
+  0 <= id < @books.size and any volume in @books[id].volumes { @has(other, volume) }
+}
+
 // `journal` is every volume number that the journal spans, including the `unpublished` ones.
 pub fn Collection.new(journal: Volumes, take unpublished: Volumes) -> Collection {
   Collection { published: journal.without(unpublished.spans), unpublished }

@@ -65,6 +65,41 @@ pub spec fn is_rising(numbers: [Int]) -> Bool {
   }
 }
 
+// Each volume of the first `count` spans, in order.
+pub spec fn Volumes.in_first_spans(self, count: Int) -> [Int] {
+  claim is_rising(result)
+  claim every volume in result {
+    any at in 0..min(count, @spans.size) { @spans[at].first <= volume <= @spans[at].last }
+  }
+
+  claim every at in 0..min(count, @spans.size) {
+    every volume in @spans[at].first..@spans[at].last + 1 { result.has(volume) }
+  }
+
+  decreases count
+
+  if count <= 0 { return [] }
+  span = @spans.get(count - 1) else return @in_first_spans(count - 1)
+  @in_first_spans(count - 1) + range_list(span.first, span.last + 1)
+}
+
+pub proof fn Volumes.first_spans_come_first(self, fewer: Int, more: Int) {
+  require fewer <= more
+  claim @in_first_spans(fewer).is_prefix_of(@in_first_spans(more))
+  decreases more - fewer
+
+  if fewer < more { @first_spans_come_first(fewer, more - 1) }
+}
+
+// Each volume, in order. There may be far too many to list.
+pub spec fn Volumes.in_order(self) -> [Int] {
+  claim is_rising(result)
+  claim every volume in result { 0 <= volume <= Int.max_value() }
+  claim every volume: Int { result.has(volume) == @has(volume) }
+
+  @in_first_spans(@spans.size)
+}
+
 // Returns each volume, in order.
 pub fn Volumes.list(self) -> List<Volume> {
   claim is_rising(result)
