@@ -40,3 +40,28 @@ pub spec fn complete(layers: [Layer], usable: [Bool], switches: Int) -> Int {
     0
   })
 }
+
+// How many paths lead from `step` of layer `at` to the end, with at most `limit` more switches.
+pub spec fn finishing(layers: [Layer], usable: [Bool], at: Int, step: Step, limit: Int) -> Int {
+  decreases layers.size - at
+
+  if limit < 0 { return 0 }
+  if not 0 <= at < layers.size - 1 { return 1 }
+  layers[at + 1].steps.sum(next => {
+    if is_usable(next, usable) and step.to == next.from {
+      finishing(layers, usable, at + 1, next, limit - Int(step.library != next.library))
+    } else {
+      0
+    }
+  })
+}
+
+// How many paths cross all the layers with at most `limit` switches.
+pub spec fn within(layers: [Layer], usable: [Bool], limit: Int) -> Int {
+  first = layers.first() else return 0
+  first.steps.sum(step => if is_usable(step, usable) {
+    finishing(layers, usable, 0, step, limit)
+  } else {
+    0
+  })
+}

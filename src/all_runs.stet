@@ -1,0 +1,64 @@
+// What it means to count the runs: try every book for every published volume, and count the choices
+// that make a run. The program's answers are proved against this, and none of it runs.
+//
+// `chosen` lists the books that supply the published volumes in order, so a bound book appears once
+// for each of its volumes.
+import ./collection { Collection }
+
+// Each book is usable and has its volume, and no two of the books have a volume in common. Once
+// there's a book for every volume, that leaves no way to take just part of a bound one.
+pub spec fn starts_a_run(chosen: [Int], collection: Collection, usable: [Bool]) -> Bool {
+  published = collection.published.in_order()
+  chosen.size <= published.size
+    and (every at, id in chosen {
+      0 <= id < usable.size and usable[id] and collection.has(id, published[at])
+    })
+    and every id in chosen {
+      every other in chosen { id == other or not collection.overlap(id, other) }
+    }
+}
+
+pub spec fn is_a_run(chosen: [Int], collection: Collection, usable: [Bool]) -> Bool {
+  chosen.size == collection.published.in_order().size and starts_a_run(chosen, collection, usable)
+}
+
+pub spec fn library_of(id: Int, collection: Collection) -> Int {
+  if collection.books.get(id) is some(book) { book.library } else { -1 }
+}
+
+pub spec fn switches(chosen: [Int], collection: Collection) -> Int {
+  claim 0 <= result <= max(chosen.size - 1, 0)
+
+  last = chosen.size - 1
+  if last < 1 { return 0 }
+  switches(chosen[..last], collection)
+    + Int(library_of(chosen[last - 1], collection) != library_of(chosen[last], collection))
+}
+
+// How many runs begin with `chosen`, and have at most `limit` switches.
+pub spec fn extending(chosen: [Int], collection: Collection, usable: [Bool], limit: Int) -> Int {
+  trying(collection.published.in_order().size - chosen.size, chosen, collection, usable, limit)
+}
+
+// Tries every way to choose `count` more books.
+pub spec fn trying(
+  count: Int,
+  chosen: [Int],
+  collection: Collection,
+  usable: [Bool],
+  limit: Int,
+) -> Int {
+  decreases count
+
+  if count <= 0 {
+    return Int(is_a_run(chosen, collection, usable) and switches(chosen, collection) <= limit)
+  }
+
+  range_list(0, collection.books.size)
+    .sum(id => trying(count - 1, chosen + [id], collection, usable, limit))
+}
+
+// How many runs have at most `limit` switches.
+pub spec fn within(collection: Collection, usable: [Bool], limit: Int) -> Int {
+  extending([], collection, usable, limit)
+}
