@@ -65,3 +65,41 @@ pub spec fn within(layers: [Layer], usable: [Bool], limit: Int) -> Int {
     0
   })
 }
+
+// A path can't switch more often than once between each two layers.
+pub proof fn higher_limits_add_nothing(layers: [Layer], usable: [Bool], limit: Int) {
+  claim within(layers, usable, limit) == within(layers, usable, min(limit, layers.size - 1))
+
+  if 0 < layers.size <= limit {
+    prove every step in layers[0].steps {
+      finishing(layers, usable, 0, step, limit)
+        == finishing(layers, usable, 0, step, layers.size - 1)
+    } by {
+      limit_is_slack(layers, usable, 0, step, limit, layers.size - 1)
+    }
+  }
+}
+
+proof fn limit_is_slack(
+  layers: [Layer],
+  usable: [Bool],
+  at: Int,
+  step: Step,
+  limit: Int,
+  other: Int,
+) {
+  require 0 <= at < layers.size, min(limit, other) >= layers.size - 1 - at
+  claim finishing(layers, usable, at, step, limit) == finishing(layers, usable, at, step, other)
+  decreases layers.size - at
+
+  if at < layers.size - 1 {
+    prove every next in layers[at + 1].steps {
+      cost = Int(step.library != next.library)
+      finishing(layers, usable, at + 1, next, limit - cost)
+        == finishing(layers, usable, at + 1, next, other - cost)
+    } by {
+      limit_is_slack(layers, usable, at + 1, next, limit, other)
+      limit_is_slack(layers, usable, at + 1, next, limit - 1, other - 1)
+    }
+  }
+}

@@ -7,6 +7,7 @@
 import ./all_runs { extending, starts_a_run, switches }
 import ./choices { Layer, Step }
 import ./collection { BookId, Collection }
+import ./halves
 import ./paths
 
 pub proof fn counts_agree(layers: [Layer], collection: Collection, usable: [Bool], limit: Int) {
@@ -19,6 +20,17 @@ pub proof fn counts_agree(layers: [Layer], collection: Collection, usable: [Bool
   }
 
   prove every step in layers[0].steps { switches([step.book], collection) == 0 }
+}
+
+pub proof fn exact_counts_agree(layers: [Layer], collection: Collection, usable: [Bool], n: Int) {
+  require choices.are_laid_out(layers, collection), n >= 0
+  claim paths.complete(layers, usable, n)
+    == all_runs.within(collection, usable, n) - all_runs.within(collection, usable, n - 1)
+
+  counts_agree(layers, collection, usable, n)
+  counts_agree(layers, collection, usable, n - 1)
+  halves.both_ways_agree(layers, usable, n)
+  halves.both_ways_agree(layers, usable, n - 1)
 }
 
 // `open` is the chosen books that have a volume that's still to come.

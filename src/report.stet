@@ -56,7 +56,7 @@ fn no_run(survey: Survey) -> Report {
 }
 
 pub fn count(survey: Survey) -> Report {
-  tally = counting.count_runs(survey.layers, survey.usable, survey.max_switches)
+  tally = survey.tally(survey.usable)
   runs = counting.total(tally)
   if runs.is_zero() { return no_run(survey) }
 
@@ -94,7 +94,7 @@ pub fn list(survey: Survey, limit: Int) -> Report {
     search.best_runs(survey.collection, survey.layers, survey.usable, survey.max_switches, limit)
   best = runs.first() else return no_run(survey)
   fewest = best.switches(survey.collection)
-  tally = counting.count_runs(survey.layers, survey.usable, survey.max_switches)
+  tally = survey.tally(survey.usable)
 
   var text = headline(survey, counting.total(tally))
   text.add("With the fewest, {switches(fewest)}: {with_commas(tally[fewest])}\n")

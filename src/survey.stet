@@ -1,24 +1,67 @@
 // The question that every command starts from: which runs are acceptable, in this collection?
 import big { Integer }
+import ./all_runs
 import ./choices { Layer }
 import ./collection { Collection, Grade, Usable }
-import ./counting
+import ./counting { Tally }
+import ./halves
+import ./paths
+import ./paths_are_runs
 
-pub data Survey {
-  collection: Collection,
-  layers: List<Layer>,
-  lowest_grade: Grade,
-  usable: Usable,  // the books that are graded well enough
-  max_switches: Int,
+pub type Survey {
+  pub readonly collection: Collection,
+  pub readonly layers: List<Layer>,
+  pub readonly lowest_grade: Grade,
+  pub readonly usable: Usable,  // the books that are graded well enough
+  pub readonly max_switches: Int,
 }
+  claim @layers.size > 0 and choices.are_laid_out(@layers, @collection)
+  claim @usable.size == @collection.books.size and @max_switches >= 0
 
 pub fn Survey.new(take collection: Collection, lowest_grade: Grade, max_switches: Int) -> Survey {
+  require not collection.published.is_empty(), max_switches >= 0
+  claim result.collection == old collection and result.max_switches == max_switches
+  claim every id, book in result.collection.books {
+    result.usable[id] == (Int(result.collection.holdings[book.holding].grade) >= Int(lowest_grade))
+  }
+
   layers = choices.lay_out(collection)
   usable = collection.graded_at_least(lowest_grade)
   Survey { collection, layers, lowest_grade, usable, max_switches }
 }
 
-// How many acceptable runs can be made from the `usable` books.
+// How many runs within the switch limit can be made from the `usable` books.
+pub spec fn Survey.runs(self, usable: [Bool]) -> Int {
+  all_runs.within(@collection, usable, @max_switches)
+}
+
+// Returns how many of those runs have each number of switches.
+pub fn Survey.tally(self, usable: Usable) -> Tally {
+  claim every n, ways in result {
+    ways.value()
+      == all_runs.within(@collection, usable, n) - all_runs.within(@collection, usable, n - 1)
+  }
+
+  claim result.size <= @max_switches + 1 and result.sum(ways => ways.value()) == @runs(usable)
+
+  tally = counting.count_runs(@layers, usable, @max_switches)
+  prove every n in 0..tally.size {
+    tally[n].value()
+      == all_runs.within(@collection, usable, n) - all_runs.within(@collection, usable, n - 1)
+  } by {
+    paths_are_runs.exact_counts_agree(@layers, @collection, usable, n)
+  }
+
+  proof halves.both_ways_agree(@layers, usable, tally.size - 1)
+  proof paths.higher_limits_add_nothing(@layers, usable, @max_switches)
+  proof paths_are_runs.counts_agree(@layers, @collection, usable, @max_switches)
+  prove tally.sum(ways => ways.value())
+    == range_list(0, tally.size).sum(n => paths.complete(@layers, usable, n))
+  tally
+}
+
 pub fn Survey.count(self, usable: Usable) -> Integer {
-  counting.total(counting.count_runs(@layers, usable, @max_switches))
+  claim result.value() == @runs(usable)
+
+  counting.total(@tally(usable))
 }
