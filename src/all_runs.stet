@@ -62,3 +62,62 @@ pub spec fn trying(
 pub spec fn within(collection: Collection, usable: [Bool], limit: Int) -> Int {
   extending([], collection, usable, limit)
 }
+
+pub proof fn counts_each_run(run: [Int], collection: Collection, usable: [Bool], limit: Int) {
+  require is_a_run(run, collection, usable), switches(run, collection) <= limit
+  claim within(collection, usable, limit) > 0
+
+  tries_each_run(run, 0, collection, usable, limit)
+}
+
+proof fn tries_each_run(run: [Int], done: Int, collection: Collection, usable: [Bool], limit: Int) {
+  require is_a_run(run, collection, usable),
+    switches(run, collection) <= limit,
+    0 <= done <= run.size
+  claim trying(run.size - done, run[..done], collection, usable, limit) > 0
+  decreases run.size - done
+
+  if done < run.size {
+    spec chosen = run[..done]
+    spec rest = run.size - done - 1
+    tries_each_run(run, done + 1, collection, usable, limit)
+    prove chosen + [run[done]] == run[..done + 1]
+    prove every id in 0..collection.books.size {
+      trying(rest, chosen + [id], collection, usable, limit) >= 0
+    } by {
+      is_never_negative(rest, chosen + [id], collection, usable, limit)
+    }
+
+    is_at_least_one_term(
+      collection.books.size,
+      run[done],
+      id => trying(rest, chosen + [id], collection, usable, limit),
+    )
+  } else {
+    prove run[..done] == run
+  }
+}
+
+proof fn is_at_least_one_term(count: Int, at: Int, term: fn(Int) -> Int) {
+  require 0 <= at < count, every other in 0..count { term(other) >= 0 }
+  claim range_list(0, count).sum(term) >= term(at)
+}
+
+pub proof fn is_never_negative(
+  count: Int,
+  chosen: [Int],
+  collection: Collection,
+  usable: [Bool],
+  limit: Int,
+) {
+  claim trying(count, chosen, collection, usable, limit) >= 0
+  decreases count
+
+  if count > 0 {
+    prove every id in 0..collection.books.size {
+      trying(count - 1, chosen + [id], collection, usable, limit) >= 0
+    } by {
+      is_never_negative(count - 1, chosen + [id], collection, usable, limit)
+    }
+  }
+}

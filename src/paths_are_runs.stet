@@ -9,6 +9,7 @@ import ./choices { Layer, Step }
 import ./collection { BookId, Collection }
 import ./halves
 import ./paths
+import ./run { Run }
 
 pub proof fn counts_agree(layers: [Layer], collection: Collection, usable: [Bool], limit: Int) {
   require choices.are_laid_out(layers, collection)
@@ -31,6 +32,15 @@ pub proof fn exact_counts_agree(layers: [Layer], collection: Collection, usable:
   counts_agree(layers, collection, usable, n - 1)
   halves.both_ways_agree(layers, usable, n)
   halves.both_ways_agree(layers, usable, n - 1)
+}
+
+pub proof fn finds_each_run(layers: [Layer], collection: Collection, usable: [Bool], run: Run) {
+  require choices.are_laid_out(layers, collection), run.is_complete(collection, usable)
+  claim any n in 0..=run.switch_count(collection) { paths.complete(layers, usable, n) != 0 }
+
+  run.is_counted(collection, usable)
+  counts_agree(layers, collection, usable, run.switch_count(collection))
+  halves.both_ways_agree(layers, usable, run.switch_count(collection))
 }
 
 // `open` is the chosen books that have a volume that's still to come.

@@ -5,7 +5,6 @@ import ./collection { Usable }
 import ./counting
 import ./dependence
 import ./run { Run }
-import ./search
 import ./survey { Survey }
 import ./volumes { Volumes }
 import ./withdrawals { Danger, Group, Withdrawal }
@@ -41,7 +40,7 @@ fn obstacle(survey: Survey, usable: Usable) -> Text {
     return "no library has a copy{grade_rule(survey)} of {missing.phrase()}"
   }
 
-  if search.fewest_switches(survey.layers, usable) is some(fewest) {
+  if survey.fewest_switches(usable) is some(fewest) {
     return "a complete run takes at least {switches(fewest)}"
   }
 
@@ -90,8 +89,7 @@ fn run_table(survey: Survey, run: Run) -> Text {
 }
 
 pub fn list(survey: Survey, limit: Int) -> Report {
-  runs =
-    search.best_runs(survey.collection, survey.layers, survey.usable, survey.max_switches, limit)
+  runs = survey.best_runs(survey.usable, limit)
   best = runs.first() else return no_run(survey)
   fewest = best.switches(survey.collection)
   tally = survey.tally(survey.usable)

@@ -1,4 +1,5 @@
 // What a complete run is. Every run that the search finds is checked here before anyone sees it.
+import ./all_runs
 import ./collection { Book, BookId, Collection, Usable }
 import ./volumes { Volume, Volumes }
 
@@ -29,6 +30,39 @@ pub spec fn Run.takes_whole_books(self, books: [Book], usable: [Bool]) -> Bool {
   }
 }
 
+pub spec fn Run.books(self) -> [Int] { @picks.map(pick => Int(pick.book)) }
+
+pub spec fn Run.switch_count(self, collection: Collection) -> Int {
+  all_runs.switches(@books(), collection)
+}
+
+// The two definitions were written separately, and whatever is a run here is counted there.
+pub proof fn Run.is_counted(self, collection: Collection, usable: [Bool]) {
+  require @is_complete(collection, usable)
+  claim all_runs.within(collection, usable, @switch_count(collection)) > 0
+
+  spec published = collection.published.in_order()
+  spec taken = @picks.map(pick => Int(pick.volume))
+  prove every later in 0..@picks.size {
+    every earlier in 0..later { @picks[earlier].volume < @picks[later].volume }
+  }
+
+  prove every volume in taken { published.has(volume) }
+  prove every volume in published { taken.has(volume) } by {
+    prove collection.published.has(volume)
+  }
+
+  same_members_sorted(taken, published, (a, b) => a < b)
+  prove every at, pick in @picks { collection.has(pick.book, published[at]) }
+  prove every pick in @picks {
+    every other in @picks {
+      pick.book == other.book or not collection.overlap(pick.book, other.book)
+    }
+  }
+
+  all_runs.counts_each_run(@books(), collection, usable, @switch_count(collection))
+}
+
 pub fn Run.passes_check(self, collection: Collection, usable: Usable) -> Bool {
   claim if result { @is_complete(collection, usable) }
 
@@ -51,8 +85,12 @@ pub fn Run.switches(self, collection: Collection) -> Int {
     collection.books[@picks[at - 1].book].library != collection.books[@picks[at].book].library
   })
 
+  claim result == @switch_count(collection)
+
   var count = 0
   for at in 1..@picks.size {
+    invariant count == all_runs.switches(@books()[..min(at, @picks.size)], collection)
+
     before = collection.books[@picks[at - 1].book].library
     if collection.books[@picks[at].book].library != before { count += 1 }
   }

@@ -106,13 +106,13 @@ pub fn best_runs(
   limit: Int,
 ) -> List<Run> {
   claim every run in result {
-    run.is_complete(collection, usable) and run.switches(collection) <= max_switches
+    run.is_complete(collection, usable) and run.switch_count(collection) <= max_switches
   }
 
   // No run within the limit is overlooked, and none has fewer switches than those returned.
   claim every n in 0..=max_switches {
     if paths.complete(layers, usable, n) != 0 {
-      (limit <= 0 or result.size > 0) and every run in result { run.switches(collection) <= n }
+      (limit <= 0 or result.size > 0) and every run in result { run.switch_count(collection) <= n }
     }
   }
 

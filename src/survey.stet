@@ -7,6 +7,8 @@ import ./counting { Tally }
 import ./halves
 import ./paths
 import ./paths_are_runs
+import ./run { Run }
+import ./search
 
 pub type Survey {
   pub readonly collection: Collection,
@@ -64,4 +66,61 @@ pub fn Survey.count(self, usable: Usable) -> Integer {
   claim result.value() == @runs(usable)
 
   counting.total(@tally(usable))
+}
+
+// The run is complete, needs only `usable` books, and keeps within the switch limit.
+pub spec fn Survey.accepts(self, run: Run, usable: [Bool]) -> Bool {
+  run.is_complete(@collection, usable) and run.switch_count(@collection) <= @max_switches
+}
+
+// Returns up to `limit` of the acceptable runs that have the fewest switches.
+pub fn Survey.best_runs(self, usable: Usable, limit: Int) -> List<Run> {
+  require limit > 0
+  claim every run in result { @accepts(run, usable) }
+
+  // If there's an acceptable run, one is listed, and no run has fewer switches than those that are.
+  claim every run: Run {
+    if @accepts(run, usable) { result.size > 0 }
+  }
+
+  claim every run: Run {
+    if run.is_complete(@collection, usable) {
+      every listed in result {
+        listed.switch_count(@collection) <= run.switch_count(@collection)
+      }
+    }
+  }
+
+  runs = search.best_runs(@collection, @layers, usable, @max_switches, limit)
+  prove every run: Run {
+    if @accepts(run, usable) {
+      runs.size > 0 and every listed in runs {
+        listed.switch_count(@collection) <= run.switch_count(@collection)
+      }
+    }
+  } by {
+    paths_are_runs.finds_each_run(@layers, @collection, usable, run)
+  }
+
+  runs
+}
+
+// Returns the fewest switches that a complete run takes, even beyond the limit.
+pub fn Survey.fewest_switches(self, usable: Usable) -> Int? {
+  claim every run: Run {
+    if run.is_complete(@collection, usable) {
+      result is some(fewest) and fewest <= run.switch_count(@collection)
+    }
+  }
+
+  found = search.fewest_switches(@layers, usable)
+  prove every run: Run {
+    if run.is_complete(@collection, usable) {
+      found is some(fewest) and fewest <= run.switch_count(@collection)
+    }
+  } by {
+    paths_are_runs.finds_each_run(@layers, @collection, usable, run)
+  }
+
+  found
 }

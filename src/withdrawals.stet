@@ -1,7 +1,6 @@
 // Judges a batch of proposed withdrawals as a whole.
 import ./collection { BookId, HoldingId, Usable }
 import ./run { Run }
-import ./search
 import ./survey { Survey }
 import ./volumes { Volumes }
 
@@ -23,10 +22,7 @@ pub data Danger {
 }
 
 // The run is complete, is graded well enough, and keeps within the switch limit.
-spec fn is_acceptable(run: Run, survey: Survey) -> Bool {
-  run.is_complete(survey.collection, survey.usable)
-    and run.switches(survey.collection) <= survey.max_switches
-}
+spec fn is_acceptable(run: Run, survey: Survey) -> Bool { survey.accepts(run, survey.usable) }
 
 // The run needs none of the withdrawal's books.
 spec fn outlives(run: Run, withdrawal: Withdrawal) -> Bool {
@@ -59,7 +55,7 @@ fn survivor(survey: Survey, batch: [Withdrawal], group: [Size]) -> Run? {
   }
 
   usable = usable_after(survey, batch, group)
-  search.best_runs(survey.collection, survey.layers, usable, survey.max_switches, 1).first()
+  survey.best_runs(usable, 1).first()
 }
 
 fn breaks(withdrawal: Withdrawal, run: Run) -> Bool {
