@@ -1,4 +1,6 @@
 // Judges a batch of proposed withdrawals as a whole.
+part withdrawals_proof
+
 import ./collection { BookId, HoldingId, Usable }
 import ./run { Run }
 import ./survey { Survey }
@@ -29,10 +31,49 @@ spec fn outlives(run: Run, withdrawal: Withdrawal) -> Bool {
   every pick in run.picks { not withdrawal.books.has(pick.book) }
 }
 
+// The run is acceptable, and needs nothing that the withdrawals in `group` take.
+spec fn survives(run: Run, survey: Survey, batch: [Withdrawal], group: [Size]) -> Bool {
+  is_acceptable(run, survey) and every at in group { at < batch.size and outlives(run, batch[at]) }
+}
+
+// No acceptable run would be left after the withdrawals in `group`.
+spec fn is_fatal(survey: Survey, batch: [Withdrawal], group: [Size]) -> Bool {
+  opaque
+
+  not any run: Run { survives(run, survey, batch, group) }
+}
+
+// The group is fatal, and wouldn't be without any one of its withdrawals.
+spec fn is_to_blame(survey: Survey, batch: [Withdrawal], group: [Size]) -> Bool {
+  group.size > 0 and is_fatal(survey, batch, group) and every spared in group {
+    spared < batch.size and not is_fatal(survey, batch, group.filter(at => at != spared))
+  }
+}
+
+// The two withdrawals destroy the last run together, though each is harmless alone.
+spec fn is_fatal_pair(survey: Survey, batch: [Withdrawal], first: Size, second: Size) -> Bool {
+  is_fatal(survey, batch, [first, second])
+    and not is_fatal(survey, batch, [first])
+    and not is_fatal(survey, batch, [second])
+}
+
+// `groups` has each withdrawal that's fatal alone, and each pair that's fatal only together.
+spec fn has_singles_and_pairs(groups: [Group], survey: Survey, batch: [Withdrawal]) -> Bool {
+  (every at in 0..batch.size {
+    if is_fatal(survey, batch, [at]) { groups.has([at]) }
+  })
+    and every second in 0..batch.size {
+      every first in 0..second {
+        if is_fatal_pair(survey, batch, first, second) { groups.has([first, second]) }
+      }
+    }
+}
+
 pub fn everything_in(batch: [Withdrawal]) -> Group { List.filled_by(batch.size, at => at) }
 
 // Returns which books would be usable after the withdrawals in `group`.
 pub fn usable_after(survey: Survey, batch: [Withdrawal], group: [Size]) -> Usable {
+  claim every at in group { at < batch.size }
   claim result.size == survey.usable.size
   claim every book: BookId {
     if book < result.size {
@@ -50,15 +91,21 @@ pub fn usable_after(survey: Survey, batch: [Withdrawal], group: [Size]) -> Usabl
 
 // Returns the best run that would be left after the withdrawals in `group`.
 fn survivor(survey: Survey, batch: [Withdrawal], group: [Size]) -> Run? {
-  claim if result is some(run) {
-    is_acceptable(run, survey) and every at in group { outlives(run, batch[at]) }
-  }
+  claim if result is some(run) { survives(run, survey, batch, group) }
+  claim (result is none) == is_fatal(survey, batch, group)
 
   usable = usable_after(survey, batch, group)
+  prove every run: Run {
+    survives(run, survey, batch, group) == survey.accepts(run, usable)
+  }
+
+  proof unfold is_fatal(survey, batch, group)
   survey.best_runs(usable, 1).first()
 }
 
 fn breaks(withdrawal: Withdrawal, run: Run) -> Bool {
+  claim result == not outlives(run, withdrawal)
+
   run.picks.any(pick => withdrawal.books.has(pick.book))
 }
 
@@ -75,16 +122,61 @@ pub fn judge(survey: Survey, batch: [Withdrawal]) -> Verdict {
     }
   }
 
-  if survivor(survey, batch, everything_in(batch)) is some(run) { return :safe(run) }
-  today = survivor(survey, batch, []) else return :no_run_to_lose
+  // A batch goes unjudged only if there's no run today, and is called unsafe only if it leaves
+  // none.
+  claim (result is :no_run_to_lose) == not any run: Run { is_acceptable(run, survey) }
+  claim if result is :unsafe(_) {
+    every run: Run {
+      if is_acceptable(run, survey) {
+        any withdrawal in batch { not outlives(run, withdrawal) }
+      }
+    }
+  }
+
+  // Every fatal withdrawal and fatal pair is flagged, and no group is blamed wrongly.
+  claim if result is :unsafe(danger) {
+    danger.fatal_groups.size > 0
+      and has_singles_and_pairs(danger.fatal_groups, survey, batch)
+      and every group in danger.fatal_groups { is_to_blame(survey, batch, group) }
+  }
+
+  // No cancellation is needless: each is in a flagged group whose others all go ahead.
+  claim if result is :unsafe(danger) {
+    every canceled in danger.to_cancel {
+      any group in danger.fatal_groups {
+        group.has(canceled) and every at in group { at == canceled or not danger.to_cancel.has(at) }
+      }
+    }
+  }
+
+  all = everything_in(batch)
+  prove every at in 0..batch.size { all[at] == at }
+  if survivor(survey, batch, all) is some(run) { return :safe(run) }
+  prove every run: Run { not survives(run, survey, batch, all) } by {
+    is_not_fatal(run, survey, batch, all)
+  }
+
+  today = survivor(survey, batch, []) else {
+    prove every run: Run { not is_acceptable(run, survey) } by {
+      is_not_fatal(run, survey, batch, [])
+    }
+
+    return :no_run_to_lose
+  }
 
   // Earlier rows get the first chance to go ahead.
   var fatal_groups = fatal_singles_and_pairs(survey, batch, today)
   var approved = Group(), to_cancel = Group(), left = today
   for at, withdrawal in batch {
-    invariant is_acceptable(left, survey)
+    invariant survives(left, survey, batch, approved)
     invariant every earlier in 0..at { to_cancel.has(earlier) or approved.has(earlier) }
-    invariant every earlier in approved { earlier < at and outlives(left, batch[earlier]) }
+    invariant every earlier in approved { earlier < at and not to_cancel.has(earlier) }
+    invariant every earlier in to_cancel { earlier < at }
+    invariant has_singles_and_pairs(fatal_groups, survey, batch)
+    invariant every group in fatal_groups { is_to_blame(survey, batch, group) }
+    invariant every canceled in to_cancel {
+      any group in fatal_groups { explains(group, canceled, approved) }
+    }
 
     if not breaks(withdrawal, left) {
       approved.push(at)
@@ -93,42 +185,135 @@ pub fn judge(survey: Survey, batch: [Withdrawal]) -> Verdict {
       left = run
     } else {
       to_cancel.push(at)
+      proof is_not_fatal(left, survey, batch, approved)
       group = minimal_fatal_group(survey, batch, at, approved)
+      proof small_groups_are_listed(fatal_groups, survey, batch, group)
       if group.size > 2 { fatal_groups.push(group) }
     }
   }
 
+  prove not survives(left, survey, batch, all)
+  prove to_cancel.size > 0
+  prove any group in fatal_groups { explains(group, to_cancel[0], approved) }
   fatal_groups.sort_by(group => (group.size, group[..]))
   :unsafe(Danger { fatal_groups, to_cancel, survivor: left })
 }
 
 // A fatal group has to break every run, so each run that's found rules out most of the candidates.
 fn fatal_singles_and_pairs(survey: Survey, batch: [Withdrawal], today: Run) -> List<Group> {
-  var singles = Set<Size>(), fallbacks = List<(Size, Run)>()
+  proved require is_acceptable(today, survey)
+  claim has_singles_and_pairs(result, survey, batch)
+  claim every group in result { is_to_blame(survey, batch, group) }
+
+  var singles = Set<Size>(), fallbacks = Map<Size, Run>()
   for at, withdrawal in batch {
-    if not breaks(withdrawal, today) { continue }
-    if survivor(survey, batch, [at]) is some(run) {
-      fallbacks.push((at, run))
-    } else {
-      singles.add(at)
+    invariant every earlier: Size {
+      singles.has(earlier) == (earlier < at and is_fatal(survey, batch, [earlier]))
     }
+
+    invariant every first, fallback in fallbacks {
+      first < at and survives(fallback, survey, batch, [first])
+    }
+
+    invariant every earlier in 0..at {
+      outlives(today, batch[earlier]) or singles.has(earlier) or fallbacks.has(earlier)
+    }
+
+    proof is_not_fatal(today, survey, batch, [at])
+    if not breaks(withdrawal, today) { continue }
+    if survivor(survey, batch, [at]) is some(run) { fallbacks[at] = run } else { singles.add(at) }
   }
 
   var groups = Set<Group>()
-  for at in singles { groups.add([at]) }
-  for (first, fallback) in fallbacks {
-    var partners =
-      everything_in(batch).filter(at => not singles.has(at) and breaks(batch[at], fallback))
-    while partners.pop() is some(second) {
-      if survivor(survey, batch, [first, second]) is some(run) {
-        partners.retain(at => breaks(batch[at], run))
-      } else {
-        groups.add([min(first, second), max(first, second)])
+  proof is_not_fatal(today, survey, batch, [])
+  for at in singles {
+    invariant every group in groups { is_to_blame(survey, batch, group) }
+    invariant every single in singles { _rest.has(single) or groups.has([single]) }
+
+    prove [at].filter(other => other != at) == []
+    groups.add([at])
+  }
+
+  for first, fallback in fallbacks {
+    invariant every group in groups { is_to_blame(survey, batch, group) }
+    invariant every single in singles { groups.has([single]) }
+    invariant every one, _ in fallbacks {
+      _rest.has(one) or every other in 0..batch.size {
+        if is_fatal_pair(survey, batch, one, other) { groups.has(pair_of(one, other)) }
       }
     }
+
+    partners = fatal_partners(survey, batch, first, fallback, singles)
+    prove every second in partners { is_to_blame(survey, batch, pair_of(first, second)) } by {
+      more_is_worse(survey, batch, [first, second], [second, first])
+      more_is_worse(survey, batch, [first, second], [first])
+      pair_is_to_blame(survey, batch, min(first, second), max(first, second))
+    }
+
+    groups.extend(partners.map(second => pair_of(first, second)))
+  }
+
+  prove every second in 0..batch.size {
+    every first in 0..second {
+      if is_fatal_pair(survey, batch, first, second) { groups.has([first, second]) }
+    }
+  } by {
+    is_not_fatal(today, survey, batch, [first, second])
+    more_is_worse(survey, batch, [first, second], [second, first])
+    prove is_fatal_pair(survey, batch, second, first)
+    prove fallbacks.has(first) or fallbacks.has(second)
   }
 
   groups.keys()
+}
+
+fn pair_of(one: Size, other: Size) -> Group { [min(one, other), max(one, other)] }
+
+// Returns the withdrawals that are fatal only together with `first`, which would leave `fallback`.
+fn fatal_partners(
+  survey: Survey,
+  batch: [Withdrawal],
+  first: Size,
+  fallback: Run,
+  singles: Set<Size>,
+) -> Group {
+  proved require survives(fallback, survey, batch, [first])
+  proved require every at in 0..batch.size { singles.has(at) == is_fatal(survey, batch, [at]) }
+  claim every second: Size {
+    result.has(second) == (second < batch.size and is_fatal_pair(survey, batch, first, second))
+  }
+
+  proof is_not_fatal(fallback, survey, batch, [first])
+  all = everything_in(batch)
+  var partners = Group()
+  var suspects = all.filter(at => not singles.has(at) and breaks(batch[at], fallback))
+  prove every at in 0..batch.size {
+    if is_fatal_pair(survey, batch, first, at) { suspects.has(at) }
+  } by {
+    prove all[at] == at
+    is_not_fatal(fallback, survey, batch, [first, at])
+  }
+
+  loop {
+    invariant every at in suspects { at < batch.size and not singles.has(at) }
+    invariant every at in partners { at < batch.size and is_fatal_pair(survey, batch, first, at) }
+    invariant every at in 0..batch.size {
+      if is_fatal_pair(survey, batch, first, at) { suspects.has(at) or partners.has(at) }
+    }
+
+    second = suspects.pop() else return partners
+    if survivor(survey, batch, [first, second]) is some(run) {
+      prove every at in 0..batch.size {
+        if is_fatal(survey, batch, [first, at]) { not outlives(run, batch[at]) }
+      } by {
+        is_not_fatal(run, survey, batch, [first, at])
+      }
+
+      suspects.retain(at => breaks(batch[at], run))
+    } else {
+      partners.push(second)
+    }
+  }
 }
 
 // `approved` is safe, but not once `last_straw` is added. Returns a fatal group of those, from
@@ -140,10 +325,36 @@ fn minimal_fatal_group(
   last_straw: Size,
   approved: [Size],
 ) -> Group {
+  proved require not is_fatal(survey, batch, approved),
+    is_fatal(survey, batch, approved + [last_straw])
+  proved require last_straw < batch.size, every at in approved { at < last_straw }
+  claim is_to_blame(survey, batch, result) and explains(result, last_straw, approved)
+  claim result[result.size - 1] == last_straw
+    and every at in result[..result.size - 1] { at < last_straw }
+
   var group: Group = [last_straw], candidate_count = approved.size
+  proof more_is_worse(survey, batch, approved + [last_straw], group + approved[..candidate_count])
+  proof more_is_worse(
+    survey,
+    batch,
+    group.filter(at => at != last_straw) + approved[..candidate_count],
+    approved,
+  )
   while survivor(survey, batch, group) is not none {
+    invariant 0 <= candidate_count <= approved.size
+    invariant group.size > 0
+      and group[0] == last_straw
+      and every place in 1..group.size { approved.has(group[place]) }
+    invariant is_fatal(survey, batch, group + approved[..candidate_count])
+    invariant are_all_needed(survey, batch, group, approved[..candidate_count])
+
     var too_few = 0, enough = candidate_count
+    prove group + approved[..0] == group
     while enough - too_few > 1 {
+      invariant 0 <= too_few < enough <= candidate_count
+      invariant not is_fatal(survey, batch, group + approved[..too_few])
+      invariant is_fatal(survey, batch, group + approved[..enough])
+
       middle = (too_few + enough) / 2
       if survivor(survey, batch, (copy group) + approved[..middle]) is none {
         enough = middle
@@ -152,9 +363,11 @@ fn minimal_fatal_group(
       }
     }
 
+    proof one_more_is_needed(survey, batch, group, approved, candidate_count, enough)
     group.push(approved[enough - 1])
     candidate_count = enough - 1
   }
 
+  proof blame_in_any_order(survey, batch, group, approved[..candidate_count], group.reversed())
   group.reversed()
 }
