@@ -104,6 +104,16 @@ pub fn Collection.add_holding(
 // For each book of a collection, whether a run may use it.
 pub type Usable = List<Bool>
 
+// The books that would be usable without those in `group`.
+pub spec fn without(usable: [Bool], group: [BookId]) -> [Bool] {
+  claim result.size == usable.size
+  claim every id in 0..usable.size {
+    result[id] == (usable[id] and not any book in group { book == id })
+  }
+
+  range_list(0, usable.size).map(id => usable[id] and not any book in group { book == id })
+}
+
 pub fn Collection.graded_at_least(self, lowest: Grade) -> Usable {
   claim result.size == @books.size
   claim every id, book in @books {

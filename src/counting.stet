@@ -110,6 +110,29 @@ pub fn advance(
   })
 }
 
+// Returns the ways to reach each step of layer `at`, given those for the layer before it.
+pub fn tallies_at(
+  layers: [Layer],
+  at: Size,
+  previous: [Tally],
+  usable: Usable,
+  width: Size,
+) -> List<Tally> {
+  proved require at < layers.size, are_right(previous, layers, usable, at - 1, width)
+  claim are_right(result, layers, usable, at, width)
+
+  prove every step in layers[at].steps {
+    every n in 0..width {
+      carried(layers[at - 1].steps, previous, usable, previous.size, step, n)
+        == paths.reaching(layers, usable, at, step, n)
+    }
+  } by {
+    carrying_counts_paths(previous, layers, usable, at - 1, width, previous.size, step, n)
+  }
+
+  advance(layers[at - 1].steps, previous, usable, layers[at].steps, width)
+}
+
 // There's one way to reach each step of the first layer, and it has no switch.
 pub fn starting_tallies(steps: [Step], width: Size) -> List<Tally> {
   List.filled(steps.size, List.filled_by(width, n => Integer.from_int(if n == 0 { 1 } else { 0 })))
@@ -132,16 +155,7 @@ pub fn count_runs(layers: [Layer], usable: Usable, max_switches: Int) -> Tally {
   for at in 1..layers.size {
     invariant are_right(tallies, layers, usable, at - 1, width)
 
-    prove every step in layers[at].steps {
-      every n in 0..width {
-        carried(layers[at - 1].steps, tallies, usable, tallies.size, step, n)
-          == paths.reaching(layers, usable, at, step, n)
-      }
-    } by {
-      carrying_counts_paths(tallies, layers, usable, at - 1, width, tallies.size, step, n)
-    }
-
-    tallies = advance(layers[at - 1].steps, tallies, usable, layers[at].steps, width)
+    tallies = tallies_at(layers, at, tallies, usable, width)
   }
 
   var runs = zeros(width)

@@ -1,7 +1,7 @@
 // The terms and the lemma that show that the tallies equal the counts in paths.stet.
 part of counting
 
-spec fn ways(tally: Tally, switches: Int) -> Int {
+pub spec fn ways(tally: Tally, switches: Int) -> Int {
   if 0 <= switches < tally.size { tally[switches].value() } else { 0 }
 }
 
@@ -10,7 +10,7 @@ spec fn ways_from(totals: Map<Source, Tally>, source: Source, switches: Int) -> 
 }
 
 // The ways to come from `source` by the first `count` steps.
-spec fn arriving(
+pub spec fn arriving(
   steps: [Step],
   tallies: [Tally],
   usable: [Bool],
@@ -29,7 +29,7 @@ spec fn arriving(
 }
 
 // What `advance` works out for the step `next`, from the first `count` steps before it.
-spec fn carried(
+pub spec fn carried(
   steps: [Step],
   tallies: [Tally],
   usable: [Bool],
@@ -43,7 +43,13 @@ spec fn carried(
 }
 
 // `tallies` are the right ones for layer `at`.
-spec fn are_right(tallies: [Tally], layers: [Layer], usable: [Bool], at: Int, width: Int) -> Bool {
+pub spec fn are_right(
+  tallies: [Tally],
+  layers: [Layer],
+  usable: [Bool],
+  at: Int,
+  width: Int,
+) -> Bool {
   0 <= at < layers.size
     and tallies.size == layers[at].steps.size
     and every place in 0..tallies.size {
