@@ -60,6 +60,10 @@ pub spec fn trying(
 
 // How many runs have at most `limit` switches.
 pub spec fn within(collection: Collection, usable: [Bool], limit: Int) -> Int {
+  claim result >= 0 by {
+    is_never_negative(collection.published.in_order().size, [], collection, usable, limit)
+  }
+
   extending([], collection, usable, limit)
 }
 
@@ -103,7 +107,7 @@ proof fn is_at_least_one_term(count: Int, at: Int, term: fn(Int) -> Int) {
   claim range_list(0, count).sum(term) >= term(at)
 }
 
-pub proof fn is_never_negative(
+proof fn is_never_negative(
   count: Int,
   chosen: [Int],
   collection: Collection,

@@ -55,6 +55,8 @@ fn no_run(survey: Survey) -> Report {
 }
 
 pub fn count(survey: Survey) -> Report {
+  claim result.has_run == (survey.runs(survey.usable) > 0)
+
   tally = survey.tally(survey.usable)
   runs = counting.total(tally)
   if runs.is_zero() { return no_run(survey) }
@@ -89,6 +91,8 @@ fn run_table(survey: Survey, run: Run) -> Text {
 }
 
 pub fn list(survey: Survey, limit: Int) -> Report {
+  claim result.has_run == any run: Run { survey.accepts(run, survey.usable) }
+
   runs = survey.best_runs(survey.usable, limit)
   best = runs.first() else return no_run(survey)
   fewest = best.switches(survey.collection)
@@ -114,6 +118,8 @@ fn share(part: Integer, whole: Integer) -> Text {
 }
 
 pub fn depends(survey: Survey) -> Report {
+  claim result.has_run == (survey.runs(survey.usable) > 0)
+
   runs = survey.count(survey.usable)
   if runs.is_zero() { return no_run(survey) }
 
@@ -143,6 +149,13 @@ pub fn depends(survey: Survey) -> Report {
 }
 
 pub fn withdraw(survey: Survey, batch: [Withdrawal]) -> Report {
+  // It succeeds just if some acceptable run needs no book that any row withdraws.
+  claim result.has_run == any run: Run {
+    survey.accepts(run, survey.usable) and every withdrawal in batch {
+      every pick in run.picks { not withdrawal.books.has(pick.book) }
+    }
+  }
+
   match withdrawals.judge(survey, batch) {
     :no_run_to_lose => {
       verdict = "NOT JUDGED: there's no complete run even before these withdrawals.\n"
