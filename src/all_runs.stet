@@ -85,7 +85,6 @@ proof fn tries_each_run(run: [Int], done: Int, collection: Collection, usable: [
     spec chosen = run[..done]
     spec rest = run.size - done - 1
     tries_each_run(run, done + 1, collection, usable, limit)
-    prove chosen + [run[done]] == run[..done + 1]
     prove every id in 0..collection.books.size {
       trying(rest, chosen + [id], collection, usable, limit) >= 0
     } by {
@@ -97,8 +96,6 @@ proof fn tries_each_run(run: [Int], done: Int, collection: Collection, usable: [
       run[done],
       id => trying(rest, chosen + [id], collection, usable, limit),
     )
-  } else {
-    prove run[..done] == run
   }
 }
 

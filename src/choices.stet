@@ -93,11 +93,11 @@ fn next_layer(
 
   var steps = List<Step>(), next = Map<List<BookId>, Junction>()
   for from, open in junctions {
-    invariant is_numbered(next)
     invariant every step in steps {
       step.from < from and is_move(step, collection, volume, junctions, next.keys())
     }
 
+    // The junctions so far have one step for each book that a run could take there.
     invariant every earlier in 0..from {
       has_all_moves(steps, collection, volume, earlier, junctions[earlier])
     }

@@ -118,10 +118,6 @@ proof fn one_more_layer(
     layer.before == junctions
   claim are_linked(layers + [layer], collection)
   claim if layer.after.size == 0 { layer.steps.size == 0 }
-
-  if layer.steps.size > 0 {
-    prove is_move(layer.steps[0], collection, layer.volume, layer.before, layer.after)
-  }
 }
 
 spec fn follow(layers: [Layer], volumes: [Int]) -> Bool {

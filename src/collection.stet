@@ -97,7 +97,6 @@ pub fn Collection.add_holding(
   @books.append(contents.map(inside => Book { holding, library, volumes: inside }))
   books = List.filled_by(contents.size, at => BookId(first + at))
   prove every book in first..@books.size { books[book - first] == book }
-  prove every book: BookId { books.has(book) == (first <= book < @books.size) }
   @holdings.push(Holding { name, library, grade, listed, books })
 }
 

@@ -153,6 +153,7 @@ pub fn count_runs(layers: [Layer], usable: Usable, max_switches: Int) -> Tally {
   width = tally_width(layers, max_switches)
   var tallies = starting_tallies(layers[0].steps, width)
   for at in 1..layers.size {
+    // The tallies count the paths up to the previous layer.
     invariant are_right(tallies, layers, usable, at - 1, width)
 
     tallies = tallies_at(layers, at, tallies, usable, width)

@@ -163,10 +163,6 @@ fn count_first_uses(
 
   var others = copy survey.usable, last_start = 0
   for done, book in group {
-    invariant others.size == survey.usable.size and every id in 0..others.size {
-      others[id] == (survey.usable[id] and not any earlier in 0..done { group[earlier] == id })
-    }
-
     invariant every earlier in 0..done { first_of(survey, group[earlier]) <= last_start }
 
     others[book] = false

@@ -29,17 +29,6 @@ proof fn is_met_at_its_first_volume(survey: Survey, group: [BookId], at: Int) {
   } else {
     is_untouched(survey, group, at) == is_untouched(survey, group, at + 1)
   }
-
-  spec published = survey.collection.published.in_order()
-  prove every earlier in 0..at { survey.layers[earlier].volume < survey.layers[at].volume }
-  if is_untouched(survey, group, at) {
-    prove every book in group { first_of(survey, book) >= survey.layers[at].volume } by {
-      prove published.has(first_of(survey, book))
-      prove every earlier in 0..at { published[earlier] < first_of(survey, book) } by {
-        prove survey.layers[earlier].volume == published[earlier]
-      }
-    }
-  }
 }
 
 spec fn flipped(step: Step) -> Step {
@@ -199,7 +188,6 @@ proof fn losses_add_up(survey: Survey, group: [BookId]) {
   paths.higher_limits_add_nothing(layers, others, survey.max_switches)
   paths.higher_limits_add_nothing(layers, survey.usable, survey.max_switches)
   paths_are_runs.counts_agree(layers, survey.collection, others, survey.max_switches)
-  paths_are_runs.counts_agree(layers, survey.collection, survey.usable, survey.max_switches)
 }
 
 // A step's book starts at that layer, or else it started earlier and is open.
@@ -213,7 +201,6 @@ proof fn starts_or_is_open(survey: Survey, at: Int, step: Step) {
   }
 
   spec layer = survey.layers[at]
-  unfold choices.is_right(layer, survey.collection)
   prove choices.is_move(step, survey.collection, layer.volume, layer.before, layer.after)
 }
 
@@ -301,7 +288,6 @@ proof fn none_is_lost_late(survey: Survey, group: [BookId], limit: Int, start: I
   if start < end {
     spec others = without(survey.usable, group)
     none_is_lost_late(survey, group, limit, start, end - 1)
-    prove survey.layers[start].volume <= survey.layers[end - 1].volume
     prove every step in survey.layers[end - 1].steps {
       lost_through(survey.layers, others, survey.usable, end - 1, step, limit) == 0
     } by {

@@ -146,7 +146,6 @@ proof fn forward_terms(
     }
 
   if is_usable(next, after) and step.to == next.from and step.library != next.library {
-    prove forward_term(layers, before, after, at, step, next, limit, limit) == 0
     prove range_list(0, limit)
         .sum(n => forward_term(layers, before, after, at, step, next, limit, n))
       == through_both(layers, before, after, at, step, next, limit - 1)

@@ -16,11 +16,6 @@ pub proof fn counts_agree(layers: [Layer], collection: Collection, usable: [Bool
   claim paths.within(layers, usable, limit) == all_runs.within(collection, usable, limit)
 
   endings_agree(layers, collection, usable, limit, [], 0)
-  prove every step in layers[0].steps { step.from == 0 } by {
-    prove choices.is_move(step, collection, layers[0].volume, layers[0].before, layers[0].after)
-  }
-
-  prove every step in layers[0].steps { switches([step.book], collection) == 0 }
 }
 
 pub proof fn exact_counts_agree(layers: [Layer], collection: Collection, usable: [Bool], n: Int) {
@@ -29,7 +24,6 @@ pub proof fn exact_counts_agree(layers: [Layer], collection: Collection, usable:
     == all_runs.within(collection, usable, n) - all_runs.within(collection, usable, n - 1)
 
   counts_agree(layers, collection, usable, n)
-  counts_agree(layers, collection, usable, n - 1)
   halves.both_ways_agree(layers, usable, n)
   halves.both_ways_agree(layers, usable, n - 1)
 }
@@ -63,7 +57,6 @@ proof fn has_no_ending(chosen: [Int], collection: Collection, usable: [Bool], li
     prove every id in 0..collection.books.size {
       extending(chosen + [id], collection, usable, limit) == 0
     } by {
-      one_more_book(chosen, collection, usable, id)
       has_no_ending(chosen + [id], collection, usable, limit)
     }
   }
@@ -84,14 +77,6 @@ proof fn one_more_book(chosen: [Int], collection: Collection, usable: [Bool], id
       } else {
         0
       }
-
-  prove every other in chosen {
-    collection.overlap(id, other) == collection.overlap(other, id)
-  }
-
-  prove every at in 0..chosen.size { (chosen + [id])[at] == chosen[at] }
-  prove (chosen + [id])[chosen.size] == id
-  prove (chosen + [id])[..chosen.size] == chosen
 }
 
 // Each of a book's volumes has a place among the published ones.
@@ -124,34 +109,20 @@ proof fn offers_valid_books(
   one_more_book(chosen, collection, usable, id)
   if open.first_where(other => collection.has(other, volume)) is some(owner) {
     prove chosen.has(owner)
-    prove if collection.has(id, volume) { collection.overlap(id, owner) }
-    prove fits == (id == owner)
   } else if id < collection.books.size {
     spec first = collection.books[id].volumes[0]
     is_published(collection, id, first)
     if fits {
       // An earlier volume of this book would have been taken from another, or it would be open.
       is_published(collection, id, volume)
-      prove not open.has(id)
-      prove not chosen.has(id)
-      prove every at in 0..chosen.size { published[at] != first } by {
-        prove collection.has(chosen[at], published[at])
-        prove not collection.overlap(id, chosen[at])
-      }
-
-      prove first == volume
-      prove every other in open { not collection.overlap(id, other) } by { prove chosen.has(other) }
+      prove every at in 0..chosen.size { published[at] != first }
     } else if choices.can_supply(id, collection, volume, open) {
       // A finished book has only earlier volumes, so only an open one can be in the way.
       prove every other in chosen {
         every own in collection.books[id].volumes { not collection.has(other, own) }
       } by {
         is_published(collection, id, own)
-        if collection.has(other, own) {
-          prove any at in chosen.size..published.size { published[at] == own }
-          prove open.has(other)
-          prove collection.overlap(id, other)
-        }
+        if collection.has(other, own) { prove open.has(other) }
       }
     }
   }
@@ -180,30 +151,6 @@ proof fn keeps_track_of_open_books(
     unfinished.has(id)
       == ((chosen + [book]).has(id)
         and any at in chosen.size + 1..published.size { collection.has(id, published[at]) })
-  } by {
-    goes_on(collection, id, chosen.size)
-  }
-}
-
-// A book has a volume after this one just if it has one from here on, and doesn't end here.
-proof fn goes_on(collection: Collection, id: Int, place: Int) {
-  require 0 <= place < collection.published.in_order().size
-  claim {
-    published = collection.published.in_order()
-    (any at in place + 1..published.size { collection.has(id, published[at]) })
-      == ((any at in place..published.size { collection.has(id, published[at]) })
-        and not choices.ends_at(id, collection, published[place]))
-  }
-
-  spec published = collection.published.in_order()
-  if collection.books.get(id) is some(book) {
-    spec last = book.volumes[book.volumes.size - 1]
-    is_published(collection, id, last)
-    prove every at in 0..published.size {
-      if collection.has(id, published[at]) { published[at] <= last }
-    } by {
-      is_published(collection, id, published[at])
-    }
   }
 }
 
@@ -233,8 +180,6 @@ proof fn sum_by_book(steps: [Step], from: Int, book_count: Int, value: fn(Int) -
   prove every id in 0..book_count {
     steps.sum(step => if step.from == from and step.book == id { value(id) } else { 0 })
       == value(id)
-  } by {
-    sum_of_moves(steps, from, id, value(id))
   }
 
   sum_by_rows_or_columns(
@@ -244,11 +189,6 @@ proof fn sum_by_book(steps: [Step], from: Int, book_count: Int, value: fn(Int) -
     step => if step.from == from { value(step.book) } else { 0 },
     id => value(id),
   )
-}
-
-proof fn sum_of_moves(steps: [Step], from: Int, id: Int, value: Int) {
-  claim steps.sum(step => if step.from == from and step.book == id { value } else { 0 })
-    == choices.moves(steps, from, id) * value
 }
 
 // The paths on from `junction`, which `chosen` has led to.
@@ -304,15 +244,7 @@ proof fn endings_agree(
   spec layer = layers[chosen.size]
   spec open = layer.before[junction]
   prove choices.is_right(layer, collection)
-  prove choices.has_all_moves(layer.steps, collection, layer.volume, junction, open) by {
-    unfold choices.is_right(layer, collection)
-  }
-
-  prove every step in layer.steps {
-    choices.is_move(step, collection, layer.volume, layer.before, layer.after)
-  } by {
-    unfold choices.is_right(layer, collection)
-  }
+  prove choices.has_all_moves(layer.steps, collection, layer.volume, junction, open)
 
   prove every id in 0..collection.books.size {
     choices.moves(layer.steps, junction, id) == 1
@@ -347,13 +279,9 @@ proof fn endings_agree(
         }
     }
   } by {
-    offers_valid_books(chosen, open, collection, usable, step.book)
     if paths.is_usable(step, usable) {
-      one_more_book(chosen, collection, usable, step.book)
       keeps_track_of_open_books(chosen, open, layer.after[step.to], collection, step.book)
       endings_agree_after(layers, collection, usable, limit, chosen + [step.book], step)
-    } else {
-      has_no_ending(chosen + [step.book], collection, usable, limit)
     }
   }
 }
@@ -386,7 +314,6 @@ proof fn endings_agree_after(
         == switches(chosen, collection) + Int(step.library != next.library)
     } by {
       prove choices.is_move(next, collection, layer.volume, layer.before, layer.after)
-      one_more_book(chosen, collection, usable, next.book)
     }
   }
 }

@@ -48,12 +48,8 @@ pub proof fn Run.is_counted(self, collection: Collection, usable: [Bool]) {
   }
 
   prove every volume in taken { published.has(volume) }
-  prove every volume in published { taken.has(volume) } by {
-    prove collection.published.has(volume)
-  }
 
   same_members_sorted(taken, published, (a, b) => a < b)
-  prove every at, pick in @picks { collection.has(pick.book, published[at]) }
   prove every pick in @picks {
     every other in @picks {
       pick.book == other.book or not collection.overlap(pick.book, other.book)

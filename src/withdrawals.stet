@@ -95,11 +95,7 @@ fn survivor(survey: Survey, batch: [Withdrawal], group: [Size]) -> Run? {
   claim (result is none) == is_fatal(survey, batch, group)
 
   usable = usable_after(survey, batch, group)
-  prove every run: Run {
-    survives(run, survey, batch, group) == survey.accepts(run, usable)
-  }
 
-  proof unfold is_fatal(survey, batch, group)
   survey.best_runs(usable, 1).first()
 }
 
@@ -287,12 +283,6 @@ fn fatal_partners(
   all = everything_in(batch)
   var partners = Group()
   var suspects = all.filter(at => not singles.has(at) and breaks(batch[at], fallback))
-  prove every at in 0..batch.size {
-    if is_fatal_pair(survey, batch, first, at) { suspects.has(at) }
-  } by {
-    prove all[at] == at
-    is_not_fatal(fallback, survey, batch, [first, at])
-  }
 
   loop {
     invariant every at in suspects { at < batch.size and not singles.has(at) }
@@ -333,27 +323,20 @@ fn minimal_fatal_group(
     and every at in result[..result.size - 1] { at < last_straw }
 
   var group: Group = [last_straw], candidate_count = approved.size
-  proof more_is_worse(survey, batch, approved + [last_straw], group + approved[..candidate_count])
-  proof more_is_worse(
-    survey,
-    batch,
-    group.filter(at => at != last_straw) + approved[..candidate_count],
-    approved,
-  )
   while survivor(survey, batch, group) is not none {
-    invariant 0 <= candidate_count <= approved.size
     invariant group.size > 0
       and group[0] == last_straw
       and every place in 1..group.size { approved.has(group[place]) }
+
+    // With all the candidates the group is fatal, but not if it loses any one of its own.
     invariant is_fatal(survey, batch, group + approved[..candidate_count])
+
+    // So once it needs no more candidates, none of it can be left out.
     invariant are_all_needed(survey, batch, group, approved[..candidate_count])
 
     var too_few = 0, enough = candidate_count
-    prove group + approved[..0] == group
     while enough - too_few > 1 {
-      invariant 0 <= too_few < enough <= candidate_count
       invariant not is_fatal(survey, batch, group + approved[..too_few])
-      invariant is_fatal(survey, batch, group + approved[..enough])
 
       middle = (too_few + enough) / 2
       if survivor(survey, batch, (copy group) + approved[..middle]) is none {

@@ -26,11 +26,7 @@ pub fn read(text: Str, collection: Collection) -> List<Withdrawal> {
   }
 
   var ids = Map<Text, HoldingId>()
-  for id, holding in collection.holdings {
-    invariant is_index_of(ids, collection)
-
-    ids[unicode.name_key(holding.name)] = id
-  }
+  for id, holding in collection.holdings { ids[unicode.name_key(holding.name)] = id }
 
   var batch = List<Withdrawal>()
   sheet.each_row(text, ["holding", "volumes"], (line, cells) => {

@@ -5,18 +5,10 @@ part of withdrawals
 proof fn more_is_worse(survey: Survey, batch: [Withdrawal], fewer: [Size], more: [Size]) {
   require every at in fewer { more.has(at) }
   claim if is_fatal(survey, batch, fewer) { is_fatal(survey, batch, more) }
-
-  unfold is_fatal(survey, batch, fewer)
-  unfold is_fatal(survey, batch, more)
-  prove every run: Run {
-    if survives(run, survey, batch, more) { survives(run, survey, batch, fewer) }
-  }
 }
 
 proof fn is_not_fatal(run: Run, survey: Survey, batch: [Withdrawal], group: [Size]) {
   claim if survives(run, survey, batch, group) { not is_fatal(survey, batch, group) }
-
-  unfold is_fatal(survey, batch, group)
 }
 
 // The group has the canceled withdrawal, and otherwise only approved ones.
@@ -36,12 +28,8 @@ proof fn small_groups_are_listed(
 
   if group.size == 1 {
     spec only = group[0]
-    prove group == [only]
-    prove group.has(only)
     prove only < batch.size and is_fatal(survey, batch, [only])
-    prove groups.has([only])
   } else if group.size == 2 {
-    prove group == [group[0], group[1]]
     pair_is_to_blame(survey, batch, group[0], group[1])
   }
 }
@@ -49,10 +37,6 @@ proof fn small_groups_are_listed(
 proof fn pair_is_to_blame(survey: Survey, batch: [Withdrawal], first: Size, second: Size) {
   require first < second < batch.size
   claim is_to_blame(survey, batch, [first, second]) == is_fatal_pair(survey, batch, first, second)
-
-  spec pair: [Size] = [first, second]
-  prove pair.filter(at => at != first) == [second]
-  prove pair.filter(at => at != second) == [first]
 }
 
 // Without any one of the group, the rest of it is harmless even with all of the `candidates`.
@@ -88,14 +72,7 @@ proof fn one_more_is_needed(
   prove every spared in larger {
     not is_fatal(survey, batch, larger.filter(at => at != spared) + candidates)
   } by {
-    if spared == approved[enough - 1] {
-      more_is_worse(
-        survey,
-        batch,
-        larger.filter(at => at != spared) + candidates,
-        group + candidates,
-      )
-    } else {
+    if spared != approved[enough - 1] {
       more_is_worse(
         survey,
         batch,
@@ -119,7 +96,6 @@ proof fn blame_in_any_order(
     every at in reordered { at < batch.size and group.has(at) }
   claim is_to_blame(survey, batch, reordered)
 
-  more_is_worse(survey, batch, group, reordered)
   prove every spared in reordered {
     not is_fatal(survey, batch, reordered.filter(at => at != spared))
   } by {
