@@ -58,6 +58,16 @@ fn add_row(
     ) and every book in added { book.holding == old collection.holdings.size }
   }
 
+  // The holding has the row's name, library, ranges and grade.
+  claim if succeeds {
+    collection.holdings.size == old collection.holdings.size + 1
+      and collection.holdings.last() is some(holding)
+      and holding.name == name
+      and holding.library == library
+      and holding.listed == volumes.parse(listed_cell)
+      and holding.grade == parse_grade(grade_cell)
+  }
+
   listed = sheet.volumes_cell("volumes", listed_cell)
   require_within(
     "volumes",
