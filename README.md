@@ -79,24 +79,47 @@ doubles the time and the memory, and with 16 of them `count` takes several secon
 
 ## What's proved, and what's tested
 
-The program lays the books out as a graph, in which each path should be one run. **That the paths
-are exactly the runs is only tested,** against a model that tries every set of books on small random
-consortia.
+The proofs start from a file's cells, once they've been read as ranges, and stop at the numbers, runs
+and verdicts that go into a report. They cover consortia of any size, but don't say that a command
+finishes, or that it can't stop with an internal error. "The number of runs" means what you'd get by
+trying every book for every published volume (src/all_runs.stet).
 
 Proved:
-- The count for each number of switches is exactly the number of such paths.
-- No path has fewer switches than the fewest that it finds, and if it finds no way through, there's
-  no path.
+- A holding's books have each of its volumes once, less its gaps and any that were never published,
+  and are bound just as its row says.
+- A withdrawal takes exactly those books of its holding that its ranges name, and never part of one.
+  A blank cell takes them all.
+- The count is exactly the number of runs within the limit, and so is the count for each number of
+  switches.
+- No run has fewer switches than the ones that are listed. If a command finds no run within the
+  limit and grade, there is none.
+- The number for a holding, or for one withdrawal, is exactly how many runs would be lost without it.
+- A batch is unsafe just if there's a run today and none would survive it. It goes unjudged just if
+  there's no run today.
+- Every withdrawal that's fatal alone is flagged, and so is every pair that's fatal only together.
+  An unsafe batch has at least one flagged group. Each flagged group is fatal, and wouldn't be
+  without any one of its lines.
+- No cancellation is needless: each is in a fatal group whose other lines all go ahead.
 - The volumes that it finds missing are exactly the published ones that no acceptable book has, so
   one that was never published is never among them.
 
 Checked on every call, by a check that's proved to let nothing else through:
 - Each run that it finds has every published volume once, splits no bound book, meets the grade, and
-  has no more switches than the limit or any other path.
+  has no more switches than the limit or any other run.
 - A batch is judged safe only with such a run in hand that needs none of the withdrawn books. The
   same goes for what's left after the advised cancellations.
 
-Only tested:
-- Against the model: the numbers that `depends` shows, that `list` leaves out no tied run, which
-  withdrawals are flagged, and that no cancellation is needless.
-- Mostly by examples: reading the two files, and the wording of the reports.
+If the search ever failed that check, or couldn't produce a run that it knew of, the command would
+stop with an internal error. That it never does is only tested.
+
+Only tested, by comparing each command's whole output and exit code with a model's, on random files
+of up to 18 volumes, 14 holdings and 8 withdrawals:
+- That every row of a file is read, and that ranges, bindings, grades and library names are read
+  correctly.
+- That the reports put the right numbers, runs and flags in the right places, including "Left after
+  the whole batch" and "Runs left if alone", and that the exit code matches.
+- The reason that's given for there being no run, and the shares in `depends`.
+- That `list` leaves out no tied run, the order of what's listed, and which of the larger fatal
+  groups are shown.
+
+Only tested by examples: which files and options are refused, and how the tables line up.
