@@ -87,3 +87,16 @@ test "reads the books that a random file was written from" (seed: u64) {
     expect Int(collection.holdings[book.holding].grade) == plain.grade
   }
 }
+
+test "other columns are ignored, even if they share a heading" {
+  others = each("notes,notes", "Notes,notes", " , ")
+  text = "holding,library,volumes,gaps,bound,grade,{others}\nA1,Ash,1,,,good,damp,foxed"
+  expect mistake_in(text) == "no mistake"
+}
+
+test "a blank row is skipped, wherever it is and however many cells it has" {
+  blank = each("  ", ",,", ",,,,,", ",,,,,,,,")
+  expect mistake_in("{heading}A1,Ash,1,,,good\n{blank}\n") == "no mistake"
+  expect mistake_in("{blank}\n{heading}A1,Ash,1,,,good\n") == "no mistake"
+  expect mistake_in("{blank}\n\nholding,volumes\n") == "3: there's no column called \"library\""
+}
