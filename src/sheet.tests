@@ -1,0 +1,44 @@
+import random
+
+// Each row's line number, and its cells for the columns "a" and "b".
+type Rows = List<(Int, List<Text>)>
+
+fn rows_of(text: Str) -> Rows {
+  var rows = Rows()
+  each_row(text, ["a", "b"], (line, cells) => rows.push((line, cells)))
+  rows
+}
+
+fn pick(edit rng: random.Rng, choices: [Str]) -> Text { copy choices[rng.below(choices.size)] }
+
+fn add_blank_rows(edit rng: random.Rng, edit lines: List<Text>) {
+  while rng.below(3) == 0 {
+    var cells = List<Text>()
+    for _ in 0..rng.below(9) { cells.push(pick(edit rng, ["", " ", "\t", "\"\""])) }
+    lines.push(cells.join(","))
+  }
+}
+
+test "the same rows are read, whatever other columns and blank rows a file has" (seed: u64) {
+  var rng = random.new(seed), headings: List<Text> = ["a", " B"]
+  for _ in 0..rng.below(5) {
+    headings.push(pick(edit rng, ["notes", "Notes", "ab", " ", ""]))
+  }
+
+  var order = List.filled_by(headings.size, at => at)
+  rng.shuffle(edit order)
+
+  var lines = List<Text>(), expected = Rows()
+  add_blank_rows(edit rng, edit lines)
+  lines.push(order.map(at => headings[at]).join(","))
+  for row in 0..rng.below(5) {
+    add_blank_rows(edit rng, edit lines)
+    var cells: List<Text> = ["H{row}", pick(edit rng, ["", "1-4"])]
+    expected.push((lines.size + 1, cells))
+    for _ in 2..headings.size { cells.push(pick(edit rng, ["", "a", "\"damp, foxed\""])) }
+    lines.push(order.map(at => cells[at]).join(","))
+  }
+
+  add_blank_rows(edit rng, edit lines)
+  expect rows_of(lines.join(pick(edit rng, ["\n", "\r\n"]))) == expected
+}
