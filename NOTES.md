@@ -23,7 +23,8 @@
 ## Other rules
 - Volumes are whole numbers from 0 up. Parts, supplements and new series need numbers of their own.
 - Names of libraries, holdings and columns match whatever their case and surrounding spaces.
-- All of a file's columns have to be there, even if they're blank. A wholly blank row is skipped.
+- Each of a file's columns has to be there just once, even if it's blank. Other headings may repeat.
+- A wholly blank row is skipped, even above the headings. Any other needs a cell for each heading.
 - The first mistake in a file stops the command, which gives its line.
 - A holding is refused if it goes outside `--volumes` or has no published volume, if a gap or a bound
   book goes outside its own ranges, or if a volume is in two of its bound books.

@@ -50,6 +50,7 @@ test "a mistake is refused with its line" {
   expect mistake_in("") == "1: there's no column called \"holding\""
   expect mistake_in("holding,library,volumes,gap,bound,grade")
     == "1: there's no column called \"gaps\""
+  expect mistake_in("Gaps,{heading}") == "1: two columns are called \"gaps\""
   (row, message) = each(
     (",Bay,1,,,good", "the holding has no name"),
     ("B1,,1,,,good", "the holding has no library"),

@@ -14,25 +14,45 @@ pub fn volumes_cell(column: Str, text: Str) -> volumes.Volumes {
 }
 
 // Calls `handle` with each row's line number and its cells for `columns`, in that order. Other
-// columns are ignored. All of `columns` have to be there, so that a misspelled heading such as
-// "gap" can't pass for a column with nothing in it.
+// columns and blank rows are ignored.
 pub fn each_row(text: Str, columns: [Str], handle: fn(Int, List<Text>) fails BadRow) {
-  {
-    var reader = csv.named_reader(text, ',')
-    reader.rename_columns(name => unicode.name_key(name))
-    places = columns.map(column => {
-      reader.names.find_where(name => name == column)
-        else fail Mistake { line: 1, message: "there's no column called \"{column}\"" }
-    })
+  var reader = csv.reader(text, ',')
+  has_headings = next_filled_row(edit reader)
+  headings = if has_headings { reader.row.map(cell => unicode.name_key(cell)) } else { [] }
+  places = columns.map(column => place_of(column, headings, reader.line))
 
-    while reader.next() {
-      if reader.row.all(cell => unicode.trim(cell).is_empty()) { continue }
-      handle(reader.line, places.map(place => copy unicode.trim(reader.row[place]))) catch e {
-        fail Mistake { line: reader.line, message: e.message }
+  while next_filled_row(edit reader) {
+    if reader.row.size != headings.size {
+      fail Mistake {
+        line: reader.line,
+        message: "a row has a different number of cells than the header "
+          + "(a cell with a comma needs quotes)",
       }
     }
-  } catch csv.ParseError(e) {
-    hint = if e.kind is :wrong_cell_count { " (a cell with a comma needs quotes)" } else { "" }
-    fail Mistake { line: e.line, message: "{e.kind.message()}{hint}" }
+
+    handle(reader.line, places.map(place => copy unicode.trim(reader.row[place]))) catch e {
+      fail Mistake { line: reader.line, message: e.message }
+    }
   }
+}
+
+// Moves to the next row that isn't blank. Returns false if there's none.
+fn next_filled_row(edit reader: csv.Reader) -> Bool {
+  loop {
+    has_row = reader.next() catch e { fail Mistake { line: e.line, message: "{e.kind.message()}" } }
+
+    if not has_row { return false }
+    if reader.row.any(cell => not unicode.trim(cell).is_empty()) { return true }
+  }
+}
+
+// The column has to be there, so that a misspelled heading such as "gap" can't pass for a column
+// with nothing in it. It can't be there twice, since one of the two would go unread.
+fn place_of(column: Str, headings: [Text], line: Int) -> Size {
+  if headings.count(heading => heading == column) > 1 {
+    fail Mistake { line, message: "two columns are called \"{column}\"" }
+  }
+
+  headings.find_where(heading => heading == column)
+    else fail Mistake { line, message: "there's no column called \"{column}\"" }
 }
