@@ -204,6 +204,16 @@ test "bad input is refused with 2" with scenarios {
   })
 }
 
+test "withdrawing the only copy of volume 1,005 isn't taken for volumes 1 and 5" with scenarios {
+  with_tool(() => {
+    write_holdings("A,Ash,1-1010,,,good\nB,Bay,1-900,,,good")
+    write_file("w.csv", "holding,volumes\nA,\"1,005\"")
+    expect run_command("withdraw h.csv w.csv --volumes 1-1010 -k 1") == refused(
+      "w.csv: line 2: volumes: \"1,005\" could be one volume or two, so write 1005 or 1;5"
+    )
+  })
+}
+
 fn outcome_of(command: Str) -> Expected {
   outcome = run_command(command)
   expect outcome.stderr == ""
