@@ -214,6 +214,42 @@ test "withdrawing the only copy of volume 1,005 isn't taken for volumes 1 and 5"
   })
 }
 
+type LargeVolume = Int where 1000 <= it <= 999_999
+type Place = in_volumes | in_gaps | in_bound | in_withdrawal | in_unpublished
+
+// Withdraws from a journal that ends with `last`, with `text` written in one place.
+fn withdraw_with(text: Str, place: Place, last: Int) -> CommandResult {
+  listed = if place is :in_volumes { text } else { "0-999;{last}" }
+  gaps = if place is :in_gaps { text } else { "" }
+  bound = if place is :in_bound { text } else { "" }
+  withdrawn = if place is :in_withdrawal { text } else { "" }
+  unpublished = if place is :in_unpublished { " --unpublished {text}" } else { "" }
+  write_holdings("A,Ash,\"{listed}\",\"{gaps}\",\"{bound}\",good")
+  write_file("w.csv", "holding,volumes\nA,\"{withdrawn}\"")
+  run_command("withdraw h.csv w.csv --volumes 0-999 --volumes {last}{unpublished} -k 0")
+}
+
+test "a volume with a thousands comma is never read as other volumes" (
+  volume: LargeVolume,
+  place: Place,
+  is_in_a_list: Bool,
+) with scenarios {
+  text = if is_in_a_list { "0,{volume.with_commas()};0" } else { volume.with_commas() }
+  with_tool(() => {
+    outcome = withdraw_with(text, place, volume)
+    expect outcome.exit_code == 2 and outcome.stderr.contains("could be one volume or two")
+  })
+}
+
+test "a comma that can't be inside one of the journal's volumes separates two" with scenarios {
+  place = each(Place.all)
+  (list, last) = each(("1,200", 1199), ("1,20", 5000), ("0,200", 5000), ("7-12,200-210", 5000))
+  with_tool(() => {
+    outcome = withdraw_with(list, place, last)
+    expect outcome.stderr == "" and outcome == withdraw_with(list.replace(",", ";"), place, last)
+  })
+}
+
 fn outcome_of(command: Str) -> Expected {
   outcome = run_command(command)
   expect outcome.stderr == ""
