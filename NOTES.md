@@ -22,6 +22,8 @@
 
 ## Other rules
 - Volumes are whole numbers from 0 up. Parts, supplements and new series need numbers of their own.
+- In a cell or in `--unpublished`, a number such as `1,005` is refused if the journal goes up to
+  1005, since it could be one volume or two. In `--volumes`, a comma always separates.
 - Names of libraries, holdings and columns match whatever their case and surrounding spaces.
 - Each of a file's columns has to be there just once, even if it's blank. Other headings may repeat.
 - A wholly blank row is skipped, even above the headings. Any other needs a cell for each heading.

@@ -54,7 +54,8 @@ if it couldn't write its answer.
 ## The files
 
 Both are CSV in UTF-8, with a row of headings. Other columns are ignored. In a spreadsheet, format
-the cells as text, or it may turn 1-12 into a date. Separate ranges with commas or semicolons.
+the cells as text, or it may turn 1-12 into a date. Separate ranges with commas or semicolons,
+and write a volume such as 1005 without a comma.
 
 | Holdings column | Has |
 |-|-|

@@ -65,6 +65,11 @@ pub fn Collection.new(journal: Volumes, take unpublished: Volumes) -> Collection
   Collection { published: journal.without(unpublished.spans), unpublished }
 }
 
+// Returns every volume number, whether or not it was published.
+pub fn Collection.journal(self) -> Volumes {
+  Volumes.of((copy @published.spans) + @unpublished.spans)
+}
+
 // Adds a holding, with a book for each item of `contents`.
 pub fn Collection.add_holding(
   edit self,

@@ -28,6 +28,9 @@ pub fn read(text: Str, journal: Volumes, unpublished: Volumes) -> Collection {
     library = library_ids.get_or_insert(unicode.name_key(library_name), collection.libraries.size)
     if library == collection.libraries.size { collection.libraries.push(library_name) }
 
+    sheet.check_commas("volumes", listed, journal)
+    sheet.check_commas("gaps", gaps, journal)
+    sheet.check_commas("bound", bound, journal)
     add_row(edit collection, name, library, listed, gaps, bound, grade)
   })
 

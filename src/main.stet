@@ -63,6 +63,12 @@ fn read_file<T: Owned>(file: cli.File, parse: fn(Str) -> T fails Mistake) -> T {
 fn read_survey(options: Options, holdings: cli.File) -> Survey {
   journal = volumes_option("--volumes", options.volumes)
   unpublished = volumes_option("--unpublished", options.unpublished)
+  for text in options.unpublished {
+    volumes.check_commas(text, journal) catch e {
+      fail Refusal { message: "--unpublished: {e.message()}" }
+    }
+  }
+
   if journal.without(unpublished.spans).is_empty() {
     fail Refusal { message: "--volumes has no published volume" }
   }

@@ -13,6 +13,10 @@ pub fn volumes_cell(column: Str, text: Str) -> volumes.Volumes {
   volumes.parse(text) catch e { fail BadRow { message: "{column}: {e.message()}" } }
 }
 
+pub fn check_commas(column: Str, text: Str, journal: volumes.Volumes) {
+  volumes.check_commas(text, journal) catch e { fail BadRow { message: "{column}: {e.message()}" } }
+}
+
 // Calls `handle` with each row's line number and its cells for `columns`, in that order. Other
 // columns and blank rows are ignored.
 pub fn each_row(text: Str, columns: [Str], handle: fn(Int, List<Text>) fails BadRow) {

@@ -18,6 +18,8 @@ pub fn Volumes.has(self, volume: Int) -> Bool { @spans.any(span => span.has(volu
 
 pub fn Volumes.is_empty(self) -> Bool { @spans.is_empty() }
 
+pub fn Volumes.last(self) -> Volume? { @spans.last()?.last }
+
 // Returns these volumes apart from those in `cut`.
 pub fn Volumes.without_span(self, cut: Span) -> Volumes {
   claim every volume: Int { result.has(volume) == (@has(volume) and not cut.has(volume)) }
@@ -164,4 +166,30 @@ pub fn parse(text: Str) -> Volumes {
   }
 
   Volumes.of(list_items(text).map(item => parse_span(item)))
+}
+
+// A comma between two numbers, which might instead mark the thousands of one.
+pub data DoubtfulComma { before: Int, after: Int }
+
+pub fn DoubtfulComma.message(self) -> Text {
+  volume = @before * 1000 + @after
+  "\"{volume.with_commas()}\" could be one volume or two, so write {volume} or {@before};{@after}"
+}
+
+// `parse` reads "1,005" as volumes 1 and 5, which isn't safe if the journal is long enough to have
+// a volume 1005.
+pub fn check_commas(text: Str, journal: Volumes) {
+  last = journal.last() else return
+  pieces = text.bytes.split(',').list()
+  for at in 1..pieces.size {
+    left = pieces[at - 1]
+    right = pieces[at]
+    leading = left[(left.find_last_where(c => not c.is_digit()) else -1) + 1..]
+    trailing = right[..right.find_where(c => not c.is_digit()) else right.size]
+    if 1 <= leading.size <= 3 and leading[0] != '0' and trailing.size == 3 {
+      before = leading.parse_digits(10) else panic("these are digits")
+      after = trailing.parse_digits(10) else panic("these are digits")
+      if before * 1000 + after <= last { fail DoubtfulComma { before, after } }
+    }
+  }
 }

@@ -28,6 +28,7 @@ pub fn read(text: Str, collection: Collection) -> List<Withdrawal> {
   var ids = Map<Text, HoldingId>()
   for id, holding in collection.holdings { ids[unicode.name_key(holding.name)] = id }
 
+  journal = collection.journal()
   var batch = List<Withdrawal>()
   sheet.each_row(text, ["holding", "volumes"], (line, cells) => {
     invariant every withdrawal in batch {
@@ -35,6 +36,7 @@ pub fn read(text: Str, collection: Collection) -> List<Withdrawal> {
     }
 
     [name, named] = cells else panic("one for each column")
+    sheet.check_commas("volumes", named, journal)
     batch.push(read_row(collection, ids, line, name, named))
   })
 
