@@ -1,21 +1,53 @@
 #!/bin/sh
-# A long batch of withdrawals is judged in seconds. This takes about 2.
+# A long batch of withdrawals is judged in seconds, whatever its shape. Each of these takes 1 to 3.
 set -eu
 
-# 20 libraries hold all 500 volumes, and each withdraws about 3 in 10 of them, a row for each.
-awk 'BEGIN {
-  print "holding,library,volumes,gaps,bound,grade" > "h.csv"
-  print "holding,volumes" > "w.csv"
-  seed = 1
-  for (n = 0; n < 20; n++) {
-    print "H" n ",L" n ",1-500,,,good" > "h.csv"
-    for (v = 1; v <= 500; v++) {
-      seed = seed * 16807 % 2147483647
-      if (seed % 100 < 30) print "H" n "," v > "w.csv"
-    }
-  }
-}'
+# Writes h.csv and w.csv, for a journal of 500 volumes. Each of the LIBRARIES holds a stretch of
+# HELD volumes, and withdraws about PERCENT of them, in rows of up to WIDTH volumes. The rows are
+# in ORDER of holding, of volume or random.
+draw() {
+  awk -v libraries="$1" -v held="$2" -v percent="$3" -v width="$4" -v order="$5" '
+    function below(n) { seed = seed * 16807 % 2147483647; return seed % n }
+    BEGIN {
+      print "holding,library,volumes,gaps,bound,grade" > "h.csv"
+      seed = 1
+      for (n = 0; n < libraries; n++) {
+        first = 1 + int(n * (500 - held) / (libraries - 1))
+        last = first + held - 1
+        print "H" n ",L" n "," first "-" last ",,,good" > "h.csv"
+        for (v = first; v <= last; v = end + 1) {
+          end = width == 1 ? v : v + below(width)
+          if (end > last) end = last
+          if (below(100) >= percent) continue
+          place = order == "holding" ? ++rows : order == "volume" ? v : below(1000000)
+          print place, "H" n "," v "-" end
+        }
+      }
+    }' | sort -n | cut -d ' ' -f 2 > rows
+  { echo holding,volumes; cat rows; } > w.csv
+}
 
-code=0
-timeout 30 "$PROGRAM" withdraw h.csv w.csv --volumes 1-500 -k 3 > out || code=$?
-[ "$code" = 1 ] || { echo "exit code $code, not 1 (124 means that it took over 30 s)"; exit 1; }
+# Judges the batch in FILE with a limit of SWITCHES, and expects CODE.
+judge() {
+  code=0
+  timeout 30 "$PROGRAM" withdraw h.csv "$1" --volumes 1-500 -k "$2" > out || code=$?
+  [ "$code" = "$3" ] || { echo "exit code $code, not $3 (124 means over 30 s)"; exit 1; }
+}
+
+# Takes draw's arguments, and then the switch limit. The batch is unsafe, but not once the advised
+# lines are canceled.
+check() {
+  echo "$*"
+  draw "$@"
+  judge w.csv "$6" 1
+  grep '^Cancel' out | tr -cs 0-9 '\n' > canceled
+  awk 'NR == FNR { canceled[$1]; next } !(FNR in canceled)' canceled w.csv > rest.csv
+  judge rest.csv "$6" 0
+}
+
+check 20 500 30 1 holding 3
+check 20 500 30 1 random 3
+check 20 500 30 1 volume 3
+check 60 150 30 1 holding 15
+check 60 300 50 8 random 6
+check 100 150 80 150 random 15
