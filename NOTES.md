@@ -36,6 +36,8 @@
 - If there's no run before the withdrawals, the batch isn't judged, and the exit code is 1.
 - The advice lets earlier withdrawals go ahead first. No cancellation in it is needless, but another
   order might need fewer.
+- A fatal group of three or more is shown only for a cancellation that no single line or pair
+  explains. Given a choice, it blames the withdrawals that start at earlier volumes.
 - Tied runs are listed by the first volume where they differ, with the higher row of the file first.
 - `depends` puts the most used holding first, and rounds shares down, so only an essential holding
   shows 100%.

@@ -191,7 +191,7 @@ fn is_fatal(runs: [PlainRun], batch: Batch, group: [Int]) -> Bool {
 
 data Advice { approved: List<Int>, canceled: List<Int>, fatal_groups: List<List<Int>> }
 
-fn advise(runs: [PlainRun], batch: Batch) -> Advice {
+fn advise(world: World, runs: [PlainRun], batch: Batch) -> Advice {
   var advice = Advice { approved: [], canceled: [], fatal_groups: [] }
   for at in 0..batch.withdrawals.size {
     if is_fatal(runs, batch, [at]) {
@@ -210,14 +210,20 @@ fn advise(runs: [PlainRun], batch: Batch) -> Advice {
       continue
     }
 
-    // The cancellation is blamed on the earliest rows that are enough to explain it.
-    for spared in advice.approved.reversed() {
+    advice.canceled.push(at)
+    if advice.fatal_groups.any(known => known.all(other => group.has(other))) { continue }
+
+    // The cancellation is blamed on the earliest volumes, and then rows, that explain it.
+    suspects = advice.approved.sorted_by(other => {
+      batch.withdrawals[other].books.map(id => world.books[id].volumes[0]).min() else 0
+    })
+
+    for spared in suspects.reversed() {
       rest = group.filter(other => other != spared)
       if is_fatal(runs, batch, rest) { group = rest }
     }
 
-    advice.canceled.push(at)
-    advice.fatal_groups.push_unique(group)
+    advice.fatal_groups.push(group)
   }
 
   advice.fatal_groups.sort_by(group => (group.size, group[..]))
@@ -262,7 +268,7 @@ pub fn withdraw(world: World, batch: Batch) -> Expected {
     return Expected { exit_code: 1, lines }
   }
 
-  advice = advise(runs, batch)
+  advice = advise(world, runs, batch)
   remaining = run_table(world, best_of(left_after(runs, batch, advice.approved))[0])
   var lines = effects(world, runs, batch, advice)
   if advice.canceled.is_empty() {

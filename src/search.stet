@@ -8,7 +8,7 @@ import ./run { Pick, Run }
 
 // For each step of a layer, the fewest switches between it and the end of a run. That's none if its
 // book isn't usable, or if no run can be finished from there.
-type Distances = List<Int?>
+pub type Distances = List<Int?>
 
 fn lower(edit nearest: Map<Source, Int>, source: Source, distance: Int) {
   claim is_at_most(nearest.get(source), distance)
@@ -35,8 +35,12 @@ fn nearest_by_source(steps: [Step], distances: Distances) -> Map<Source, Int> {
   nearest
 }
 
+pub fn last_distances(steps: [Step], usable: Usable) -> Distances {
+  steps.map(step => if usable[step.book] { 0 } else { none })
+}
+
 // Returns the distances of `steps`, given those of `next`, the layer after it.
-fn distances_before(
+pub fn distances_before(
   steps: [Step],
   usable: Usable,
   next: [Step],
@@ -63,7 +67,7 @@ fn all_distances(layers: [Layer], usable: Usable) -> List<Distances> {
 
   last = layers.size - 1
   var distances = List.filled(layers.size, List<Int?>())
-  distances[last] = layers[last].steps.map(step => if usable[step.book] { 0 } else { none })
+  distances[last] = last_distances(layers[last].steps, usable)
   for at in reverse 0..last {
     distances[at] =
       distances_before(layers[at].steps, usable, layers[at + 1].steps, distances[at + 1])
@@ -174,18 +178,24 @@ fn next_step(
   untried: Size,
 ) -> Size? {
   depth = path.size
-  for at in untried..layers[depth].steps.size {
-    distance = distances[depth][at] else continue
-    if path.last() is some(previous_at) {
-      previous = layers[depth - 1].steps[previous_at]
-      step = layers[depth].steps[at]
-      cost = if step.library == previous.library { 0 } else { 1 }
-      if step.from == previous.to and distances[depth - 1][previous_at] == distance + cost {
-        return at
-      }
-    } else if distance == fewest {
-      return at
-    }
+  here = path.last()
+    else return untried + try distances[0][untried..].find_where(distance => distance == fewest)
+  step = layers[depth - 1].steps[here]
+  next_place(step, distances[depth - 1][here], layers[depth].steps, distances[depth], untried)
+}
+
+// Returns the first of `next`, from `untried` on, that follows `step` and keeps to its `distance`.
+pub fn next_place(
+  step: Step,
+  distance: Int?,
+  next: [Step],
+  next_distances: Distances,
+  untried: Size,
+) -> Size? {
+  for at in untried..next.size {
+    rest = next_distances[at] else continue
+    cost = if next[at].library == step.library { 0 } else { 1 }
+    if next[at].from == step.to and distance == rest + cost { return at }
   }
 
   none

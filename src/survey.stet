@@ -73,6 +73,12 @@ pub spec fn Survey.accepts(self, run: Run, usable: [Bool]) -> Bool {
   run.is_complete(@collection, usable) and run.switch_count(@collection) <= @max_switches
 }
 
+pub fn Survey.passes_check(self, run: Run, usable: Usable) -> Bool {
+  claim if result { @accepts(run, usable) }
+
+  run.passes_check(@collection, usable) and run.switches(@collection) <= @max_switches
+}
+
 // Returns up to `limit` of the acceptable runs that have the fewest switches.
 pub fn Survey.best_runs(self, usable: Usable, limit: Int) -> List<Run> {
   require limit > 0

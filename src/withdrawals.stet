@@ -2,6 +2,7 @@
 part withdrawals_proof
 
 import ./collection { BookId, HoldingId, Usable }
+import ./culprits
 import ./run { Run }
 import ./survey { Survey }
 import ./volumes { Volumes }
@@ -105,6 +106,11 @@ fn breaks(withdrawal: Withdrawal, run: Run) -> Bool {
   run.picks.any(pick => withdrawal.books.has(pick.book))
 }
 
+// The group has the canceled withdrawal, and otherwise only approved ones.
+fn explains(group: [Size], canceled: Size, approved: [Size]) -> Bool {
+  group.has(canceled) and group.all(at => at == canceled or approved.has(at))
+}
+
 pub fn judge(survey: Survey, batch: [Withdrawal]) -> Verdict {
   // A batch is never called safe unless a complete run survives all of it.
   claim if result is :safe(run) {
@@ -182,9 +188,9 @@ pub fn judge(survey: Survey, batch: [Withdrawal]) -> Verdict {
     } else {
       to_cancel.push(at)
       proof is_not_fatal(left, survey, batch, approved)
-      group = minimal_fatal_group(survey, batch, at, approved)
-      proof small_groups_are_listed(fatal_groups, survey, batch, group)
-      if group.size > 2 { fatal_groups.push(group) }
+      if not fatal_groups.any(group => explains(group, at, approved)) {
+        fatal_groups.push(minimal_fatal_group(survey, batch, at, approved))
+      }
     }
   }
 
@@ -307,50 +313,35 @@ fn fatal_partners(
 }
 
 // `approved` is safe, but not once `last_straw` is added. Returns a fatal group of those, from
-// which none can be left out. Each round finds how few of the candidates are enough, and takes the
-// last.
+// which none can be left out.
 fn minimal_fatal_group(
   survey: Survey,
   batch: [Withdrawal],
   last_straw: Size,
   approved: [Size],
 ) -> Group {
-  proved require not is_fatal(survey, batch, approved),
-    is_fatal(survey, batch, approved + [last_straw])
-  proved require last_straw < batch.size, every at in approved { at < last_straw }
+  proved require last_straw < batch.size, not is_fatal(survey, batch, approved)
   claim is_to_blame(survey, batch, result) and explains(result, last_straw, approved)
-  claim result[result.size - 1] == last_straw
-    and every at in result[..result.size - 1] { at < last_straw }
 
-  var group: Group = [last_straw], candidate_count = approved.size
-  while survivor(survey, batch, group) is not none {
-    invariant group.size > 0
-      and group[0] == last_straw
-      and every place in 1..group.size { approved.has(group[place]) }
-
-    // With all the candidates the group is fatal, but not if it loses any one of its own.
-    invariant is_fatal(survey, batch, group + approved[..candidate_count])
-
-    // So once it needs no more candidates, none of it can be left out.
-    invariant are_all_needed(survey, batch, group, approved[..candidate_count])
-
-    var too_few = 0, enough = candidate_count
-    while enough - too_few > 1 {
-      invariant not is_fatal(survey, batch, group + approved[..too_few])
-
-      middle = (too_few + enough) / 2
-      if survivor(survey, batch, (copy group) + approved[..middle]) is none {
-        enough = middle
-      } else {
-        too_few = middle
-      }
-    }
-
-    proof one_more_is_needed(survey, batch, group, approved, candidate_count, enough)
-    group.push(approved[enough - 1])
-    candidate_count = enough - 1
+  found = culprits.find(survey, batch.map(withdrawal => withdrawal.books), last_straw, approved)
+  group = found.map(culprit => culprit.at) + [last_straw]
+  if not explains(group, last_straw, approved) or survivor(survey, batch, group) is not none {
+    panic("the search blamed a group that doesn't explain the cancellation")
   }
 
-  proof blame_in_any_order(survey, batch, group, approved[..candidate_count], group.reversed())
-  group.reversed()
+  for done, culprit in found {
+    invariant every earlier in found[..done] {
+      not is_fatal(survey, batch, group.filter(at => at != earlier.at))
+    }
+
+    others = group.filter(at => at != culprit.at)
+    if not survey.passes_check(culprit.run, usable_after(survey, batch, others)) {
+      panic("the search blamed a withdrawal without a run to show that it matters")
+    }
+
+    proof is_not_fatal(culprit.run, survey, batch, others)
+  }
+
+  proof more_is_worse(survey, batch, group.filter(at => at != last_straw), approved)
+  group
 }

@@ -37,6 +37,11 @@ test "every fatal pair is flagged, even if one cancellation mends them all" {
     == "[[0, 2], [1, 2]], cancel [2]"
 }
 
+test "no larger group is shown for a cancellation that a pair explains" {
+  rows = "A,Ash,1,,,good\nB,Bay,1,,,good\nC,Cove,2,,,good\nD,Dun,1-2,,,good"
+  expect judged(rows, "1-2", 1, [0, 1, 2, 3]) == "[[2, 3]], cancel [3]"
+}
+
 test "a batch that leaves only runs with too many switches is flagged" {
   rows = "A,Ash,1-2,,,good\nB,Bay,1,,,good\nC,Cove,2,,,good"
   expect judged(rows, "1-2", 0, [0]) == "[[0]], cancel [0]"
