@@ -290,15 +290,19 @@ fn fatal_partners(
   var partners = Group()
   var suspects = all.filter(at => not singles.has(at) and breaks(batch[at], fallback))
 
-  loop {
+  // Most suspects are harmless, so more of them are tried at once for as long as a run survives.
+  var at_once = 1
+  while suspects.last() is some(second) {
+    invariant at_once >= 1
     invariant every at in suspects { at < batch.size and not singles.has(at) }
     invariant every at in partners { at < batch.size and is_fatal_pair(survey, batch, first, at) }
     invariant every at in 0..batch.size {
       if is_fatal_pair(survey, batch, first, at) { suspects.has(at) or partners.has(at) }
     }
 
-    second = suspects.pop() else return partners
-    if survivor(survey, batch, [first, second]) is some(run) {
+    tried = min(at_once, suspects.size)
+    group = [first] + suspects.last_items(tried)
+    if survivor(survey, batch, group) is some(run) {
       prove every at in 0..batch.size {
         if is_fatal(survey, batch, [first, at]) { not outlives(run, batch[at]) }
       } by {
@@ -306,10 +310,17 @@ fn fatal_partners(
       }
 
       suspects.retain(at => breaks(batch[at], run))
+      at_once = tried * 2
+    } else if tried > 1 {
+      at_once = tried / 2
     } else {
+      proof more_is_worse(survey, batch, group, [first, second])
       partners.push(second)
+      _ = suspects.pop()
     }
   }
+
+  partners
 }
 
 // `approved` is safe, but not once `last_straw` is added. Returns a fatal group of those, from
