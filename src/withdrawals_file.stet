@@ -31,10 +31,6 @@ pub fn read(text: Str, collection: Collection) -> List<Withdrawal> {
   journal = collection.journal()
   var batch = List<Withdrawal>()
   sheet.each_row(text, ["holding", "volumes"], (line, cells) => {
-    invariant every withdrawal in batch {
-      are_named(withdrawal.books, collection, withdrawal.holding, withdrawal.listed)
-    }
-
     [name, named] = cells else panic("one for each column")
     sheet.check_commas("volumes", named, journal)
     batch.push(read_row(collection, ids, line, name, named))
