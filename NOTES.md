@@ -10,6 +10,17 @@
 - **Does a run depend on a holding if it uses only part of it?** Taken as yes.
 - **Can a bound book lack a volume in its middle?** Taken as yes. A run may use it, and fetch the
   missing volume from another book.
+- **Do libraries bind far-apart volumes together, such as each with its supplement?** Taken as rare.
+  A dozen such books in four libraries can use up the memory (README.md, "Speed"). No method is quick
+  for every binding, but the command could refuse early, or be made quicker for low switch limits.
+- **Is "any number of switches" needed for a very large consortium?** Taken as no. `-k 999` stands in
+  for it, but then `depends` and `withdraw` can need many gigabytes.
+- **Should every line that's in some fatal group be flagged?** Taken as no, beyond singles and pairs.
+  If three libraries hold 1-2, and one withdraws its volumes in two rows and the others withdraw
+  everything, only one of those two rows is flagged. The verdict and the advice are still right.
+- **Should library names that nearly match be queried?** Taken as no. A typo, a doubled space or an
+  invisible character makes another library. That adds switches, so it can lose runs or make a batch
+  unsafe, but can't make one safe.
 
 ## Rules that must always hold
 1. A run that I'm shown has every published volume exactly once, and never splits a bound book.
@@ -21,7 +32,8 @@
 7. A volume that was never published is never a gap.
 
 ## Other rules
-- Volumes are whole numbers from 0 up. Parts, supplements and new series need numbers of their own.
+- Volumes are whole numbers from 0 up. Parts, supplements and new series need numbers of their own,
+  which are best given in shelf order.
 - In a cell or in `--unpublished`, a number such as `1,005` is refused if the journal goes up to
   1005, since it could be one volume or two. In `--volumes`, a comma always separates.
 - Names of libraries, holdings and columns match whatever their case and surrounding spaces.

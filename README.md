@@ -46,7 +46,8 @@ Build it with `stet build`, which writes tmp/main. Then:
       21-30         Dunmore  D1  fair
 
 Every withdrawal that's fatal alone is named, and so is every pair that's fatal only together. Larger
-groups can be too many to list, so just enough are shown to explain each cancellation.
+groups can be too many to list, so just enough are shown to explain each cancellation. A line with no
+flag may still be in one, so if you cancel other lines than it advises, check the batch again.
 
 It exits with 0 if there's a run (after any withdrawals), 1 if there's none, 2 for bad input, and 3
 if it couldn't write its answer.
@@ -74,9 +75,14 @@ whole holding.
 ## Speed
 
 With 1,000 volumes, 100 libraries and 15 switches, `count` and `list` take a tenth of a second, and
-`depends` and `withdraw` 3 to 11 seconds. One kind of input is much slower: bound books that skip
-published volumes, when many of them reach across the same volume and have none in common. Each
-doubles the time and the memory, and with 16 of them `count` takes several seconds.
+`depends` and `withdraw` 2 to 15 seconds, even for a batch of 9,000 rows. These are much slower:
+- Bound books that skip published volumes, when many with none in common reach across the same
+  volume. Each multiplies the time and the memory by the number of libraries that have it. Ten
+  volumes that four libraries bind with their supplements, as in `1+101; 2+102`, take 800 MB, and a
+  few more would use up the memory. So number each supplement next to its volume.
+- A very high switch limit. At the size above, `depends` takes 15 seconds with `-k 100`, and over
+  8 GB with `-k 999`.
+- A batch with a great many fatal pairs, since each is listed. 160,000 of them take 15 seconds.
 
 ## What's proved, and what's tested
 
@@ -98,9 +104,8 @@ Proved:
 - A batch is unsafe just if there's a run today and none would survive it. It goes unjudged just if
   there's no run today.
 - Every withdrawal that's fatal alone is flagged, and so is every pair that's fatal only together.
-  An unsafe batch has at least one flagged group. Each flagged group is fatal, and wouldn't be
-  without any one of its lines.
-- No cancellation is needless: each is in a fatal group whose other lines all go ahead.
+  Each single line or pair that's shown as fatal is so. An unsafe batch has at least one flagged
+  group.
 - The volumes that it finds missing are exactly the published ones that no acceptable book has, so
   one that was never published is never among them.
 
@@ -109,18 +114,22 @@ Checked on every call, by a check that's proved to let nothing else through:
   has no more switches than the limit or any other run.
 - A batch is judged safe only with such a run in hand that needs none of the withdrawn books. The
   same goes for what's left after the advised cancellations.
+- Each flagged group of three or more is fatal, and wouldn't be without any one of its lines.
+- No cancellation is needless: each is in a fatal group whose other lines all go ahead.
 
-If the search ever failed that check, or couldn't produce a run that it knew of, the command would
+If a search ever failed its check, or couldn't produce a run that it knew of, the command would
 stop with an internal error. That it never does is only tested.
 
 Only tested, by comparing each command's whole output and exit code with a model's, on random files
 of up to 18 volumes, 14 holdings and 8 withdrawals:
-- That every row of a file is read, and that ranges, bindings, grades and library names are read
-  correctly.
+- That every row of a file is read, and that the options, ranges, bindings, grades and library names
+  are read correctly.
 - That the reports put the right numbers, runs and flags in the right places, including "Left after
   the whole batch" and "Runs left if alone", and that the exit code matches.
 - The reason that's given for there being no run, and the shares in `depends`.
 - That `list` leaves out no tied run, the order of what's listed, and which of the larger fatal
   groups are shown.
 
-Only tested by examples: which files and options are refused, and how the tables line up.
+No proof says that a good file is accepted. It's tested on random input that other columns and blank
+rows change nothing, and that a number such as `1,005` is refused. Which other files and options are
+refused, how the tables line up and the speed are only tested by examples.
