@@ -250,6 +250,104 @@ test "a comma that can't be inside one of the journal's volumes separates two" w
   })
 }
 
+// Returns a bound cell such as "1+101;2+102".
+fn supplements(count: Size) -> Text { List.filled_by(count, at => "{at + 1}+{at + 101}").join(";") }
+
+// Each library holds volumes 1-100 and `count` supplements, which are bound with their volumes.
+fn write_four_libraries(count: Size) {
+  rest = "1-{100 + count},,{supplements(count)},good"
+  write_holdings("A1,Ashford,{rest}\nB1,Bayview,{rest}\nC1,Corwin,{rest}\nD1,Dunmore,{rest}")
+}
+
+fn too_tangled() -> CommandResult {
+  refused(
+    "h.csv: too many bound books skip over other volumes, so number each supplement next to its "
+      + "volume. For example, A1 has volumes 1, 101 bound together"
+  )
+}
+
+test "every command refuses ten supplements in four libraries" with scenarios {
+  set_time_limit(120s)
+  command = each("count h.csv", "list h.csv", "depends h.csv", "withdraw h.csv w.csv")
+  with_tool(() => {
+    write_four_libraries(10)
+    write_file("w.csv", "holding,volumes\nA1,\n")
+    expect run_command("{command} --volumes 1-110 -k 2") == too_tangled()
+  })
+}
+
+test "forty supplements are refused if another library holds them loose" with scenarios {
+  set_time_limit(120s)
+  with_tool(() => {
+    write_holdings("A1,Ashford,1-140,,{supplements(40)},good\nB1,Bayview,1-140,,,fair")
+    expect run_command("depends h.csv --volumes 1-140 -k 15") == too_tangled()
+  })
+}
+
+test "five supplements in four libraries are answered" with scenarios {
+  set_time_limit(120s)
+  with_tool(() => {
+    write_four_libraries(5)
+    expect run_command("count h.csv --volumes 1-105 -k 2") == printed(0, """
+      Complete runs with at most 2 switches: 54,724
+
+      Switches    Runs
+             0       4
+             2  54,720
+      """)
+  })
+}
+
+test "ten books that skip nothing in four libraries are answered" with scenarios {
+  rest = "1-110,,1-2;3-4;5-6;7-8;9-10;11-12;13-14;15-16;17-18;19-20,good"
+  with_tool(() => {
+    write_holdings("A1,Ashford,{rest}\nB1,Bayview,{rest}\nC1,Corwin,{rest}\nD1,Dunmore,{rest}")
+    expect run_command("count h.csv --volumes 1-110 -k 2") == printed(0, """
+      Complete runs with at most 2 switches: 175,828
+
+      Switches     Runs
+             0        4
+             1    1,188
+             2  174,636
+      """)
+  })
+}
+
+test "forty supplements that only one library holds are answered" with scenarios {
+  with_tool(() => {
+    write_holdings("A1,Ashford,1-140,60,{supplements(40)},good\nB1,Bayview,59-60,,,fair")
+    expect run_command("list h.csv --volumes 1-140 -k 2") == printed(0, """
+      Complete runs with at most 2 switches: 2
+      With the fewest, 2 switches: 2
+
+      Run 1
+        1-59    Ashford  A1  good
+        60      Bayview  B1  fair
+        61-140  Ashford  A1  good
+
+      Run 2
+        1-58    Ashford  A1  good
+        59-60   Bayview  B1  fair
+        61-140  Ashford  A1  good
+      """)
+  })
+}
+
+test "thirty books that each lack a middle volume are answered" with scenarios {
+  gaps = List.filled_by(30, at => "{3 * at + 2}").join(";")
+  bound = List.filled_by(30, at => "{3 * at + 1}-{3 * at + 3}").join(";")
+  with_tool(() => {
+    write_holdings("A1,Ashford,1-90,{gaps},{bound},good\nB1,Bayview,1-90,,,fair")
+    expect run_command("depends h.csv --volumes 1-90 -k 4") == printed(0, """
+      Complete runs with at most 4 switches: 31
+
+      Holding  Library  Volumes  Grade  Runs  Share
+      B1       Bayview  1-90     fair     31   100%  essential
+      A1       Ashford  1-90     good     30    96%
+      """)
+  })
+}
+
 fn outcome_of(command: Str) -> Expected {
   outcome = run_command(command)
   expect outcome.stderr == ""
