@@ -1,0 +1,67 @@
+#!/bin/sh
+# However the books are bound, a file gets its exact answer or a prompt refusal that names a book to
+# blame. Each of these takes under 5 seconds.
+set -eu
+
+# Writes h.csv, and sets `last` to its last volume. LIBRARIES bind each of SHARED volumes with its
+# supplement, and LOOSE more hold them unbound. BETWEEN other volumes come before the supplements.
+# The journal starts with SOLE volumes that only S holds, with supplements that are harmless.
+draw() {
+  offset=$(($5 + $2 + $4))
+  last=$((offset + $5 + $2))
+  awk -v libraries="$1" -v shared="$2" -v loose="$3" -v sole="$5" -v offset=$offset -v last=$last '
+    function books(first, count,  v) {
+      for (v = first; v < first + count; v++) printf "%s%d+%d", (v > first ? ";" : ""), v, v + offset
+      print ",good"
+    }
+    BEGIN {
+      print "holding,library,volumes,gaps,bound,grade"
+      theirs = offset + 1 "-" offset + sole
+      if (sole) { printf "S,L0,1-%d;%s,,", sole, theirs; books(1, sole) }
+      for (n = 0; n < libraries + loose; n++) {
+        printf "H%d,L%d,%d-%d,%s,", n, n, sole + 1, last, (sole ? theirs : "")
+        books(sole + 1, n < libraries ? shared : 0)
+      }
+    }' > h.csv
+}
+
+# Takes draw's arguments, and then "answered", "refused" or "either".
+check() {
+  echo "$*"
+  draw "$@"
+  code=0
+  timeout 30 "$PROGRAM" count h.csv --volumes 1-$last -k 0 > out 2> err || code=$?
+  if [ "$code" = 0 ] && [ "$6" != refused ]; then
+    # Each library that has the whole journal has one run with no switch.
+    runs=$(($5 > 0 ? 1 : $1 + $3))
+    [ "$(head -n 1 out | tr -d ,)" = "Complete runs with at most 0 switches: $runs" ]
+  elif [ "$code" = 2 ] && [ "$6" != answered ]; then
+    [ ! -s out ]
+    grep -q 'number each supplement next to its volume' err
+    set -- "$@" $(sed -n 's/.* H\([0-9]*\) has volumes \([0-9]*\), \([0-9]*\) bound.*/\1 \2 \3/p' err)
+    grep -q "^H$7,.*[,;]$8+$9[,;]" h.csv || { echo "the wrong book is blamed: $(cat err)"; exit 1; }
+  else
+    echo "exit code $code (124 means over 30 s): $(cat err)"
+    exit 1
+  fi
+}
+
+check 4 6 0 94 0 answered
+check 4 8 0 92 0 refused
+check 4 6 0 1000 0 refused    # Few books, but a long way to their supplements.
+check 100 1 0 1000 0 refused
+check 1000 3 0 0 0 refused    # A billion combinations at a single volume.
+check 1 5000 1 0 0 refused
+check 2 40 0 10 2000 refused  # Each combination has thousands of books.
+check 1 1 0 100 2000 answered
+check 100 0 0 1000 40 answered
+check 4000 0 0 1000 0 answered
+
+# Shapes of every size, on both sides of the limit.
+awk 'function below(n) { seed = seed * 16807 % 2147483647; return seed % n }
+  function up_to(most) { return int(most ^ (below(101) / 100)) }
+  BEGIN {
+    seed = 1
+    for (n = 0; n < 12; n++) print up_to(50), up_to(50), below(3), up_to(2000) - 1, up_to(500) - 1
+  }' > shapes
+while read -r shape; do check $shape either; done < shapes
