@@ -7,6 +7,7 @@
 part choices_proof
 
 import ./collection { BookId, Collection, LibraryId }
+import ./tangle { Budget }
 import ./volumes { Volume }
 
 // Junctions are numbered afresh between each two layers.
@@ -28,14 +29,20 @@ pub data Layer {
 }
 
 // Returns the layers in order of volume. If no path can reach some volume, its layer is empty and
-// is the last one.
-pub fn lay_out(collection: Collection) -> List<Layer> {
+// is the last one. Fails if the bindings are too tangled.
+pub fn lay_out(collection: Collection, max_points: Int = tangle.max_points) -> List<Layer> {
   require not collection.published.is_empty()
-  claim are_laid_out(result, collection)
+  claim if succeeds { are_laid_out(result, collection) }
+
+  // If no book skips a published volume, the collection is accepted, whatever its size.
+  claim if fails {
+    any book in collection.books { tangle.skips_a_published_volume(book, collection) }
+  }
 
   starting_at = by_first_volume(collection)
   no_books = List<BookId>()
   var layers = List<Layer>(), junctions: Junctions = [[]]
+  var budget = Budget.new(collection, max_points)
   for done, span in collection.published.spans {
     invariant lead_to(layers, junctions, collection)
     invariant follow(layers, collection.published.in_first_spans(done))
@@ -47,8 +54,13 @@ pub fn lay_out(collection: Collection) -> List<Layer> {
         collection.published.in_first_spans(done) + range_list(span.first, volume),
       )
 
-      (layer, next) =
-        next_layer(collection, volume, junctions, starting_at.get(volume) else no_books)
+      (layer, next) = next_layer(
+        collection,
+        volume,
+        junctions,
+        starting_at.get(volume) else no_books,
+        edit budget,
+      )
       proof one_more_layer(layers, junctions, layer, collection)
       layers.push(layer)
       if next.is_empty() {
@@ -86,10 +98,14 @@ fn next_layer(
   volume: Volume,
   junctions: Junctions,
   starting: [BookId],
+  edit budget: Budget,
 ) -> (Layer, Junctions) {
   proved require start_at(starting, collection, volume, collection.books.size)
-  claim is_right(result.0, collection) and result.0.volume == volume
-  claim result.0.before == junctions and result.0.after == result.1
+  claim if succeeds { is_right(result.0, collection) and result.0.volume == volume }
+  claim if succeeds { result.0.before == junctions and result.0.after == result.1 }
+  claim if fails {
+    any book in collection.books { tangle.skips_a_published_volume(book, collection) }
+  }
 
   var steps = List<Step>(), next = Map<List<BookId>, Junction>()
   for from, open in junctions {
@@ -115,7 +131,10 @@ fn next_layer(
 
       invariant every id: BookId { moves(steps, from, id) == books[..done].count_of(id) }
 
-      to = next.get_or_insert(still_open(collection, volume, open, book), next.size)
+      unfinished = still_open(collection, volume, open, book)
+      fresh = next.size
+      to = next.get_or_insert(unfinished, fresh)
+      if to == fresh { budget.pay(collection, volume, unfinished) }
       steps.push(Step { from, to, book, library: collection.books[book].library })
     }
   }

@@ -74,7 +74,9 @@ fn read_survey(options: Options, holdings: cli.File) -> Survey {
   }
 
   collection = read_file(holdings, text => holdings_file.read(text, journal, unpublished))
-  Survey.new(collection, options.min_grade, options.max_switches)
+  Survey.new(collection, options.min_grade, options.max_switches) catch e {
+    fail Refusal { message: "{holdings}: {e.message()}" }
+  }
 }
 
 fn answer(options: Options) -> Report {

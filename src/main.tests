@@ -267,7 +267,6 @@ fn too_tangled() -> CommandResult {
 }
 
 test "every command refuses ten supplements in four libraries" with scenarios {
-  set_time_limit(120s)
   command = each("count h.csv", "list h.csv", "depends h.csv", "withdraw h.csv w.csv")
   with_tool(() => {
     write_four_libraries(10)
@@ -277,7 +276,6 @@ test "every command refuses ten supplements in four libraries" with scenarios {
 }
 
 test "forty supplements are refused if another library holds them loose" with scenarios {
-  set_time_limit(120s)
   with_tool(() => {
     write_holdings("A1,Ashford,1-140,,{supplements(40)},good\nB1,Bayview,1-140,,,fair")
     expect run_command("depends h.csv --volumes 1-140 -k 15") == too_tangled()
@@ -285,7 +283,6 @@ test "forty supplements are refused if another library holds them loose" with sc
 }
 
 test "five supplements in four libraries are answered" with scenarios {
-  set_time_limit(120s)
   with_tool(() => {
     write_four_libraries(5)
     expect run_command("count h.csv --volumes 1-105 -k 2") == printed(0, """

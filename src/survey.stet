@@ -9,6 +9,7 @@ import ./paths
 import ./paths_are_runs
 import ./run { Run }
 import ./search
+import ./tangle
 
 pub type Survey {
   pub readonly collection: Collection,
@@ -20,11 +21,22 @@ pub type Survey {
   claim @layers.size > 0 and choices.are_laid_out(@layers, @collection)
   claim @usable.size == @collection.books.size and @max_switches >= 0
 
+// Fails if the bindings are too tangled. Every answer comes from a Survey, so there's none then.
 pub fn Survey.new(take collection: Collection, lowest_grade: Grade, max_switches: Int) -> Survey {
   require not collection.published.is_empty(), max_switches >= 0
-  claim result.collection == old collection and result.max_switches == max_switches
-  claim every id, book in result.collection.books {
-    result.usable[id] == (Int(result.collection.holdings[book.holding].grade) >= Int(lowest_grade))
+  claim if succeeds {
+    result.collection == old collection and result.max_switches == max_switches
+  }
+
+  claim if succeeds {
+    every id, book in result.collection.books {
+      result.usable[id]
+        == (Int(result.collection.holdings[book.holding].grade) >= Int(lowest_grade))
+    }
+  }
+
+  claim if fails {
+    any book in (old collection).books { tangle.skips_a_published_volume(book, old collection) }
   }
 
   layers = choices.lay_out(collection)

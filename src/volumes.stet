@@ -20,6 +20,14 @@ pub fn Volumes.is_empty(self) -> Bool { @spans.is_empty() }
 
 pub fn Volumes.last(self) -> Volume? { @spans.last()?.last }
 
+// Returns the lowest of these volumes that's above `volume`.
+pub fn Volumes.first_after(self, volume: Volume) -> Volume? {
+  claim if result is some(next) { @has(next) and next > volume }
+
+  span = try @spans.get(@spans.partition_point(span => span.last <= volume))
+  max(span.first, volume + 1)
+}
+
 // Returns these volumes apart from those in `cut`.
 pub fn Volumes.without_span(self, cut: Span) -> Volumes {
   claim every volume: Int { result.has(volume) == (@has(volume) and not cut.has(volume)) }
