@@ -157,9 +157,11 @@ fn candidates(
   }
 
   books = collection.books
-  if open.first_where(id => books[id].volumes.has(volume)) is some(id) { return [id] }
+  if open.first_where(id => books[id].has(volume)) is some(id) { return [id] }
   starting.filter(id => {
-    not open.any(other => books[id].volumes.any(its_volume => books[other].volumes.has(its_volume)))
+    is_loose = books[id].volumes.size == 1
+    is_loose
+      or not open.any(other => books[other].volumes.any(its_volume => books[id].has(its_volume)))
   })
 }
 

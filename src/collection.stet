@@ -26,6 +26,12 @@ pub type Book {
 }
   claim @volumes.size > 0 and volumes.is_rising(@volumes)
 
+pub fn Book.has(self, volume: Int) -> Bool {
+  claim result == any own in @volumes { own == volume }
+
+  @volumes.get(@volumes.partition_point(own => own < volume)) is some(own) and own == volume
+}
+
 pub type Collection {
   pub readonly published: Volumes,
   pub readonly unpublished: Volumes,

@@ -24,7 +24,7 @@ pub fn TooTangled.message(self) -> Text {
 }
 
 fn skips(book: Book, volume: Int) -> Bool {
-  book.volumes[0] < volume < book.volumes[book.volumes.size - 1] and not book.volumes.has(volume)
+  book.volumes[0] < volume < book.volumes[book.volumes.size - 1] and not book.has(volume)
 }
 
 pub spec fn skips_a_published_volume(book: Book, collection: Collection) -> Bool {

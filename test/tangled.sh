@@ -27,8 +27,12 @@ draw() {
 
 # Takes draw's arguments, and then "answered", "refused" or "either".
 check() {
-  echo "$*"
   draw "$@"
+  judge "$@"
+}
+
+judge() {
+  echo "$*"
   code=0
   timeout 30 "$PROGRAM" count h.csv --volumes 1-$last -k 0 > out 2> err || code=$?
   if [ "$code" = 0 ] && [ "$6" != refused ]; then
@@ -56,6 +60,11 @@ check 2 40 0 10 2000 refused  # Each combination has thousands of books.
 check 1 1 0 100 2000 answered
 check 100 0 0 1000 40 answered
 check 4000 0 0 1000 0 answered
+
+# A hundred very thick books are tried with each combination, and clash only at their last volume.
+draw 2 13 0 8001 0
+for n in $(seq 100); do echo "T$n,T$n,14-$last,,14-8013+$last,good"; done >> h.csv
+judge 2 13 0 8001 0 refused
 
 # Shapes of every size, on both sides of the limit.
 awk 'function below(n) { seed = seed * 16807 % 2147483647; return seed % n }
