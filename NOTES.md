@@ -1,26 +1,9 @@
 # Notes
 
 ## Open questions about the spec
-- **What makes two runs different?** Taken as: they use different physical books. A library's second
-  copy of a volume therefore makes more runs, but no switch.
-- **What do condition grades do?** Taken as: the officer may set a lowest acceptable grade, and
-  worse holdings are then left out. By default every grade counts.
-- **What is "the last run"?** Taken as: the last one within the chosen switch limit and grade. A
-  batch that leaves only runs with more switches is flagged.
-- **Does a run depend on a holding if it uses only part of it?** Taken as yes.
-- **Can a bound book lack a volume in its middle?** Taken as yes. A run may use it, and fetch the
-  missing volume from another book.
-- **Do libraries bind far-apart volumes together, such as each with its supplement?** Taken as rare.
-  A dozen such books in four libraries can use up the memory (README.md, "Speed"). No method is quick
-  for every binding, but the command could refuse early, or be made quicker for low switch limits.
-- **Is "any number of switches" needed for a very large consortium?** Taken as no. `-k 999` stands in
-  for it, but then `depends` and `withdraw` can need many gigabytes.
-- **Should every line that's in some fatal group be flagged?** Taken as no, beyond singles and pairs.
-  If three libraries hold 1-2, and one withdraws its volumes in two rows and the others withdraw
-  everything, only one of those two rows is flagged. The verdict and the advice are still right.
-- **Should library names that nearly match be queried?** Taken as no. A typo, a doubled space or an
-  invisible character makes another library. That adds switches, so it can lose runs or make a batch
-  unsafe, but can't make one safe.
+- **Which wins when a huge consortium's missing middle volumes alone would pass about 4 GB?** Taken
+  as: the limit on bindings, so it's refused, though `count` could have answered. That takes
+  thousands of such books among many hundreds of libraries (README.md, "The limit on bindings").
 
 ## Rules that must always hold
 1. A run that I'm shown has every published volume exactly once, and never splits a bound book.
@@ -30,13 +13,30 @@
 5. A batch of withdrawals is never called safe unless a complete run survives all of it.
 6. Two withdrawals that jointly destroy the last run are flagged, even if each is harmless alone.
 7. A volume that was never published is never a gap.
+8. However my books are bound, I get the exact answer or a prompt refusal that tells me what to
+   change.
+9. A file that's too tangled to work through never gets a partial count, "no run", SAFE or UNSAFE.
 
 ## Other rules
+- Two runs differ if they use different physical books. So a library's second copy of a volume makes
+  more runs, but no switch.
+- Grade is a floor: holdings below `--min-grade` are left out, and by default every grade counts.
+- "The last run" is the last within the switch limit and grade. A batch that leaves only runs with
+  more switches is unsafe.
+- A run depends on a holding even if it uses only part of it.
+- A bound book may lack a volume in its middle. A run may use it, and take that volume from another.
+- A file that's too tangled is refused before the withdrawals are read. The book that's named is the
+  one that cost the most points, though the only copy of a first volume is named only as a last
+  resort.
+- Points stop at the first volume that no run can get past. If they're within the limit that far,
+  the answer is "no run", whatever is bound after it.
 - Volumes are whole numbers from 0 up. Parts, supplements and new series need numbers of their own,
   which are best given in shelf order.
 - In a cell or in `--unpublished`, a number such as `1,005` is refused if the journal goes up to
   1005, since it could be one volume or two. In `--volumes`, a comma always separates.
-- Names of libraries, holdings and columns match whatever their case and surrounding spaces.
+- Names of libraries, holdings and columns match whatever their case and surrounding spaces. Any
+  other difference, even a typo, makes another library. That adds switches, so it can lose runs or
+  make a batch unsafe, but can't make one safe.
 - Each of a file's columns has to be there just once, even if it's blank. Other headings may repeat.
 - A wholly blank row is skipped, even above the headings. Any other needs a cell for each heading.
 - The first mistake in a file stops the command, which gives its line.

@@ -49,8 +49,8 @@ Every withdrawal that's fatal alone is named, and so is every pair that's fatal 
 groups can be too many to list, so just enough are shown to explain each cancellation. A line with no
 flag may still be in one, so if you cancel other lines than it advises, check the batch again.
 
-It exits with 0 if there's a run (after any withdrawals), 1 if there's none, 2 for bad input, and 3
-if it couldn't write its answer.
+It exits with 0 if there's a run (after any withdrawals), 1 if there's none, 2 for bad input or
+bindings that are too tangled, and 3 if it couldn't write its answer.
 
 ## The files
 
@@ -72,14 +72,42 @@ Give a library several rows for second copies, or for volumes in different condi
 The withdrawals file has the columns `holding` and `volumes`. Leave `volumes` blank to withdraw the
 whole holding.
 
+## The limit on bindings
+
+A bound book **skips** any published volume between its first and last that it doesn't have, so
+`1+101` skips 2-100. Books that skip the same volume multiply the work. A file that would take more
+than **3,500,000 points** of it is refused by all four commands, within a few seconds and in under
+1 GB. The message names a book to blame. To mend that, number each supplement next to its volume.
+
+Points depend only on the holdings and on which volumes were published, and not on `-k` or
+`--min-grade`. For each published volume, take each combination of bound books that a run could have
+started but not finished on reaching it. If any of them skips the volume, the combination costs 4
+points. If they all do, it costs one more for each book, loose or bound, that starts there. It pays
+all that again for each full 100 volumes in its books.
+
+So where some libraries hold the whole journal, and bind the same volumes with their supplements,
+this many supplements are accepted:
+
+| Volumes between the last of those and the first supplement | 10 | 100 | 1,000 |
+|-|-:|-:|-:|
+| 2 libraries | 15 | 12 | 9 |
+| 4 libraries | 7 | 6 | 4 |
+| 10 libraries | 4 | 3 | 2 |
+| 100 libraries | 1 | 1 | 0 |
+
+- Books that skip nothing cost nothing, however many there are.
+- A book multiplies nothing if it has the only copy of its first volume. One library can have 6,000
+  such supplements, with 100 volumes between.
+- A book that lacks a middle volume costs about a point for each library there. With 1,000 volumes,
+  100 libraries can have over 19,000 such books, and 1,000 libraries over 7,000.
+
 ## Speed
 
 With 1,000 volumes, 100 libraries and 15 switches, `count` and `list` take a tenth of a second, and
 `depends` and `withdraw` 2 to 15 seconds, even for a batch of 9,000 rows. These are much slower:
-- Bound books that skip published volumes, when many with none in common reach across the same
-  volume. Each multiplies the time and the memory by the number of libraries that have it. Ten
-  volumes that four libraries bind with their supplements, as in `1+101; 2+102`, take 800 MB, and a
-  few more would use up the memory. So number each supplement next to its volume.
+- Bindings that are near the limit above. Up to `-k 15` they can take about 4 GB, and `depends` and
+  `withdraw` can take minutes if there are many holdings. Second copies of a long journal make the
+  counts longer, and so add to that: 6 GB if 29 libraries each have two sets of 1,000 volumes.
 - A very high switch limit. At the size above, `depends` takes 15 seconds with `-k 100`, and over
   8 GB with `-k 999`.
 - A batch with a great many fatal pairs, since each is listed. 160,000 of them take 15 seconds.
@@ -108,6 +136,8 @@ Proved:
   group.
 - The volumes that it finds missing are exactly the published ones that no acceptable book has, so
   one that was never published is never among them.
+- A file whose books skip no published volume is never refused as too tangled. For a file that isn't
+  refused, the limit cuts nothing short, so all of the above holds for it.
 
 Checked on every call, by a check that's proved to let nothing else through:
 - Each run that it finds has every published volume once, splits no bound book, meets the grade, and
@@ -131,5 +161,6 @@ of up to 18 volumes, 14 holdings and 8 withdrawals:
   groups are shown.
 
 No proof says that a good file is accepted. It's tested on random input that other columns and blank
-rows change nothing, and that a number such as `1,005` is refused. Which other files and options are
-refused, how the tables line up and the speed are only tested by examples.
+rows change nothing, that a number such as `1,005` is refused, and that a file is too tangled just if
+its points are over the limit. Which other files and options are refused, which book is blamed, how
+the tables line up and the speed are only tested by examples. Memory was measured by hand.
