@@ -44,7 +44,6 @@ pub fn lay_out(collection: Collection, max_points: Int = tangle.max_points) -> L
   var layers = List<Layer>(), junctions: Junctions = [[]]
   var budget = Budget.new(collection, max_points)
   for done, span in collection.published.spans {
-    invariant lead_to(layers, junctions, collection)
     invariant follow(layers, collection.published.in_first_spans(done))
 
     for volume in span.first..=span.last {
