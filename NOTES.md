@@ -1,9 +1,9 @@
 # Notes
 
 ## Open questions about the spec
-- **Which wins when a huge consortium's missing middle volumes alone would pass about 4 GB?** Taken
-  as: the limit on bindings, so it's refused, though `count` could have answered. That takes
-  thousands of such books among many hundreds of libraries (README.md, "The limit on bindings").
+- **Should `trim --csv` change a name that a terminal or a spreadsheet would act on,** such as one
+  with an escape code or a leading `=`? Taken as: no. It's written exactly as in the holdings, since
+  `withdraw` has to accept the file. Tables and messages still show no escape code.
 
 ## Rules that must always hold
 1. A run that I'm shown has every published volume exactly once, and never splits a bound book.
@@ -16,6 +16,10 @@
 8. However my books are bound, I get the exact answer or a prompt refusal that tells me what to
    change.
 9. A file that's too tangled to work through never gets a partial count, "no run", SAFE or UNSAFE.
+10. A batch is never called safe if it leaves a volume short of copies.
+11. `withdraw`, with the same options, always accepts the file that `trim` gives me, and calls it
+    safe.
+12. Nothing stays needlessly: adding any one book that stays to that file would make it unsafe.
 
 ## Other rules
 - Two runs differ if they use different physical books. So a library's second copy of a volume makes
@@ -28,6 +32,8 @@
 - A file that's too tangled is refused before the withdrawals are read. The book that's named is the
   one that cost the most points, though the only copy of a first volume is named only as a last
   resort.
+- The limit on bindings wins even for a huge consortium whose books only lack middle volumes, and
+  for which `count` could have answered.
 - Points stop at the first volume that no run can get past. If they're within the limit that far,
   the answer is "no run", whatever is bound after it.
 - Volumes are whole numbers from 0 up. Parts, supplements and new series need numbers of their own,
@@ -45,7 +51,18 @@
 - Any range may name volumes that were never published, and they're ignored.
 - A withdrawal is refused if it takes part of a bound book, goes outside its holding's ranges or
   takes nothing. It may pass over the holding's gaps, and may overlap another withdrawal.
-- If there's no run before the withdrawals, the batch isn't judged, and the exit code is 1.
+- If there's no run before the withdrawals, the batch isn't judged, and the exit code is 1. That
+  answer is the same for any `--copies`.
+- A library counts once towards `--copies` if it has the volume in a book that meets `--min-grade`,
+  even a book that no run could use.
+- A volume is short if it ends up in fewer than `--copies` libraries, and in fewer than today. A
+  batch, or a group of its lines, is fatal if it leaves a volume short or destroys the last run.
+- A pair that destroys the last run, though neither line does alone, is shown for any `--copies`,
+  even if one or both are fatal alone. No other group is shown if a part of it is fatal.
+- `trim` takes the lines in order, and each line's books by their first volume. A book belongs to
+  the first line that names it, and counts once among those offered.
+- `trim` keeps the last copy of a volume "for copies", even without `--copies`. A book that's below
+  `--min-grade` can always go.
 - The advice lets earlier withdrawals go ahead first. No cancellation in it is needless, but another
   order might need fewer.
 - A fatal group of three or more is shown only for a cancellation that no single line or pair
