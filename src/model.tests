@@ -159,3 +159,26 @@ pub fn World.all_runs(self) -> List<PlainRun> {
 pub fn World.runs(self) -> List<PlainRun> {
   @all_runs().filter(run => run.switches <= @max_switches)
 }
+
+// How many libraries have a good enough copy of the volume, once the `gone` books are withdrawn.
+fn World.libraries_with(self, volume: Int, gone: [Int]) -> Int {
+  var libraries = Set<Int>()
+  for id, book in @books {
+    if book.grade >= @lowest_grade and book.volumes.has(volume) and not gone.has(id) {
+      libraries.add(book.library)
+    }
+  }
+
+  libraries.size
+}
+
+pub fn World.scarce(self, copies: Int) -> List<Int> {
+  @published.filter(volume => @libraries_with(volume, []) < copies)
+}
+
+pub fn World.short_without(self, gone: [Int], copies: Int) -> List<Int> {
+  @published.filter(volume => {
+    left = @libraries_with(volume, gone)
+    left < copies and left < @libraries_with(volume, [])
+  })
+}

@@ -1,0 +1,111 @@
+// A shared-print agreement, which keeps each volume in several libraries as well as keeping a run.
+import ./collection { BookId, Collection, LibraryId, Usable }
+import ./survey { Survey }
+import ./volumes { Volume, Volumes }
+
+// A book that has some volume. Its library is kept beside it, since these are read very often.
+data Holder { book: BookId, library: LibraryId }
+
+pub type Agreement {
+  pub readonly survey: Survey,
+  pub readonly copies: Int,  // how many libraries should have each volume
+  holders: Map<Volume, List<Holder>>,
+}
+  claim @copies >= 1 and are_indexed(@holders, @survey.collection, @survey.collection.books.size)
+
+// For each volume, `holders` has those of the first `count` books that have it.
+spec fn are_indexed(
+  holders: Map<Volume, List<Holder>>,
+  collection: Collection,
+  count: Int,
+) -> Bool {
+  count <= collection.books.size and every volume: Volume, holder: Holder {
+    (holders.get(volume) else []).has(holder)
+      == (holder.book < count
+        and collection.books[holder.book].library == holder.library
+        and collection.books[holder.book].volumes.has(volume))
+  }
+}
+
+pub fn Agreement.new(take survey: Survey, copies: Int) -> Agreement {
+  require copies >= 1
+  claim identical(result.survey, old survey) and result.copies == copies
+
+  var holders = Map<Volume, List<Holder>>()
+  for id, book in survey.collection.books {
+    for volume in book.volumes {
+      holders.get_or_insert(volume, []).push(Holder { book: id, library: book.library })
+    }
+  }
+
+  Agreement { survey, copies, holders }
+}
+
+// The library has the volume in a usable book.
+pub spec fn holds(collection: Collection, usable: [Bool], library: Int, volume: Volume) -> Bool {
+  any id, book in collection.books {
+    id < usable.size and usable[id] and book.library == library and book.volumes.has(volume)
+  }
+}
+
+pub spec fn libraries_with(collection: Collection, usable: [Bool], volume: Volume) -> Int {
+  range_list(0, collection.libraries.size)
+    .count(library => holds(collection, usable, library, volume))
+}
+
+// With only the `usable` books, the volume is in too few libraries, and in fewer than today.
+pub spec fn Agreement.is_short(self, usable: [Bool], volume: Volume) -> Bool {
+  left = libraries_with(@survey.collection, usable, volume)
+  left < @copies and left < libraries_with(@survey.collection, @survey.usable, volume)
+}
+
+fn Agreement.count_libraries(self, usable: Usable, volume: Volume) -> Int {
+  claim result == libraries_with(@survey.collection, usable, volume)
+
+  var has_it = List.filled(@survey.collection.libraries.size, false)
+  no_holders = List<Holder>()
+  for holder in @holders.get(volume) else no_holders {
+    if usable[holder.book] { has_it[holder.library] = true }
+  }
+
+  has_it.count(has => has)
+}
+
+fn Agreement.falls_short(self, usable: Usable, volume: Volume) -> Bool {
+  claim result == @is_short(usable, volume)
+
+  left = @count_libraries(usable, volume)
+  left < @copies and left < @count_libraries(@survey.usable, volume)
+}
+
+// Returns the volumes of these books that are short, with only the `usable` books.
+pub fn Agreement.short_volumes(self, usable: Usable, books: [BookId]) -> Volumes {
+  claim every volume: Volume {
+    result.has(volume)
+      == (@is_short(usable, volume) and any id in books { @survey.collection.has(id, volume) })
+  }
+
+  inside = Set.of(books.flat_map(id => @survey.collection.books[id].volumes))
+  Volumes.of_list(inside.keys().filter(volume => @falls_short(usable, volume)))
+}
+
+// Says whether there are any of those, which is quicker.
+pub fn Agreement.is_any_short(self, usable: Usable, books: [BookId]) -> Bool {
+  claim result == any volume: Volume {
+    @is_short(usable, volume) and any id in books { @survey.collection.has(id, volume) }
+  }
+
+  books.any(id => @survey.collection.books[id].volumes.any(volume => @falls_short(usable, volume)))
+}
+
+// Returns the published volumes that are in too few libraries today.
+pub fn Agreement.scarce_volumes(self) -> Volumes {
+  claim every volume: Volume {
+    result.has(volume)
+      == (@survey.collection.published.has(volume)
+        and libraries_with(@survey.collection, @survey.usable, volume) < @copies)
+  }
+
+  plentiful = @holders.keys().filter(volume => @count_libraries(@survey.usable, volume) >= @copies)
+  @survey.collection.published.without(Volumes.of_list(plentiful).spans)
+}
