@@ -101,5 +101,5 @@ fn main() -> u8 {
 
   io.write_stdout(outcome.text) catch e { return io.report(3, "runs: output was lost: {e}") }
 
-  if outcome.has_run { 0 } else { 1 }
+  if outcome.passes { 0 } else { 1 }
 }

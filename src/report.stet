@@ -9,8 +9,8 @@ import ./survey { Survey }
 import ./volumes { Volumes }
 import ./withdrawals { Danger, Group, Withdrawal }
 
-// `has_run` is true if an acceptable run exists, after any withdrawals.
-pub data Report { text: Text, has_run: Bool }
+// `passes` is true if an acceptable run exists, and any batch that was judged is safe.
+pub data Report { text: Text, passes: Bool }
 
 fn with_commas(number: Integer) -> Text {
   digits = "{number}"
@@ -50,12 +50,12 @@ fn obstacle(survey: Survey, usable: Usable) -> Text {
 fn no_run(survey: Survey) -> Report {
   Report {
     text: headline(survey, Integer.from_int(0)) + "Why: {obstacle(survey, survey.usable)}.\n",
-    has_run: false,
+    passes: false,
   }
 }
 
 pub fn count(survey: Survey) -> Report {
-  claim result.has_run == (survey.runs(survey.usable) > 0)
+  claim result.passes == (survey.runs(survey.usable) > 0)
 
   tally = survey.tally(survey.usable)
   runs = counting.total(tally)
@@ -68,7 +68,7 @@ pub fn count(survey: Survey) -> Report {
 
   Report {
     text: "{headline(survey, runs)}\n{unicode.format_table(rows, [:right, :right])}",
-    has_run: true,
+    passes: true,
   }
 }
 
@@ -91,7 +91,7 @@ fn run_table(survey: Survey, run: Run) -> Text {
 }
 
 pub fn list(survey: Survey, limit: Int) -> Report {
-  claim result.has_run == any run: Run { survey.accepts(run, survey.usable) }
+  claim result.passes == any run: Run { survey.accepts(run, survey.usable) }
 
   runs = survey.best_runs(survey.usable, limit)
   best = runs.first() else return no_run(survey)
@@ -107,7 +107,7 @@ pub fn list(survey: Survey, limit: Int) -> Report {
     text.add("\n... and {with_commas(unlisted)} more. Raise --top to see them.\n")
   }
 
-  Report { text, has_run: true }
+  Report { text, passes: true }
 }
 
 // Returns `part` as a share of `whole`, rounded down. Only none is "0%", and only all is "100%".
@@ -118,7 +118,7 @@ fn share(part: Integer, whole: Integer) -> Text {
 }
 
 pub fn depends(survey: Survey) -> Report {
-  claim result.has_run == (survey.runs(survey.usable) > 0)
+  claim result.passes == (survey.runs(survey.usable) > 0)
 
   runs = survey.count(survey.usable)
   if runs.is_zero() { return no_run(survey) }
@@ -145,12 +145,12 @@ pub fn depends(survey: Survey) -> Report {
   }
 
   columns = unicode.format_table(rows, [:left, :left, :left, :left, :right, :right])
-  Report { text: "{headline(survey, runs)}\n{columns}", has_run: true }
+  Report { text: "{headline(survey, runs)}\n{columns}", passes: true }
 }
 
 pub fn withdraw(survey: Survey, batch: [Withdrawal]) -> Report {
   // It succeeds just if some acceptable run needs no book that any row withdraws.
-  claim result.has_run == any run: Run {
+  claim result.passes == any run: Run {
     survey.accepts(run, survey.usable) and every withdrawal in batch {
       every pick in run.picks { not withdrawal.books.has(pick.book) }
     }
@@ -159,19 +159,19 @@ pub fn withdraw(survey: Survey, batch: [Withdrawal]) -> Report {
   match withdrawals.judge(survey, batch) {
     :no_run_to_lose => {
       verdict = "NOT JUDGED: there's no complete run even before these withdrawals.\n"
-      Report { text: verdict + no_run(survey).text, has_run: false }
+      Report { text: verdict + no_run(survey).text, passes: false }
     }
     :safe(survivor) => {
       text = "SAFE: a complete run survives all of these withdrawals together.\n"
         + effects(survey, batch, [])
         + "\nThis run would remain:\n{run_table(survey, survivor)}"
-      Report { text, has_run: true }
+      Report { text, passes: true }
     }
     :unsafe(danger) => {
       text = "UNSAFE: these withdrawals would destroy the last complete run.\n"
         + effects(survey, batch, danger.fatal_groups)
         + advice(survey, batch, danger)
-      Report { text, has_run: false }
+      Report { text, passes: false }
     }
   }
 }

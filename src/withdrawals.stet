@@ -37,8 +37,8 @@ spec fn survives(run: Run, survey: Survey, batch: [Withdrawal], group: [Size]) -
   is_acceptable(run, survey) and every at in group { at < batch.size and outlives(run, batch[at]) }
 }
 
-// No acceptable run would be left after the withdrawals in `group`.
-spec fn is_fatal(survey: Survey, batch: [Withdrawal], group: [Size]) -> Bool {
+// The group destroys the last run: no acceptable run would be left after its withdrawals.
+spec fn is_ruinous(survey: Survey, batch: [Withdrawal], group: [Size]) -> Bool {
   opaque
 
   not any run: Run { survives(run, survey, batch, group) }
@@ -46,26 +46,26 @@ spec fn is_fatal(survey: Survey, batch: [Withdrawal], group: [Size]) -> Bool {
 
 // The group is fatal, and wouldn't be without any one of its withdrawals.
 spec fn is_to_blame(survey: Survey, batch: [Withdrawal], group: [Size]) -> Bool {
-  group.size > 0 and is_fatal(survey, batch, group) and every spared in group {
-    spared < batch.size and not is_fatal(survey, batch, group.filter(at => at != spared))
+  group.size > 0 and is_ruinous(survey, batch, group) and every spared in group {
+    spared < batch.size and not is_ruinous(survey, batch, group.filter(at => at != spared))
   }
 }
 
 // The two withdrawals destroy the last run together, though each is harmless alone.
-spec fn is_fatal_pair(survey: Survey, batch: [Withdrawal], first: Size, second: Size) -> Bool {
-  is_fatal(survey, batch, [first, second])
-    and not is_fatal(survey, batch, [first])
-    and not is_fatal(survey, batch, [second])
+spec fn is_ruinous_pair(survey: Survey, batch: [Withdrawal], first: Size, second: Size) -> Bool {
+  is_ruinous(survey, batch, [first, second])
+    and not is_ruinous(survey, batch, [first])
+    and not is_ruinous(survey, batch, [second])
 }
 
 // `groups` has each withdrawal that's fatal alone, and each pair that's fatal only together.
 spec fn has_singles_and_pairs(groups: [Group], survey: Survey, batch: [Withdrawal]) -> Bool {
   (every at in 0..batch.size {
-    if is_fatal(survey, batch, [at]) { groups.has([at]) }
+    if is_ruinous(survey, batch, [at]) { groups.has([at]) }
   })
     and every second in 0..batch.size {
       every first in 0..second {
-        if is_fatal_pair(survey, batch, first, second) { groups.has([first, second]) }
+        if is_ruinous_pair(survey, batch, first, second) { groups.has([first, second]) }
       }
     }
 }
@@ -93,7 +93,7 @@ pub fn usable_after(survey: Survey, batch: [Withdrawal], group: [Size]) -> Usabl
 // Returns the best run that would be left after the withdrawals in `group`.
 fn survivor(survey: Survey, batch: [Withdrawal], group: [Size]) -> Run? {
   claim if result is some(run) { survives(run, survey, batch, group) }
-  claim (result is none) == is_fatal(survey, batch, group)
+  claim (result is none) == is_ruinous(survey, batch, group)
 
   usable = usable_after(survey, batch, group)
 
@@ -155,19 +155,19 @@ pub fn judge(survey: Survey, batch: [Withdrawal]) -> Verdict {
   prove every at in 0..batch.size { all[at] == at }
   if survivor(survey, batch, all) is some(run) { return :safe(run) }
   prove every run: Run { not survives(run, survey, batch, all) } by {
-    is_not_fatal(run, survey, batch, all)
+    is_not_ruinous(run, survey, batch, all)
   }
 
   today = survivor(survey, batch, []) else {
     prove every run: Run { not is_acceptable(run, survey) } by {
-      is_not_fatal(run, survey, batch, [])
+      is_not_ruinous(run, survey, batch, [])
     }
 
     return :no_run_to_lose
   }
 
   // Earlier rows get the first chance to go ahead.
-  var fatal_groups = fatal_singles_and_pairs(survey, batch, today)
+  var fatal_groups = ruinous_singles_and_pairs(survey, batch, today)
   var approved = Group(), to_cancel = Group(), left = today
   for at, withdrawal in batch {
     invariant survives(left, survey, batch, approved)
@@ -187,7 +187,7 @@ pub fn judge(survey: Survey, batch: [Withdrawal]) -> Verdict {
       left = run
     } else {
       to_cancel.push(at)
-      proof is_not_fatal(left, survey, batch, approved)
+      proof is_not_ruinous(left, survey, batch, approved)
       if not fatal_groups.any(group => explains(group, at, approved)) {
         fatal_groups.push(minimal_fatal_group(survey, batch, at, approved))
       }
@@ -201,8 +201,9 @@ pub fn judge(survey: Survey, batch: [Withdrawal]) -> Verdict {
   :unsafe(Danger { fatal_groups, to_cancel, survivor: left })
 }
 
-// A fatal group has to break every run, so each run that's found rules out most of the candidates.
-fn fatal_singles_and_pairs(survey: Survey, batch: [Withdrawal], today: Run) -> List<Group> {
+// A ruinous group has to break every run, so each run that's found rules out most of the
+// candidates.
+fn ruinous_singles_and_pairs(survey: Survey, batch: [Withdrawal], today: Run) -> List<Group> {
   proved require is_acceptable(today, survey)
   claim has_singles_and_pairs(result, survey, batch)
   claim every group in result { is_to_blame(survey, batch, group) }
@@ -210,7 +211,7 @@ fn fatal_singles_and_pairs(survey: Survey, batch: [Withdrawal], today: Run) -> L
   var singles = Set<Size>(), fallbacks = Map<Size, Run>()
   for at, withdrawal in batch {
     invariant every earlier: Size {
-      singles.has(earlier) == (earlier < at and is_fatal(survey, batch, [earlier]))
+      singles.has(earlier) == (earlier < at and is_ruinous(survey, batch, [earlier]))
     }
 
     invariant every first, fallback in fallbacks {
@@ -221,13 +222,13 @@ fn fatal_singles_and_pairs(survey: Survey, batch: [Withdrawal], today: Run) -> L
       outlives(today, batch[earlier]) or singles.has(earlier) or fallbacks.has(earlier)
     }
 
-    proof is_not_fatal(today, survey, batch, [at])
+    proof is_not_ruinous(today, survey, batch, [at])
     if not breaks(withdrawal, today) { continue }
     if survivor(survey, batch, [at]) is some(run) { fallbacks[at] = run } else { singles.add(at) }
   }
 
   var groups = Set<Group>()
-  proof is_not_fatal(today, survey, batch, [])
+  proof is_not_ruinous(today, survey, batch, [])
   for at in singles {
     invariant every group in groups { is_to_blame(survey, batch, group) }
     invariant every single in singles { _rest.has(single) or groups.has([single]) }
@@ -241,11 +242,11 @@ fn fatal_singles_and_pairs(survey: Survey, batch: [Withdrawal], today: Run) -> L
     invariant every single in singles { groups.has([single]) }
     invariant every one, _ in fallbacks {
       _rest.has(one) or every other in 0..batch.size {
-        if is_fatal_pair(survey, batch, one, other) { groups.has(pair_of(one, other)) }
+        if is_ruinous_pair(survey, batch, one, other) { groups.has(pair_of(one, other)) }
       }
     }
 
-    partners = fatal_partners(survey, batch, first, fallback, singles)
+    partners = ruinous_partners(survey, batch, first, fallback, singles)
     prove every second in partners { is_to_blame(survey, batch, pair_of(first, second)) } by {
       more_is_worse(survey, batch, [first, second], [second, first])
       more_is_worse(survey, batch, [first, second], [first])
@@ -257,12 +258,12 @@ fn fatal_singles_and_pairs(survey: Survey, batch: [Withdrawal], today: Run) -> L
 
   prove every second in 0..batch.size {
     every first in 0..second {
-      if is_fatal_pair(survey, batch, first, second) { groups.has([first, second]) }
+      if is_ruinous_pair(survey, batch, first, second) { groups.has([first, second]) }
     }
   } by {
-    is_not_fatal(today, survey, batch, [first, second])
+    is_not_ruinous(today, survey, batch, [first, second])
     more_is_worse(survey, batch, [first, second], [second, first])
-    prove is_fatal_pair(survey, batch, second, first)
+    prove is_ruinous_pair(survey, batch, second, first)
     prove fallbacks.has(first) or fallbacks.has(second)
   }
 
@@ -271,8 +272,8 @@ fn fatal_singles_and_pairs(survey: Survey, batch: [Withdrawal], today: Run) -> L
 
 fn pair_of(one: Size, other: Size) -> Group { [min(one, other), max(one, other)] }
 
-// Returns the withdrawals that are fatal only together with `first`, which would leave `fallback`.
-fn fatal_partners(
+// Returns the withdrawals that are ruinous only together with `first`, which leaves `fallback`.
+fn ruinous_partners(
   survey: Survey,
   batch: [Withdrawal],
   first: Size,
@@ -280,12 +281,12 @@ fn fatal_partners(
   singles: Set<Size>,
 ) -> Group {
   proved require survives(fallback, survey, batch, [first])
-  proved require every at in 0..batch.size { singles.has(at) == is_fatal(survey, batch, [at]) }
+  proved require every at in 0..batch.size { singles.has(at) == is_ruinous(survey, batch, [at]) }
   claim every second: Size {
-    result.has(second) == (second < batch.size and is_fatal_pair(survey, batch, first, second))
+    result.has(second) == (second < batch.size and is_ruinous_pair(survey, batch, first, second))
   }
 
-  proof is_not_fatal(fallback, survey, batch, [first])
+  proof is_not_ruinous(fallback, survey, batch, [first])
   all = everything_in(batch)
   var partners = Group()
   var suspects = all.filter(at => not singles.has(at) and breaks(batch[at], fallback))
@@ -295,18 +296,21 @@ fn fatal_partners(
   while suspects.last() is some(second) {
     invariant at_once >= 1
     invariant every at in suspects { at < batch.size and not singles.has(at) }
-    invariant every at in partners { at < batch.size and is_fatal_pair(survey, batch, first, at) }
+    invariant every at in partners {
+      at < batch.size and is_ruinous_pair(survey, batch, first, at)
+    }
+
     invariant every at in 0..batch.size {
-      if is_fatal_pair(survey, batch, first, at) { suspects.has(at) or partners.has(at) }
+      if is_ruinous_pair(survey, batch, first, at) { suspects.has(at) or partners.has(at) }
     }
 
     tried = min(at_once, suspects.size)
     group = [first] + suspects.last_items(tried)
     if survivor(survey, batch, group) is some(run) {
       prove every at in 0..batch.size {
-        if is_fatal(survey, batch, [first, at]) { not outlives(run, batch[at]) }
+        if is_ruinous(survey, batch, [first, at]) { not outlives(run, batch[at]) }
       } by {
-        is_not_fatal(run, survey, batch, [first, at])
+        is_not_ruinous(run, survey, batch, [first, at])
       }
 
       suspects.retain(at => breaks(batch[at], run))
@@ -331,7 +335,7 @@ fn minimal_fatal_group(
   last_straw: Size,
   approved: [Size],
 ) -> Group {
-  proved require last_straw < batch.size, not is_fatal(survey, batch, approved)
+  proved require last_straw < batch.size, not is_ruinous(survey, batch, approved)
   claim is_to_blame(survey, batch, result) and explains(result, last_straw, approved)
 
   found = culprits.find(survey, batch.map(withdrawal => withdrawal.books), last_straw, approved)
@@ -342,7 +346,7 @@ fn minimal_fatal_group(
 
   for done, culprit in found {
     invariant every earlier in found[..done] {
-      not is_fatal(survey, batch, group.filter(at => at != earlier.at))
+      not is_ruinous(survey, batch, group.filter(at => at != earlier.at))
     }
 
     others = group.filter(at => at != culprit.at)
@@ -350,7 +354,7 @@ fn minimal_fatal_group(
       panic("the search blamed a withdrawal without a run to show that it matters")
     }
 
-    proof is_not_fatal(culprit.run, survey, batch, others)
+    proof is_not_ruinous(culprit.run, survey, batch, others)
   }
 
   proof more_is_worse(survey, batch, group.filter(at => at != last_straw), approved)
