@@ -59,6 +59,10 @@ pub spec fn Agreement.is_short(self, usable: [Bool], volume: Volume) -> Bool {
   left < @copies and left < libraries_with(@survey.collection, @survey.usable, volume)
 }
 
+pub spec fn Agreement.has_shortage(self, usable: [Bool]) -> Bool {
+  any volume: Volume { @is_short(usable, volume) }
+}
+
 fn Agreement.count_libraries(self, usable: Usable, volume: Volume) -> Int {
   claim result == libraries_with(@survey.collection, usable, volume)
 

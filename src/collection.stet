@@ -124,6 +124,15 @@ pub spec fn without(usable: [Bool], group: [BookId]) -> [Bool] {
   range_list(0, usable.size).map(id => usable[id] and not any book in group { book == id })
 }
 
+pub fn take_away(usable: Usable, group: [BookId]) -> Usable {
+  claim result == without(usable, group)
+
+  var rest = copy usable
+  for book in group { rest[book] = false }
+
+  rest
+}
+
 pub fn Collection.graded_at_least(self, lowest: Grade) -> Usable {
   claim result.size == @books.size
   claim every id, book in @books {

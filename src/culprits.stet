@@ -1,45 +1,53 @@
 // Narrows a fatal set of withdrawals to a group from which none can be left out. Nothing here is
 // proved, so withdrawals.stet checks the answer.
 //
-// That means sparing withdrawals to see if a run comes back, perhaps thousands of times. Searching
+// That means sparing withdrawals to see if the rest are safe, perhaps thousands of times. Searching
 // the whole journal each time would take minutes. So the distances to both of its ends are kept,
 // and as the withdrawals are tried in order of volume, only a few layers change between two tries.
+import ./agreement { Agreement }
 import ./choices { Layer, Step }
 import ./collection { BookId, Usable }
 import ./run { Pick, Run }
 import ./search { Distances }
 import ./survey { Survey }
 
-// A withdrawal by its position in the batch, and a run that comes back if just that one is spared.
+// A withdrawal by its position in the batch, and a run that's left if just that one is spared.
 pub data Culprit { at: Size, run: Run }
 
-// `batch` has each withdrawal's books. `last_straw` and all the `suspects` are fatal together.
-// Returns the suspects that are needed for that. Given a choice, it blames the earlier volumes, and
-// then the earlier rows.
+// `batch` has each withdrawal's books. `last_straw` and all the `suspects` are fatal together,
+// though the suspects alone are safe. Returns those that are needed for that. Given a choice, it
+// blames the earlier volumes, and then the earlier rows.
 pub fn find(
-  survey: Survey,
+  agreement: Agreement,
   batch: [List<BookId>],
   last_straw: Size,
   suspects: [Size],
 ) -> List<Culprit> {
+  survey = agreement.survey
   var trial = Trial.new(survey), culprits = List<Culprit>()
   trial.withdraw(survey, batch[last_straw])
   for at in suspects { trial.withdraw(survey, batch[at]) }
 
   by_volume = suspects.sorted_by(at => first_layer(survey, batch[at]))
-  if not by_volume.is_empty() { narrow(survey, batch, by_volume, edit trial, edit culprits) }
+  if not by_volume.is_empty() {
+    narrow(agreement, batch, last_straw, by_volume, edit trial, edit culprits)
+  }
+
   culprits.sorted_by(culprit => culprit.at)
 }
 
-// Spares as many of the suspects as it can without bringing a run back, and blames the rest.
+// Spares as many of the suspects as it can without making the group safe, and blames the rest.
 fn narrow(
-  survey: Survey,
+  agreement: Agreement,
   batch: [List<BookId>],
+  last_straw: Size,
   suspects: [Size],
   edit trial: Trial,
   edit culprits: List<Culprit>,
 ) {
+  survey = agreement.survey
   for at in suspects { trial.spare(survey, batch[at]) }
+  if agreement.is_any_short(trial.usable, batch[last_straw]) { return }
   layer = first_layer(survey, batch[suspects[0]])
   place = trial.step_of_a_run(survey, layer) else return
   if suspects is [at] {
@@ -50,8 +58,8 @@ fn narrow(
 
   if suspects.size > 1 {
     half = suspects.size / 2
-    narrow(survey, batch, suspects[half..], edit trial, edit culprits)
-    narrow(survey, batch, suspects[..half], edit trial, edit culprits)
+    narrow(agreement, batch, last_straw, suspects[half..], edit trial, edit culprits)
+    narrow(agreement, batch, last_straw, suspects[..half], edit trial, edit culprits)
   }
 }
 

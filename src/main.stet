@@ -1,6 +1,7 @@
 // The command line. This is the only module that reads files or prints.
 import cli
 import io
+import ./agreement { Agreement }
 import ./collection { Grade }
 import ./holdings_file
 import ./report { Report }
@@ -22,15 +23,20 @@ type Command =
   | count(holdings: cli.File)  // count the complete runs
   | list(holdings: cli.File, Listing)  // list the runs with the fewest switches
   | depends(holdings: cli.File)  // show how many runs depend on each holding
-  | withdraw(holdings: cli.File, withdrawals: cli.File)  // check a batch of withdrawals
+  | withdraw(holdings: cli.File, withdrawals: cli.File, Judging)  // check a batch of withdrawals
 
 data Listing {
   top: RunLimit = 10,  // list at most N runs
 }
 
+data Judging {
+  copies: Copies = 1,  // keep each volume in at least N libraries
+}
+
 type Required = List<Text> where it.size > 0, "give the journal's range, such as 1-40"
 type SwitchLimit = Int where it >= 0
 type RunLimit = Int where it >= 1
+type Copies = Int where it >= 1
 
 Options is cli.Cli {
   volumes as "--volumes RANGES",
@@ -41,6 +47,7 @@ Options is cli.Cli {
 }
 
 Listing is cli.Cli { top as "--top N" }
+Judging is cli.Cli { copies as "--copies N" }
 
 // Why the command couldn't give an answer.
 data Refusal { message: Text }
@@ -84,10 +91,10 @@ fn answer(options: Options) -> Report {
     :count(holdings) => report.count(read_survey(options, holdings))
     :list(holdings, listing) => report.list(read_survey(options, holdings), listing.top)
     :depends(holdings) => report.depends(read_survey(options, holdings))
-    :withdraw(holdings, withdrawals) => {
+    :withdraw(holdings, withdrawals, judging) => {
       survey = read_survey(options, holdings)
       batch = read_file(withdrawals, text => withdrawals_file.read(text, survey.collection))
-      report.withdraw(survey, batch)
+      report.withdraw(Agreement.new(survey, judging.copies), batch)
     }
   }
 }

@@ -161,6 +161,109 @@ test "withdraw approves nothing if there's no run to begin with" with scenarios 
   })
 }
 
+const spare_copies = """
+  A1,Ashford,1-12,,1-3,good
+  A2,Ashford,1-4,,,fair
+  B1,Bayview,1-10,4,9-10,fine
+  C1,Corwin,5-11,,,good
+  """
+
+test "withdraw --copies flags what leaves a volume short, though a run survives" with scenarios {
+  with_tool(() => {
+    write_holdings(spare_copies)
+    write_file("w.csv", "holding,volumes\nB1,1-2\nA2,\nB1,5-8\nC1,7-8\n")
+    expect run_command("withdraw h.csv w.csv --volumes 1-12 -k 2 --copies 2") == printed(1, """
+      UNSAFE: these withdrawals would leave too few copies.
+      Complete runs with at most 2 switches: 188
+      Left after the whole batch: 11
+      Volumes in fewer than 2 libraries today: 4, 12
+      Volumes that the batch leaves short: 1-2, 7-8
+
+      Line  Holding  Library  Volumes  Runs left if alone
+         2  B1       Bayview  1-2                     178  fatal alone
+         3  A2       Ashford  1-4                      45
+         4  B1       Bayview  5-8                     132  fatal with others
+         5  C1       Corwin   7-8                     112  fatal with others
+
+      What makes it unsafe:
+        After line 2 alone, too few libraries have volumes 1-2.
+        After lines 4, 5 together, too few libraries have volumes 7-8.
+
+      Cancel lines 2, 5, and any others can go ahead. This run would remain:
+        1-12  Ashford  A1  good
+      """)
+  })
+}
+
+test "a volume that has too few copies today doesn't make a batch unsafe" with scenarios {
+  with_tool(() => {
+    write_holdings(spare_copies)
+    write_file("w.csv", "holding,volumes\nA2,\nC1,5-10\n")
+    expect run_command("withdraw h.csv w.csv --volumes 1-12 --unpublished 6-7 -k 2 --copies 2")
+      == printed(0, """
+        SAFE: a complete run survives all of these withdrawals together.
+        Complete runs with at most 2 switches: 100
+        Left after the whole batch: 9
+        Volumes in fewer than 2 libraries today: 4, 12
+        Volumes that the batch leaves short: none
+
+        Line  Holding  Library  Volumes  Runs left if alone
+           2  A2       Ashford  1-4                      23
+           3  C1       Corwin   5-10                     44
+
+        This run would remain:
+          1-5, 8-12  Ashford  A1  good
+        """)
+  })
+}
+
+test "--copies still shows a pair that destroys the last run" with scenarios {
+  with_tool(() => {
+    write_holdings("""
+      A1,Ashford,1-8,,,good
+      B1,Bayview,1-5,,,good
+      C1,Corwin,4-8,,,fine
+      D1,Dunmore,1-8,,,poor
+      E1,Elmhurst,1-2; 7-8,,,good
+      """)
+    write_file("w.csv", "holding,volumes\nD1,\nB1,1\nA1,3\nC1,8\nE1,7-8\n")
+    expect run_command("withdraw h.csv w.csv --volumes 1-8 -k 1 --min-grade fair --copies 2")
+      == printed(1, """
+        UNSAFE: these withdrawals would destroy the last complete run.
+        Complete runs graded fair or better with at most 1 switch: 18
+        Left after the whole batch: 0
+        Volumes in fewer than 2 libraries today: none
+        Volumes that the batch leaves short: 3, 8
+
+        Line  Holding  Library   Volumes  Runs left if alone
+           2  D1       Dunmore   1-8                      18
+           3  B1       Bayview   1                        10  fatal with others
+           4  A1       Ashford   3                         6  fatal alone
+           5  C1       Corwin    8                        10  fatal with others
+           6  E1       Elmhurst  7-8                      16  fatal with others
+
+        What makes it unsafe:
+          After line 4 alone, too few libraries have volume 3.
+          After lines 3, 4 together, a complete run takes at least 2 switches.
+          After lines 5, 6 together, too few libraries have volume 8.
+
+        Cancel lines 4, 6, and any others can go ahead. This run would remain:
+          1-8  Ashford  A1  good
+        """)
+  })
+}
+
+test "--copies is at least 1, and only for a batch of withdrawals" with scenarios {
+  with_tool(() => {
+    withdraw = "withdraw {example} withdrawals.csv -k 3"
+    expect run_command("{withdraw} --copies 1") == run_command(withdraw)
+    expect run_command("{withdraw} --copies 0")
+      == refused("--copies must be at least 1 (see --help)")
+    expect run_command("{each("count", "list", "depends")} {example} -k 3 --copies 2").exit_code
+      == 2
+  })
+}
+
 test "if there's no run, each command says why and exits with 1" with scenarios {
   with_tool(() => {
     command = each("count", "list", "depends")
@@ -365,13 +468,13 @@ test "count, list and depends print the model's answers" (seed: u64, top: Top) w
 }
 
 // Returns what was printed.
-fn compare_withdraw(seed: u64) -> Text {
+fn compare_withdraw(seed: u64, copies: Int = 1) -> Text {
   world = model.random_world(seed)
   batch = model_reports.random_batch(world, seed)
   write_holdings(world.rows)
   write_file("w.csv", batch.file)
-  outcome = outcome_of("withdraw h.csv w.csv {model_reports.options(world)}")
-  expect outcome == model_reports.withdraw(world, batch)
+  outcome = outcome_of("withdraw h.csv w.csv {model_reports.options(world)} --copies {copies}")
+  expect outcome == model_reports.withdraw(world, copies, batch)
   outcome.lines.join("\n")
 }
 
@@ -398,5 +501,37 @@ test "it does so on enough batches to meet each verdict, flag and reason" with s
       "together, every volume is held",
     ]
     for phrase in phrases { expect output.contains(phrase) }
+  })
+}
+
+type FewCopies = Int where 1 <= it <= 4
+
+test "withdraw --copies prints the model's answer" (seed: u64, copies: FewCopies) with scenarios {
+  with_tool(() => { _ = compare_withdraw(seed, copies) })
+}
+
+test "it does so on enough batches to meet each way of being short" with scenarios {
+  set_time_limit(120s)
+  with_tool(() => {
+    var output = ""
+    for seed in 0..300 {
+      output.add("\n{compare_withdraw(u64(seed), 2 + seed % 3 / 2)}")
+    }
+
+    phrases: [Str] = [
+      "\nSAFE",
+      "would leave too few copies",
+      "would destroy the last",
+      "alone, too few libraries",
+      "alone, a complete run takes",
+      "together, no library has a copy",
+    ]
+    for phrase in phrases { expect output.contains(phrase) }
+
+    // These are groups of two and of three.
+    short_groups = output.lines().filter(line => line.contains("together, too few libraries"))
+    for size in [2, 3] {
+      expect short_groups.any(line => line.cut_text("together").0.count(",") == size - 1)
+    }
   })
 }

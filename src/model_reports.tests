@@ -184,28 +184,36 @@ fn left_after(runs: [PlainRun], batch: Batch, group: [Int]) -> List<PlainRun> {
   runs.filter(run => not run.books.any(book => gone.has(book)))
 }
 
-fn is_fatal(runs: [PlainRun], batch: Batch, group: [Int]) -> Bool {
+fn destroys_the_last(runs: [PlainRun], batch: Batch, group: [Int]) -> Bool {
   gone = books_in(batch, group)
   runs.all(run => run.books.any(book => gone.has(book)))
 }
 
+fn is_fatal(world: World, copies: Int, runs: [PlainRun], batch: Batch, group: [Int]) -> Bool {
+  destroys_the_last(runs, batch, group)
+    or not world.short_without(books_in(batch, group), copies).is_empty()
+}
+
+// The two fail the test together, though neither does alone.
+fn only_together(first: Int, second: Int, fails_test: fn([Int]) -> Bool) -> Bool {
+  fails_test([first, second]) and not fails_test([first]) and not fails_test([second])
+}
+
 data Advice { approved: List<Int>, canceled: List<Int>, fatal_groups: List<List<Int>> }
 
-fn advise(world: World, runs: [PlainRun], batch: Batch) -> Advice {
+fn advise(world: World, copies: Int, runs: [PlainRun], batch: Batch) -> Advice {
   var advice = Advice { approved: [], canceled: [], fatal_groups: [] }
   for at in 0..batch.withdrawals.size {
-    if is_fatal(runs, batch, [at]) {
-      advice.fatal_groups.push([at])
-    } else {
-      for earlier in 0..at {
-        if is_fatal(runs, batch, [earlier, at]) and not is_fatal(runs, batch, [earlier]) {
-          advice.fatal_groups.push([earlier, at])
-        }
+    if is_fatal(world, copies, runs, batch, [at]) { advice.fatal_groups.push([at]) }
+    for earlier in 0..at {
+      if only_together(earlier, at, some_of => is_fatal(world, copies, runs, batch, some_of))
+          or only_together(earlier, at, some_of => destroys_the_last(runs, batch, some_of)) {
+        advice.fatal_groups.push([earlier, at])
       }
     }
 
     var group = (copy advice.approved) + [at]
-    if not is_fatal(runs, batch, group) {
+    if not is_fatal(world, copies, runs, batch, group) {
       advice.approved.push(at)
       continue
     }
@@ -220,7 +228,7 @@ fn advise(world: World, runs: [PlainRun], batch: Batch) -> Advice {
 
     for spared in suspects.reversed() {
       rest = group.filter(other => other != spared)
-      if is_fatal(runs, batch, rest) { group = rest }
+      if is_fatal(world, copies, runs, batch, rest) { group = rest }
     }
 
     advice.fatal_groups.push(group)
@@ -230,25 +238,45 @@ fn advise(world: World, runs: [PlainRun], batch: Batch) -> Advice {
   advice
 }
 
+fn ranges_or(numbers: [Int], if_empty: Str) -> Text {
+  if numbers.is_empty() { if_empty } else { ranges(numbers) }
+}
+
+fn scarce_line(world: World, copies: Int) -> Text {
+  "Volumes in fewer than {copies} libraries today: {ranges_or(world.scarce(copies), "none")}"
+}
+
 fn line_numbers(batch: Batch, group: [Int]) -> Text {
   noun = if group.size == 1 { "line" } else { "lines" }
   "{noun} {group.map(at => "{batch.withdrawals[at].line}").join(", ")}"
 }
 
-fn effects(world: World, runs: [PlainRun], batch: Batch, advice: Advice) -> List<Text> {
-  left = left_after(runs, batch, List.filled_by(batch.withdrawals.size, at => Int(at)))
+fn effects(
+  world: World,
+  copies: Int,
+  runs: [PlainRun],
+  batch: Batch,
+  advice: Advice,
+) -> List<Text> {
+  all = List.filled_by(batch.withdrawals.size, at => Int(at))
+  left = left_after(runs, batch, all)
   var lines: List<Text> = [
     headline(world, runs.size),
     "Left after the whole batch: {left.size.with_commas()}",
-    "",
-    "Line Holding Library Volumes Runs left if alone",
   ]
+  if copies > 1 {
+    short = world.short_without(books_in(batch, all), copies)
+    lines.push(scarce_line(world, copies))
+    lines.push("Volumes that the batch leaves short: {ranges_or(short, "none")}")
+  }
+
+  lines.append(["", "Line Holding Library Volumes Runs left if alone"])
   for at, withdrawal in batch.withdrawals {
     alone = left_after(runs, batch, [at]).size
     library = world.holdings[withdrawal.holding].library
     var row = "{withdrawal.line} H{withdrawal.holding} L{library} {ranges(withdrawal.listed)}"
     row.add(" {alone.with_commas()}")
-    if alone == 0 {
+    if is_fatal(world, copies, runs, batch, [at]) {
       row.add(" fatal alone")
     } else if advice.fatal_groups.any(group => group.has(at)) {
       row.add(" fatal with others")
@@ -260,7 +288,7 @@ fn effects(world: World, runs: [PlainRun], batch: Batch, advice: Advice) -> List
   lines
 }
 
-pub fn withdraw(world: World, batch: Batch) -> Expected {
+pub fn withdraw(world: World, copies: Int, batch: Batch) -> Expected {
   runs = world.runs()
   if runs.is_empty() {
     var lines: List<Text> = ["NOT JUDGED: there's no complete run even before these withdrawals."]
@@ -268,21 +296,35 @@ pub fn withdraw(world: World, batch: Batch) -> Expected {
     return Expected { exit_code: 1, lines }
   }
 
-  advice = advise(world, runs, batch)
+  advice = advise(world, copies, runs, batch)
   remaining = run_table(world, best_of(left_after(runs, batch, advice.approved))[0])
-  var lines = effects(world, runs, batch, advice)
+  var lines = effects(world, copies, runs, batch, advice)
   if advice.canceled.is_empty() {
     lines.insert(0, "SAFE: a complete run survives all of these withdrawals together.")
     lines.append(["", "This run would remain:"])
     return Expected { exit_code: 0, lines: lines + remaining }
   }
 
-  lines.insert(0, "UNSAFE: these withdrawals would destroy the last complete run.")
-  lines.append(["", "What destroys the last run:"])
+  if destroys_the_last(runs, batch, (copy advice.approved) + advice.canceled) {
+    lines.insert(0, "UNSAFE: these withdrawals would destroy the last complete run.")
+  } else {
+    lines.insert(0, "UNSAFE: these withdrawals would leave too few copies.")
+  }
+
+  lines.append([
+    "",
+    if copies > 1 { "What makes it unsafe:" } else { "What destroys the last run:" },
+  ])
   all_runs = world.all_runs()
   for group in advice.fatal_groups {
     how = if group.size == 1 { "alone" } else { "together" }
-    why = obstacle(world, books_in(batch, group), left_after(all_runs, batch, group))
+    short = world.short_without(books_in(batch, group), copies)
+    why = if destroys_the_last(runs, batch, group) {
+      obstacle(world, books_in(batch, group), left_after(all_runs, batch, group))
+    } else {
+      "too few libraries have {if short.size == 1 { "volume" } else { "volumes" }} {ranges(short)}"
+    }
+
     lines.push("After {line_numbers(batch, group)} {how}, {why}.")
   }
 

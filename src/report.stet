@@ -1,6 +1,7 @@
 // Words the answer to each command.
 import big { Integer, Nat }
 import unicode
+import ./agreement { Agreement }
 import ./collection { Usable }
 import ./counting
 import ./dependence
@@ -148,43 +149,64 @@ pub fn depends(survey: Survey) -> Report {
   Report { text: "{headline(survey, runs)}\n{columns}", passes: true }
 }
 
-pub fn withdraw(survey: Survey, batch: [Withdrawal]) -> Report {
-  // It succeeds just if some acceptable run needs no book that any row withdraws.
-  claim result.passes == any run: Run {
-    survey.accepts(run, survey.usable) and every withdrawal in batch {
-      every pick in run.picks { not withdrawal.books.has(pick.book) }
-    }
-  }
+pub fn withdraw(agreement: Agreement, batch: [Withdrawal]) -> Report {
+  // It passes just if some acceptable run needs no book that any row withdraws, and no volume is
+  // left short.
+  claim result.passes
+    == ((any run: Run {
+      agreement.survey.accepts(run, agreement.survey.usable) and every withdrawal in batch {
+        every pick in run.picks { not withdrawal.books.has(pick.book) }
+      }
+    }) and not withdrawals.leaves_short(agreement, batch, withdrawals.everything_in(batch)))
 
-  match withdrawals.judge(survey, batch) {
+  survey = agreement.survey
+  match withdrawals.judge(agreement, batch) {
     :no_run_to_lose => {
       verdict = "NOT JUDGED: there's no complete run even before these withdrawals.\n"
       Report { text: verdict + no_run(survey).text, passes: false }
     }
     :safe(survivor) => {
       text = "SAFE: a complete run survives all of these withdrawals together.\n"
-        + effects(survey, batch, [])
+        + effects(agreement, batch, [])
         + "\nThis run would remain:\n{run_table(survey, survivor)}"
       Report { text, passes: true }
     }
     :unsafe(danger) => {
-      text = "UNSAFE: these withdrawals would destroy the last complete run.\n"
-        + effects(survey, batch, danger.fatal_groups)
-        + advice(survey, batch, danger)
+      harm = if danger.is_ruinous {
+        "destroy the last complete run"
+      } else {
+        "leave too few copies"
+      }
+
+      text = "UNSAFE: these withdrawals would {harm}.\n"
+        + effects(agreement, batch, danger.fatal_groups)
+        + advice(agreement, batch, danger)
       Report { text, passes: false }
     }
   }
 }
 
+fn volumes_or(volumes: Volumes, if_empty: Str) -> Text {
+  if volumes.is_empty() { if_empty } else { volumes.text() }
+}
+
+fn scarcity(agreement: Agreement) -> Text {
+  libraries = agreement.copies.with_noun("library", "libraries")
+  "Volumes in fewer than {libraries} today: {volumes_or(agreement.scarce_volumes(), "none")}\n"
+}
+
 // Shows what the whole batch would leave, and what each withdrawal would if it were the only one.
-fn effects(survey: Survey, batch: [Withdrawal], fatal_groups: [Group]) -> Text {
+fn effects(agreement: Agreement, batch: [Withdrawal], fatal_groups: [Group]) -> Text {
+  survey = agreement.survey
+  all = withdrawals.everything_in(batch)
   runs = survey.count(survey.usable)
-  left = survey.count(withdrawals.usable_after(survey, batch, withdrawals.everything_in(batch)))
+  left = survey.count(withdrawals.usable_after(survey, batch, all))
   lost = dependence.runs_using(survey, batch.map(withdrawal => withdrawal.books))
   var flags = Map<Size, Str>()
   for group in fatal_groups {
     for at in group {
-      flags[at] = if group.size == 1 { "fatal alone" } else { "fatal with others" }
+      edit flag = flags.get_or_insert(at, "fatal with others")
+      if group.size == 1 { flag = "fatal alone" }
     }
   }
 
@@ -203,8 +225,15 @@ fn effects(survey: Survey, batch: [Withdrawal], fatal_groups: [Group]) -> Text {
     rows.push(row)
   }
 
-  columns = unicode.format_table(rows, [:right, :left, :left, :left, :right])
-  "{headline(survey, runs)}Left after the whole batch: {with_commas(left)}\n\n{columns}"
+  var text = "{headline(survey, runs)}Left after the whole batch: {with_commas(left)}\n"
+  if agreement.copies > 1 {
+    short = withdrawals.short_volumes(agreement, batch, all)
+    text.add(
+      "{scarcity(agreement)}Volumes that the batch leaves short: {volumes_or(short, "none")}\n"
+    )
+  }
+
+  "{text}\n{unicode.format_table(rows, [:right, :left, :left, :left, :right])}"
 }
 
 // Returns a phrase such as "line 3" or "lines 3, 5".
@@ -213,11 +242,18 @@ fn lines(batch: [Withdrawal], group: Group) -> Text {
   if group.size == 1 { "line {numbers}" } else { "lines {numbers}" }
 }
 
-fn advice(survey: Survey, batch: [Withdrawal], danger: Danger) -> Text {
-  var text = "\nWhat destroys the last run:\n"
+fn advice(agreement: Agreement, batch: [Withdrawal], danger: Danger) -> Text {
+  survey = agreement.survey
+  heading = if agreement.copies > 1 { "What makes it unsafe" } else { "What destroys the last run" }
+  var text = "\n{heading}:\n"
   for group in danger.fatal_groups {
     how = if group.size == 1 { "alone" } else { "together" }
-    consequence = obstacle(survey, withdrawals.usable_after(survey, batch, group))
+    consequence = if danger.ruinous_groups.has(group) {
+      obstacle(survey, withdrawals.usable_after(survey, batch, group))
+    } else {
+      "too few libraries have {withdrawals.short_volumes(agreement, batch, group).phrase()}"
+    }
+
     text.add("  After {lines(batch, group)} {how}, {consequence}.\n")
   }
 

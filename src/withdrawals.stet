@@ -1,11 +1,12 @@
 // Judges a batch of proposed withdrawals as a whole.
-part withdrawals_proof
+part shortages, withdrawals_proof
 
+import ./agreement { Agreement }
 import ./collection { BookId, HoldingId, Usable }
 import ./culprits
 import ./run { Run }
 import ./survey { Survey }
-import ./volumes { Volumes }
+import ./volumes { Span, Volume, Volumes }
 
 // One row of the withdrawals file. `listed` is its ranges as written, which may pass over gaps.
 pub data Withdrawal { line: Int, holding: HoldingId, listed: Volumes, books: List<BookId> }
@@ -16,9 +17,12 @@ pub type Group = List<Size>
 pub type Verdict = no_run_to_lose | safe(survivor: Run) | unsafe(Danger)
 
 pub data Danger {
-  // Groups that destroy the last run, though no part of one does. They include every such group of
-  // one or two. There can be too many larger ones to list, so those only explain `to_cancel`.
+  // Groups that leave a volume short or destroy the last run, though no part of one does. They
+  // include every such group of one or two, and every pair that's ruinous only together. There can
+  // be too many larger ones to list, so those only explain `to_cancel`.
   fatal_groups: List<Group>,
+  ruinous_groups: Set<Group>,  // those of them that destroy the last run
+  is_ruinous: Bool,            // whether the whole batch does
   // If these are canceled, the rest are safe together. None of them could be added to the rest.
   to_cancel: Group,
   survivor: Run,  // a run that the rest would leave
@@ -44,8 +48,8 @@ spec fn is_ruinous(survey: Survey, batch: [Withdrawal], group: [Size]) -> Bool {
   not any run: Run { survives(run, survey, batch, group) }
 }
 
-// The group is fatal, and wouldn't be without any one of its withdrawals.
-spec fn is_to_blame(survey: Survey, batch: [Withdrawal], group: [Size]) -> Bool {
+// The group is ruinous, and wouldn't be without any one of its withdrawals.
+spec fn is_to_blame_for_ruin(survey: Survey, batch: [Withdrawal], group: [Size]) -> Bool {
   group.size > 0 and is_ruinous(survey, batch, group) and every spared in group {
     spared < batch.size and not is_ruinous(survey, batch, group.filter(at => at != spared))
   }
@@ -58,8 +62,12 @@ spec fn is_ruinous_pair(survey: Survey, batch: [Withdrawal], first: Size, second
     and not is_ruinous(survey, batch, [second])
 }
 
-// `groups` has each withdrawal that's fatal alone, and each pair that's fatal only together.
-spec fn has_singles_and_pairs(groups: [Group], survey: Survey, batch: [Withdrawal]) -> Bool {
+// `groups` has each withdrawal that's ruinous alone, and each pair that's ruinous only together.
+spec fn has_ruinous_singles_and_pairs(
+  groups: [Group],
+  survey: Survey,
+  batch: [Withdrawal],
+) -> Bool {
   (every at in 0..batch.size {
     if is_ruinous(survey, batch, [at]) { groups.has([at]) }
   })
@@ -70,11 +78,65 @@ spec fn has_singles_and_pairs(groups: [Group], survey: Survey, batch: [Withdrawa
     }
 }
 
+// The books that would be usable after the withdrawals in `group`.
+spec fn remaining(survey: Survey, batch: [Withdrawal], group: [Size]) -> [Bool] {
+  range_list(0, survey.usable.size).map(book => {
+    survey.usable[book] and not any at in group { at < batch.size and batch[at].books.has(book) }
+  })
+}
+
+// Some volume would be short of copies after the withdrawals in `group`.
+pub spec fn leaves_short(agreement: Agreement, batch: [Withdrawal], group: [Size]) -> Bool {
+  agreement.has_shortage(remaining(agreement.survey, batch, group))
+}
+
+spec fn is_fatal(agreement: Agreement, batch: [Withdrawal], group: [Size]) -> Bool {
+  is_ruinous(agreement.survey, batch, group) or leaves_short(agreement, batch, group)
+}
+
+// The group is fatal, and wouldn't be without any one of its withdrawals.
+spec fn is_to_blame(agreement: Agreement, batch: [Withdrawal], group: [Size]) -> Bool {
+  group.size > 0 and is_fatal(agreement, batch, group) and every spared in group {
+    spared < batch.size and not is_fatal(agreement, batch, group.filter(at => at != spared))
+  }
+}
+
+// A pair that's ruinous only together is shown even if one of the two is fatal alone.
+spec fn may_be_shown(agreement: Agreement, batch: [Withdrawal], group: [Size]) -> Bool {
+  is_to_blame(agreement, batch, group)
+    or group.size <= 2 and is_to_blame_for_ruin(agreement.survey, batch, group)
+}
+
+// The two withdrawals are fatal together, though each is harmless alone.
+spec fn is_fatal_pair(
+  agreement: Agreement,
+  batch: [Withdrawal],
+  first: Size,
+  second: Size,
+) -> Bool {
+  is_fatal(agreement, batch, [first, second])
+    and not is_fatal(agreement, batch, [first])
+    and not is_fatal(agreement, batch, [second])
+}
+
+// `groups` has each withdrawal that's fatal alone, and each pair that's fatal only together.
+spec fn has_singles_and_pairs(groups: [Group], agreement: Agreement, batch: [Withdrawal]) -> Bool {
+  (every at in 0..batch.size {
+    if is_fatal(agreement, batch, [at]) { groups.has([at]) }
+  })
+    and every second in 0..batch.size {
+      every first in 0..second {
+        if is_fatal_pair(agreement, batch, first, second) { groups.has([first, second]) }
+      }
+    }
+}
+
 pub fn everything_in(batch: [Withdrawal]) -> Group { List.filled_by(batch.size, at => at) }
 
 // Returns which books would be usable after the withdrawals in `group`.
 pub fn usable_after(survey: Survey, batch: [Withdrawal], group: [Size]) -> Usable {
   claim every at in group { at < batch.size }
+  claim result == remaining(survey, batch, group)
   claim result.size == survey.usable.size
   claim every book: BookId {
     if book < result.size {
@@ -111,35 +173,44 @@ fn explains(group: [Size], canceled: Size, approved: [Size]) -> Bool {
   group.has(canceled) and group.all(at => at == canceled or approved.has(at))
 }
 
-pub fn judge(survey: Survey, batch: [Withdrawal]) -> Verdict {
-  // A batch is never called safe unless a complete run survives all of it.
+pub fn judge(agreement: Agreement, batch: [Withdrawal]) -> Verdict {
+  // A batch is never called safe unless a complete run survives all of it, and no volume is short.
   claim if result is :safe(run) {
-    is_acceptable(run, survey) and every withdrawal in batch { outlives(run, withdrawal) }
+    is_acceptable(run, agreement.survey)
+      and (every withdrawal in batch { outlives(run, withdrawal) })
+      and not leaves_short(agreement, batch, everything_in(batch))
   }
 
   // Following the advice is safe too.
   claim if result is :unsafe(danger) {
-    is_acceptable(danger.survivor, survey) and every at, withdrawal in batch {
+    is_acceptable(danger.survivor, agreement.survey) and every at, withdrawal in batch {
       danger.to_cancel.has(at) or outlives(danger.survivor, withdrawal)
     }
   }
 
-  // A batch goes unjudged only if there's no run today, and is called unsafe only if it leaves
-  // none.
-  claim (result is :no_run_to_lose) == not any run: Run { is_acceptable(run, survey) }
-  claim if result is :unsafe(_) {
-    every run: Run {
-      if is_acceptable(run, survey) {
-        any withdrawal in batch { not outlives(run, withdrawal) }
-      }
-    }
+  claim if result is :unsafe(danger) {
+    rest = everything_in(batch).filter(at => not danger.to_cancel.has(at))
+    not leaves_short(agreement, batch, rest)
   }
 
-  // Every fatal withdrawal and fatal pair is flagged, and no group is blamed wrongly.
+  // A batch goes unjudged only if there's no run today, and is called unsafe only if it leaves
+  // none, or leaves a volume short.
+  claim (result is :no_run_to_lose) == not any run: Run { is_acceptable(run, agreement.survey) }
+  claim if result is :unsafe(danger) {
+    is_fatal(agreement, batch, everything_in(batch))
+      and danger.is_ruinous == is_ruinous(agreement.survey, batch, everything_in(batch))
+  }
+
+  // Every fatal withdrawal and fatal pair is flagged, as is every one that would be if copies
+  // didn't matter. No group is blamed wrongly, or for the wrong thing.
   claim if result is :unsafe(danger) {
     danger.fatal_groups.size > 0
-      and has_singles_and_pairs(danger.fatal_groups, survey, batch)
-      and every group in danger.fatal_groups { is_to_blame(survey, batch, group) }
+      and has_singles_and_pairs(danger.fatal_groups, agreement, batch)
+      and has_ruinous_singles_and_pairs(danger.fatal_groups, agreement.survey, batch)
+      and every group in danger.fatal_groups {
+        may_be_shown(agreement, batch, group)
+          and danger.ruinous_groups.has(group) == is_ruinous(agreement.survey, batch, group)
+      }
   }
 
   // No cancellation is needless: each is in a flagged group whose others all go ahead.
@@ -151,11 +222,12 @@ pub fn judge(survey: Survey, batch: [Withdrawal]) -> Verdict {
     }
   }
 
+  survey = agreement.survey
   all = everything_in(batch)
   prove every at in 0..batch.size { all[at] == at }
-  if survivor(survey, batch, all) is some(run) { return :safe(run) }
-  prove every run: Run { not survives(run, survey, batch, all) } by {
-    is_not_ruinous(run, survey, batch, all)
+  after_all = survivor(survey, batch, all)
+  if after_all is some(run) and short_volumes(agreement, batch, all).is_empty() {
+    return :safe(run)
   }
 
   today = survivor(survey, batch, []) else {
@@ -166,47 +238,54 @@ pub fn judge(survey: Survey, batch: [Withdrawal]) -> Verdict {
     return :no_run_to_lose
   }
 
-  // Earlier rows get the first chance to go ahead.
-  var fatal_groups = ruinous_singles_and_pairs(survey, batch, today)
-  var approved = Group(), to_cancel = Group(), left = today
-  for at, withdrawal in batch {
-    invariant survives(left, survey, batch, approved)
-    invariant every earlier in 0..at { to_cancel.has(earlier) or approved.has(earlier) }
-    invariant every earlier in approved { earlier < at and not to_cancel.has(earlier) }
-    invariant every earlier in to_cancel { earlier < at }
-    invariant has_singles_and_pairs(fatal_groups, survey, batch)
-    invariant every group in fatal_groups { is_to_blame(survey, batch, group) }
-    invariant every canceled in to_cancel {
-      any group in fatal_groups { explains(group, canceled, approved) }
-    }
+  var ruinous_groups = Set.of(ruinous_singles_and_pairs(survey, batch, today))
+  var fatal_groups = fatal_singles_and_pairs(agreement, batch, ruinous_groups)
 
-    if not breaks(withdrawal, left) {
-      approved.push(at)
-    } else if survivor(survey, batch, (copy approved) + [at]) is some(run) {
+  // Earlier rows get the first chance to go ahead.
+  var approved = Group(), to_cancel = Group(), left = today, usable = copy survey.usable
+  for at, withdrawal in batch {
+    after = collection.take_away(usable, withdrawal.books)
+    if safe_survivor(agreement, after, withdrawal, left) is some(run) {
       approved.push(at)
       left = run
-    } else {
-      to_cancel.push(at)
-      proof is_not_ruinous(left, survey, batch, approved)
-      if not fatal_groups.any(group => explains(group, at, approved)) {
-        fatal_groups.push(minimal_fatal_group(survey, batch, at, approved))
-      }
+      usable = after
+      continue
+    }
+
+    to_cancel.push(at)
+    if not fatal_groups.any(group => explains(group, at, approved)) {
+      group = minimal_fatal_group(agreement, batch, at, approved)
+      if survivor(survey, batch, group) is none { ruinous_groups.add(group) }
+      fatal_groups.push(group)
     }
   }
 
-  prove not survives(left, survey, batch, all)
-  prove to_cancel.size > 0
-  prove any group in fatal_groups { explains(group, to_cancel[0], approved) }
   fatal_groups.sort_by(group => (group.size, group[..]))
-  :unsafe(Danger { fatal_groups, to_cancel, survivor: left })
+  :unsafe(Danger {
+    fatal_groups,
+    ruinous_groups,
+    is_ruinous: after_all is none,
+    to_cancel,
+    survivor: left,
+  })
+}
+
+// `left` was the best run until the withdrawal, which leaves the `usable` books. Returns the best
+// run now, or none if the withdrawal isn't safe.
+fn safe_survivor(agreement: Agreement, usable: Usable, withdrawal: Withdrawal, left: Run) -> Run? {
+  if agreement.is_any_short(usable, withdrawal.books) { return none }
+  if not breaks(withdrawal, left) { return left }
+  agreement.survey.best_runs(usable, 1).first()
 }
 
 // A ruinous group has to break every run, so each run that's found rules out most of the
 // candidates.
 fn ruinous_singles_and_pairs(survey: Survey, batch: [Withdrawal], today: Run) -> List<Group> {
   proved require is_acceptable(today, survey)
-  claim has_singles_and_pairs(result, survey, batch)
-  claim every group in result { is_to_blame(survey, batch, group) }
+  claim has_ruinous_singles_and_pairs(result, survey, batch)
+  claim every group in result {
+    group.size <= 2 and is_to_blame_for_ruin(survey, batch, group)
+  }
 
   var singles = Set<Size>(), fallbacks = Map<Size, Run>()
   for at, withdrawal in batch {
@@ -230,7 +309,10 @@ fn ruinous_singles_and_pairs(survey: Survey, batch: [Withdrawal], today: Run) ->
   var groups = Set<Group>()
   proof is_not_ruinous(today, survey, batch, [])
   for at in singles {
-    invariant every group in groups { is_to_blame(survey, batch, group) }
+    invariant every group in groups {
+      group.size <= 2 and is_to_blame_for_ruin(survey, batch, group)
+    }
+
     invariant every single in singles { _rest.has(single) or groups.has([single]) }
 
     prove [at].filter(other => other != at) == []
@@ -238,7 +320,10 @@ fn ruinous_singles_and_pairs(survey: Survey, batch: [Withdrawal], today: Run) ->
   }
 
   for first, fallback in fallbacks {
-    invariant every group in groups { is_to_blame(survey, batch, group) }
+    invariant every group in groups {
+      group.size <= 2 and is_to_blame_for_ruin(survey, batch, group)
+    }
+
     invariant every single in singles { groups.has([single]) }
     invariant every one, _ in fallbacks {
       _rest.has(one) or every other in 0..batch.size {
@@ -247,7 +332,9 @@ fn ruinous_singles_and_pairs(survey: Survey, batch: [Withdrawal], today: Run) ->
     }
 
     partners = ruinous_partners(survey, batch, first, fallback, singles)
-    prove every second in partners { is_to_blame(survey, batch, pair_of(first, second)) } by {
+    prove every second in partners {
+      is_to_blame_for_ruin(survey, batch, pair_of(first, second))
+    } by {
       more_is_worse(survey, batch, [first, second], [second, first])
       more_is_worse(survey, batch, [first, second], [first])
       pair_is_to_blame(survey, batch, min(first, second), max(first, second))
@@ -330,28 +417,33 @@ fn ruinous_partners(
 // `approved` is safe, but not once `last_straw` is added. Returns a fatal group of those, from
 // which none can be left out.
 fn minimal_fatal_group(
-  survey: Survey,
+  agreement: Agreement,
   batch: [Withdrawal],
   last_straw: Size,
   approved: [Size],
 ) -> Group {
-  proved require last_straw < batch.size, not is_ruinous(survey, batch, approved)
-  claim is_to_blame(survey, batch, result) and explains(result, last_straw, approved)
+  proved require last_straw < batch.size, not is_fatal(agreement, batch, approved)
+  claim is_to_blame(agreement, batch, result) and explains(result, last_straw, approved)
 
-  found = culprits.find(survey, batch.map(withdrawal => withdrawal.books), last_straw, approved)
+  survey = agreement.survey
+  found = culprits.find(agreement, batch.map(withdrawal => withdrawal.books), last_straw, approved)
   group = found.map(culprit => culprit.at) + [last_straw]
-  if not explains(group, last_straw, approved) or survivor(survey, batch, group) is not none {
+  is_unsafe =
+    is_short_after(agreement, batch, group, last_straw) or survivor(survey, batch, group) is none
+  if not explains(group, last_straw, approved) or not is_unsafe {
     panic("the search blamed a group that doesn't explain the cancellation")
   }
 
   for done, culprit in found {
     invariant every earlier in found[..done] {
-      not is_ruinous(survey, batch, group.filter(at => at != earlier.at))
+      not is_fatal(agreement, batch, group.filter(at => at != earlier.at))
     }
 
     others = group.filter(at => at != culprit.at)
-    if not survey.passes_check(culprit.run, usable_after(survey, batch, others)) {
-      panic("the search blamed a withdrawal without a run to show that it matters")
+    usable = usable_after(survey, batch, others)
+    if not survey.passes_check(culprit.run, usable)
+        or agreement.is_any_short(usable, batch[last_straw].books) {
+      panic("the search blamed a withdrawal without showing that it matters")
     }
 
     proof is_not_ruinous(culprit.run, survey, batch, others)

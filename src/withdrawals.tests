@@ -4,7 +4,7 @@ import ./model { World }
 
 // Proposes withdrawing each of the named holdings whole, and returns the fatal groups and the
 // advice.
-fn judged(rows: Str, journal: Str, max_switches: Int, holdings: [Size]) -> Text {
+fn judged(rows: Str, journal: Str, max_switches: Int, holdings: [Size], copies: Int = 1) -> Text {
   survey = Survey.new(model.collection_of(rows, journal), :poor, max_switches)
   batch = holdings.map(holding => Withdrawal {
     line: 0,
@@ -13,7 +13,7 @@ fn judged(rows: Str, journal: Str, max_switches: Int, holdings: [Size]) -> Text 
     books: survey.collection.holdings[holding].books,
   })
 
-  match judge(survey, batch) {
+  match judge(Agreement.new(survey, copies), batch) {
     :no_run_to_lose => "no run"
     :safe(_) => "safe"
     :unsafe(danger) => "{danger.fatal_groups}, cancel {danger.to_cancel}"
@@ -55,6 +55,18 @@ test "an empty or repeated batch, and a collection that has no run" {
   expect judged(two_copies, "1-4", 3, [0]) == "no run"
 }
 
+test "a group is fatal once it leaves a volume in too few libraries" {
+  rows = "{two_copies}\nC,Cove,1-3,,,good\nD,Dun,1-3,,,good"
+  expect judged(rows, "1-3", 0, [0, 1], copies: 2) == "safe"
+  expect judged(rows, "1-3", 0, [0, 1, 2], copies: 2) == "[[0, 1, 2]], cancel [2]"
+  expect judged(rows, "1-3", 0, [0, 1, 2], copies: 3) == "[[0, 1], [0, 2], [1, 2]], cancel [1, 2]"
+  expect judged(rows, "1-3", 0, [0, 1], copies: Int.max_value()) == "[[0], [1]], cancel [0, 1]"
+}
+
+test "a pair that destroys the last run is shown, even if both are fatal alone" {
+  expect judged(two_copies, "1-3", 0, [0, 1], copies: 2) == "[[0], [1], [0, 1]], cancel [0, 1]"
+}
+
 // Up to 8 withdrawals, each of some of one holding's books. They may overlap.
 fn random_batch(world: World, seed: u64) -> List<Withdrawal> {
   var rng = random.new(seed +% 1), batch = List<Withdrawal>()
@@ -78,10 +90,8 @@ fn compare_with_model(seed: u64) -> Int {
   batch = random_batch(world, seed)
   runs = world.runs().map(run => run.books)
   all = List.filled_by(batch.size, at => Size(at))
-  match judge(
-    Survey.new(world.collection, Grade.all[world.lowest_grade], world.max_switches),
-    batch,
-  ) {
+  survey = Survey.new(world.collection, Grade.all[world.lowest_grade], world.max_switches)
+  match judge(Agreement.new(survey, 1), batch) {
     :no_run_to_lose => expect runs.is_empty()
     :safe(run) => expect left_after(runs, batch, all).has(books_of(run))
     :unsafe(danger) => {

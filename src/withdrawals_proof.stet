@@ -13,5 +13,6 @@ proof fn is_not_ruinous(run: Run, survey: Survey, batch: [Withdrawal], group: [S
 
 proof fn pair_is_to_blame(survey: Survey, batch: [Withdrawal], first: Size, second: Size) {
   require first < second < batch.size
-  claim is_to_blame(survey, batch, [first, second]) == is_ruinous_pair(survey, batch, first, second)
+  claim is_to_blame_for_ruin(survey, batch, [first, second])
+    == is_ruinous_pair(survey, batch, first, second)
 }
