@@ -8,6 +8,7 @@ import ./report { Report }
 import ./sheet { Mistake }
 import ./survey { Survey }
 import ./volumes { Volumes }
+import ./withdrawals { Withdrawal }
 import ./withdrawals_file
 
 // Joins libraries' partial holdings of a journal into complete runs.
@@ -24,6 +25,8 @@ type Command =
   | list(holdings: cli.File, Listing)  // list the runs with the fewest switches
   | depends(holdings: cli.File)  // show how many runs depend on each holding
   | withdraw(holdings: cli.File, withdrawals: cli.File, Judging)  // check a batch of withdrawals
+  // show which of a batch's books can go
+  | trim(holdings: cli.File, withdrawals: cli.File, Judging)
 
 data Listing {
   top: RunLimit = 10,  // list at most N runs
@@ -86,6 +89,10 @@ fn read_survey(options: Options, holdings: cli.File) -> Survey {
   }
 }
 
+fn read_batch(survey: Survey, withdrawals: cli.File) -> List<Withdrawal> {
+  read_file(withdrawals, text => withdrawals_file.read(text, survey.collection))
+}
+
 fn answer(options: Options) -> Report {
   match options.command {
     :count(holdings) => report.count(read_survey(options, holdings))
@@ -93,8 +100,13 @@ fn answer(options: Options) -> Report {
     :depends(holdings) => report.depends(read_survey(options, holdings))
     :withdraw(holdings, withdrawals, judging) => {
       survey = read_survey(options, holdings)
-      batch = read_file(withdrawals, text => withdrawals_file.read(text, survey.collection))
+      batch = read_batch(survey, withdrawals)
       report.withdraw(Agreement.new(survey, judging.copies), batch)
+    }
+    :trim(holdings, withdrawals, judging) => {
+      survey = read_survey(options, holdings)
+      batch = read_batch(survey, withdrawals)
+      report.trim(Agreement.new(survey, judging.copies), batch)
     }
   }
 }

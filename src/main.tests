@@ -264,6 +264,73 @@ test "--copies is at least 1, and only for a batch of withdrawals" with scenario
   })
 }
 
+test "trim shows which books can go, and why the others stay" with scenarios {
+  with_tool(() => {
+    write_file("w.csv", "holding,volumes\nB2,\nC1,\nB1,\nD1,\n")
+    expect run_command("trim holdings.csv w.csv --volumes 1-30 --unpublished 15-18 -k 2")
+      == printed(0, """
+        Complete runs with at most 2 switches: 16
+        Volumes that can go: 26 of 42
+
+        Line  Holding  Library  Can go       Stays for copies  Stays for the run
+           2  B2       Bayview  1-3          -                 -
+           3  C1       Corwin   19-30        -                 -
+           4  B1       Bayview  7-10, 22-24  20                11-14, 19
+           5  D1       Dunmore  12-14, 19    21-30             -
+
+        This run would remain:
+          1-10          Ashford  A1  good
+          11-14, 19-20  Bayview  B1  fine
+          21-30         Dunmore  D1  fair
+        """)
+  })
+}
+
+const with_a_shelfmark = """
+  A1,Ashford,1-12,,1-3,good
+  A2,Ashford,1-4,,,fair
+  B1,Bayview,1-10,4,2-3; 9-10,fine
+  "Per. 12, c.1",Corwin,3-11,,,good
+  """
+
+test "trim keeps a bound book whole, and under the first line that names it" with scenarios {
+  with_tool(() => {
+    write_holdings(with_a_shelfmark)
+    write_file("w.csv", "holding,volumes\nB1,1-3\nA1,\n\"Per. 12, c.1\",\nB1,\nA2,4\n")
+    expect run_command("trim h.csv w.csv --volumes 1-12 -k 1 --copies 2") == printed(0, """
+      Complete runs with at most 1 switch: 8
+      Volumes that can go: 11 of 31
+      Volumes in fewer than 2 libraries today: 12
+
+      Line  Holding       Library  Can go   Stays for copies  Stays for the run
+         2  B1            Bayview  -        1-3               -
+         3  A1            Ashford  1-4      11-12             5-10
+         4  Per. 12, c.1  Corwin   3, 5-10  4, 11             -
+         5  B1            Bayview  -        5-10              -
+         6  A2            Ashford  -        4                 -
+
+      This run would remain:
+        1-4   Ashford  A2  fair
+        5-12  Ashford  A1  good
+      """)
+  })
+}
+
+test "trim refuses, or doesn't judge, whatever withdraw does" with scenarios {
+  (rows, options, exit_code) = each(
+    ("A1,1-6", "-k 3", 2),
+    ("Z9,", "-k 1", 2),
+    ("A1,", "-k 3 --copies 0", 2),
+    ("A1,", "-k 1 --copies 2", 1),
+  )
+  with_tool(() => {
+    write_file("w.csv", "holding,volumes\n{rows}")
+    outcome = run_command("trim {example} w.csv {options}")
+    expect outcome.exit_code == exit_code
+    expect outcome == run_command("withdraw {example} w.csv {options}")
+  })
+}
+
 test "if there's no run, each command says why and exits with 1" with scenarios {
   with_tool(() => {
     command = each("count", "list", "depends")
@@ -370,7 +437,8 @@ fn too_tangled() -> CommandResult {
 }
 
 test "every command refuses ten supplements in four libraries" with scenarios {
-  command = each("count h.csv", "list h.csv", "depends h.csv", "withdraw h.csv w.csv")
+  command =
+    each("count h.csv", "list h.csv", "depends h.csv", "withdraw h.csv w.csv", "trim h.csv w.csv")
   with_tool(() => {
     write_four_libraries(10)
     write_file("w.csv", "holding,volumes\nA1,\n")
@@ -533,5 +601,32 @@ test "it does so on enough batches to meet each way of being short" with scenari
     for size in [2, 3] {
       expect short_groups.any(line => line.cut_text("together").0.count(",") == size - 1)
     }
+  })
+}
+
+// Returns what was printed.
+fn compare_trim(seed: u64, copies: Int) -> Text {
+  world = model.random_world(seed)
+  batch = model_reports.random_batch(world, seed)
+  write_holdings(world.rows)
+  write_file("w.csv", batch.file)
+  outcome = outcome_of("trim h.csv w.csv {model_reports.options(world)} --copies {copies}")
+  expect outcome == model_reports.trim(world, copies, batch)
+  outcome.lines.join("\n")
+}
+
+test "trim prints the model's answer" (seed: u64, copies: FewCopies) with scenarios {
+  with_tool(() => { _ = compare_trim(seed, copies) })
+}
+
+test "it does so on enough batches to meet books that stay for the run" with scenarios {
+  set_time_limit(120s)
+  with_tool(() => {
+    var output = ""
+    for seed in 0..300 { output.add("\n{compare_trim(u64(seed), 1 + seed % 3 / 2)}") }
+
+    // Only a row of the table has a holding for its second word, and its last cell is for the run.
+    rows = output.lines().filter(line => (line.words().get(1) else "").starts_with("H"))
+    expect rows.count(row => row[0].is_digit() and not row.ends_with("-")) >= 10
   })
 }

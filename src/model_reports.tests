@@ -288,13 +288,15 @@ fn effects(
   lines
 }
 
+fn not_judged(world: World) -> Expected {
+  var lines: List<Text> = ["NOT JUDGED: there's no complete run even before these withdrawals."]
+  lines.append(no_run(world).lines)
+  Expected { exit_code: 1, lines }
+}
+
 pub fn withdraw(world: World, copies: Int, batch: Batch) -> Expected {
   runs = world.runs()
-  if runs.is_empty() {
-    var lines: List<Text> = ["NOT JUDGED: there's no complete run even before these withdrawals."]
-    lines.append(no_run(world).lines)
-    return Expected { exit_code: 1, lines }
-  }
+  if runs.is_empty() { return not_judged(world) }
 
   advice = advise(world, copies, runs, batch)
   remaining = run_table(world, best_of(left_after(runs, batch, advice.approved))[0])
@@ -331,4 +333,46 @@ pub fn withdraw(world: World, copies: Int, batch: Batch) -> Expected {
   cancel = line_numbers(batch, advice.canceled)
   lines.append(["", "Cancel {cancel}, and any others can go ahead. This run would remain:"])
   Expected { exit_code: 1, lines: lines + remaining }
+}
+
+fn volumes_in(world: World, books: [Int]) -> List<Int> {
+  books.flat_map(id => world.books[id].volumes).sorted()
+}
+
+pub fn trim(world: World, copies: Int, batch: Batch) -> Expected {
+  runs = world.runs()
+  if runs.is_empty() { return not_judged(world) }
+
+  var offered = List<Int>(), gone = List<Int>(), left = copy runs
+  var rows: List<Text> = ["Line Holding Library Can go Stays for copies Stays for the run"]
+  for withdrawal in batch.withdrawals {
+    var going = List<Int>(), for_copies = List<Int>(), for_the_run = List<Int>()
+    for id in withdrawal.books.sorted_by(id => world.books[id].volumes[0]) {
+      if offered.has(id) { continue }
+      offered.push(id)
+      if not world.short_without((copy gone) + [id], copies).is_empty() {
+        for_copies.push(id)
+      } else if left.all(run => run.books.has(id)) {
+        for_the_run.push(id)
+      } else {
+        going.push(id)
+        gone.push(id)
+        left.retain(run => not run.books.has(id))
+      }
+    }
+
+    cells = [going, for_copies, for_the_run].map(books => ranges_or(volumes_in(world, books), "-"))
+    library = world.holdings[withdrawal.holding].library
+    rows.push("{withdrawal.line} H{withdrawal.holding} L{library} {cells.join(" ")}")
+  }
+
+  var lines: List<Text> = [
+    headline(world, runs.size),
+    "Volumes that can go: {volumes_in(world, gone).size} of {volumes_in(world, offered).size}",
+  ]
+  if copies > 1 { lines.push(scarce_line(world, copies)) }
+  lines.push("")
+  lines.append(rows)
+  lines.append(["", "This run would remain:"])
+  Expected { exit_code: 0, lines: lines + run_table(world, best_of(left)[0]) }
 }

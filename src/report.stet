@@ -7,6 +7,7 @@ import ./counting
 import ./dependence
 import ./run { Run }
 import ./survey { Survey }
+import ./trimming { Fate }
 import ./volumes { Volumes }
 import ./withdrawals { Danger, Group, Withdrawal }
 
@@ -149,6 +150,11 @@ pub fn depends(survey: Survey) -> Report {
   Report { text: "{headline(survey, runs)}\n{columns}", passes: true }
 }
 
+fn not_judged(survey: Survey) -> Report {
+  verdict = "NOT JUDGED: there's no complete run even before these withdrawals.\n"
+  Report { text: verdict + no_run(survey).text, passes: false }
+}
+
 pub fn withdraw(agreement: Agreement, batch: [Withdrawal]) -> Report {
   // It passes just if some acceptable run needs no book that any row withdraws, and no volume is
   // left short.
@@ -161,10 +167,7 @@ pub fn withdraw(agreement: Agreement, batch: [Withdrawal]) -> Report {
 
   survey = agreement.survey
   match withdrawals.judge(agreement, batch) {
-    :no_run_to_lose => {
-      verdict = "NOT JUDGED: there's no complete run even before these withdrawals.\n"
-      Report { text: verdict + no_run(survey).text, passes: false }
-    }
+    :no_run_to_lose => not_judged(survey)
     :safe(survivor) => {
       text = "SAFE: a complete run survives all of these withdrawals together.\n"
         + effects(agreement, batch, [])
@@ -261,4 +264,29 @@ fn advice(agreement: Agreement, batch: [Withdrawal], danger: Danger) -> Text {
     "\nCancel {lines(batch, danger.to_cancel)}, and any others can go ahead. This run would remain:\n"
   )
   text + run_table(survey, danger.survivor)
+}
+
+pub fn trim(agreement: Agreement, batch: [Withdrawal]) -> Report {
+  survey = agreement.survey
+  trimmed = trimming.trim(agreement, batch) else return not_judged(survey)
+  collection = survey.collection
+  columns = Fate.all.map(fate => trimmed.books_that(fate, batch))
+  var rows: List<List<Text>> = [
+    ["Line", "Holding", "Library", "Can go", "Stays for copies", "Stays for the run"],
+  ]
+  for at, withdrawal in batch {
+    holding = collection.holdings[withdrawal.holding]
+    var row: List<Text> = ["{withdrawal.line}", holding.name, collection.libraries[holding.library]]
+    for books in columns { row.push(volumes_or(collection.volumes_in(books[at]), "-")) }
+    rows.push(row)
+  }
+
+  going = columns[Int(Fate.goes)].sum(books => books.sum(id => collection.books[id].volumes.size))
+  offered = trimmed.offers.sum(offer => collection.books[offer.book].volumes.size)
+  var text = headline(survey, survey.count(survey.usable))
+  text.add("Volumes that can go: {going.with_commas()} of {offered.with_commas()}\n")
+  if agreement.copies > 1 { text.add(scarcity(agreement)) }
+  text.add("\n{unicode.format_table(rows, [:right])}")
+  text.add("\nThis run would remain:\n{run_table(survey, trimmed.survivor)}")
+  Report { text, passes: true }
 }
