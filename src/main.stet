@@ -26,7 +26,7 @@ type Command =
   | depends(holdings: cli.File)  // show how many runs depend on each holding
   | withdraw(holdings: cli.File, withdrawals: cli.File, Judging)  // check a batch of withdrawals
   // show which of a batch's books can go
-  | trim(holdings: cli.File, withdrawals: cli.File, Judging)
+  | trim(holdings: cli.File, withdrawals: cli.File, Trimming)
 
 data Listing {
   top: RunLimit = 10,  // list at most N runs
@@ -34,6 +34,11 @@ data Listing {
 
 data Judging {
   copies: Copies = 1,  // keep each volume in at least N libraries
+}
+
+data Trimming {
+  copies: Copies = 1,  // keep each volume in at least N libraries
+  csv: Bool,           // print just a withdrawals file of what can go
 }
 
 type Required = List<Text> where it.size > 0, "give the journal's range, such as 1-40"
@@ -51,6 +56,7 @@ Options is cli.Cli {
 
 Listing is cli.Cli { top as "--top N" }
 Judging is cli.Cli { copies as "--copies N" }
+Trimming is cli.Cli { copies as "--copies N" }
 
 // Why the command couldn't give an answer.
 data Refusal { message: Text }
@@ -103,10 +109,15 @@ fn answer(options: Options) -> Report {
       batch = read_batch(survey, withdrawals)
       report.withdraw(Agreement.new(survey, judging.copies), batch)
     }
-    :trim(holdings, withdrawals, judging) => {
+    :trim(holdings, withdrawals, trimming) => {
       survey = read_survey(options, holdings)
       batch = read_batch(survey, withdrawals)
-      report.trim(Agreement.new(survey, judging.copies), batch)
+      agreement = Agreement.new(survey, trimming.copies)
+      if trimming.csv {
+        report.trim_as_csv(agreement, batch)
+      } else {
+        report.trim(agreement, batch)
+      }
     }
   }
 }
@@ -116,6 +127,12 @@ fn main() -> u8 {
   outcome = answer(options) catch refusal {
     io.print_error("runs: {refusal.message}")
     return 2
+  }
+
+  // Where a withdrawals file is expected, nothing else may be printed.
+  if options.command is :trim(_, _, trimming) and trimming.csv and not outcome.passes {
+    io.print_error(outcome.text.trim_end())
+    return 1
   }
 
   io.write_stdout(outcome.text) catch e { return io.report(3, "runs: output was lost: {e}") }

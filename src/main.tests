@@ -1,4 +1,5 @@
 // These tests run the real main on a simulated machine.
+import csv
 import server/scenarios { CommandResult, run_command, write_file }
 import ./model
 import ./model_reports { Expected }
@@ -316,6 +317,71 @@ test "trim keeps a bound book whole, and under the first line that names it" wit
   })
 }
 
+test "trim --csv prints just a withdrawals file" with scenarios {
+  with_tool(() => {
+    write_holdings(with_a_shelfmark)
+    write_file("w.csv", "holding,volumes\nA1,12\n\"per. 12, c.1\",\nA2,\nB1,\n")
+    expect run_command("trim h.csv w.csv --volumes 1-12 -k 1 --copies 2 --csv") == printed(0, """
+      holding,volumes
+      "Per. 12, c.1",3; 5-10
+      A2,1-4
+      """)
+
+    write_file("w.csv", "holding,volumes\nA1,12")
+    expect run_command("trim h.csv w.csv --volumes 1-12 -k 1 --csv")
+      == printed(0, "holding,volumes")
+  })
+}
+
+test "with --csv, NOT JUDGED goes to standard error" with scenarios {
+  with_tool(() => {
+    write_holdings(spare_copies)
+    write_file("w.csv", "holding,volumes\nA2,\n")
+    stderr = """
+      NOT JUDGED: there's no complete run even before these withdrawals.
+      Complete runs with at most 2 switches: 0
+      Why: no library has a copy of volume 13.
+      """
+    expect run_command("trim h.csv w.csv --volumes 1-13 -k 2 --csv")
+      == CommandResult { exit_code: 1, stderr: "{stderr}\n" }
+  })
+}
+
+// Trims a holding whose volumes 1 and 200 can go, which "1,200" would make doubtful.
+fn check_round_trip(name: Str) {
+  var holdings = csv.Writer.for_programs(','), batch = csv.Writer.for_programs(',')
+  holdings.write_row([name, "Ash", "1;200", "", "", "good"])
+  batch.write_row([name, ""])
+  write_holdings(holdings.take_text() + "the other holding,Bay,1;200;1200,,,good")
+  write_file("w.csv", "holding,volumes\n{batch.take_text()}")
+  options = "--volumes 1,200,1200 -k 0"
+  trimmed = run_command("trim h.csv w.csv {options} --csv")
+  expect trimmed.exit_code == 0 and trimmed.stdout.ends_with(",1; 200\n")
+  write_file("trimmed.csv", trimmed.stdout)
+  expect run_command("withdraw h.csv trimmed.csv {options}").exit_code == 0
+}
+
+test "withdraw reads back a name that CSV, a spreadsheet or a terminal treats specially"
+    with scenarios {
+  name = each(
+    "a,b",
+    "\"a\" b",
+    "a\nb",
+    "a\rb",
+    "a\r\nb",
+    "=1+1",
+    "'a",
+    "\u{feff}a",
+    "a\u{1b}[2J",
+    "a\tb",
+  )
+  with_tool(() => check_round_trip(name))
+}
+
+test "withdraw reads back any name that trim writes" (before: Text, after: Text) with scenarios {
+  with_tool(() => check_round_trip("{before}7{after}"))
+}
+
 test "trim refuses, or doesn't judge, whatever withdraw does" with scenarios {
   (rows, options, exit_code) = each(
     ("A1,1-6", "-k 3", 2),
@@ -628,5 +694,34 @@ test "it does so on enough batches to meet books that stay for the run" with sce
     // Only a row of the table has a holding for its second word, and its last cell is for the run.
     rows = output.lines().filter(line => (line.words().get(1) else "").starts_with("H"))
     expect rows.count(row => row[0].is_digit() and not row.ends_with("-")) >= 10
+  })
+}
+
+test "withdraw calls trim's file safe, but not with any one book that stays" (
+  seed: u64,
+  copies: FewCopies,
+) with scenarios {
+  world = model.random_world(seed)
+  if world.runs().is_empty() { return }
+
+  batch = model_reports.random_batch(world, seed)
+  sorted = model_reports.sort_out(world, copies, batch)
+  rows = sorted
+    .filter(line => not line.going.is_empty())
+    .map(line => model_reports.withdrawal_row(world, line.going))
+  options = "{model_reports.options(world)} --copies {copies}"
+  with_tool(() => {
+    write_holdings(world.rows)
+    write_file("w.csv", batch.file)
+    file = "holding,volumes\n{rows.join("")}"
+    expect run_command("trim h.csv w.csv {options} --csv")
+      == CommandResult { exit_code: 0, stdout: file }
+
+    write_file("trimmed.csv", file)
+    expect outcome_of("withdraw h.csv trimmed.csv {options}").lines[0].starts_with("SAFE")
+    for book in sorted.flat_map(line => (copy line.for_copies) + line.for_the_run) {
+      write_file("more.csv", file + model_reports.withdrawal_row(world, [book]))
+      expect outcome_of("withdraw h.csv more.csv {options}").lines[0].starts_with("UNSAFE")
+    }
   })
 }

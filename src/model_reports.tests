@@ -339,40 +339,61 @@ fn volumes_in(world: World, books: [Int]) -> List<Int> {
   books.flat_map(id => world.books[id].volumes).sorted()
 }
 
-pub fn trim(world: World, copies: Int, batch: Batch) -> Expected {
-  runs = world.runs()
-  if runs.is_empty() { return not_judged(world) }
+// The books that are first named by one withdrawal, by what becomes of them.
+pub data Sorted { going: List<Int> = [], for_copies: List<Int> = [], for_the_run: List<Int> = [] }
 
-  var offered = List<Int>(), gone = List<Int>(), left = copy runs
-  var rows: List<Text> = ["Line Holding Library Can go Stays for copies Stays for the run"]
+pub fn sort_out(world: World, copies: Int, batch: Batch) -> List<Sorted> {
+  var lines = List<Sorted>(), offered = List<Int>(), gone = List<Int>(), left = world.runs()
   for withdrawal in batch.withdrawals {
-    var going = List<Int>(), for_copies = List<Int>(), for_the_run = List<Int>()
+    var line = Sorted {}
     for id in withdrawal.books.sorted_by(id => world.books[id].volumes[0]) {
       if offered.has(id) { continue }
       offered.push(id)
       if not world.short_without((copy gone) + [id], copies).is_empty() {
-        for_copies.push(id)
+        line.for_copies.push(id)
       } else if left.all(run => run.books.has(id)) {
-        for_the_run.push(id)
+        line.for_the_run.push(id)
       } else {
-        going.push(id)
+        line.going.push(id)
         gone.push(id)
         left.retain(run => not run.books.has(id))
       }
     }
 
-    cells = [going, for_copies, for_the_run].map(books => ranges_or(volumes_in(world, books), "-"))
-    library = world.holdings[withdrawal.holding].library
-    rows.push("{withdrawal.line} H{withdrawal.holding} L{library} {cells.join(" ")}")
+    lines.push(line)
   }
 
+  lines
+}
+
+pub fn trim(world: World, copies: Int, batch: Batch) -> Expected {
+  runs = world.runs()
+  if runs.is_empty() { return not_judged(world) }
+
+  sorted = sort_out(world, copies, batch)
+  gone = sorted.flat_map(line => line.going)
+  offered = Set.of(batch.withdrawals.flat_map(withdrawal => withdrawal.books)).keys()
   var lines: List<Text> = [
     headline(world, runs.size),
     "Volumes that can go: {volumes_in(world, gone).size} of {volumes_in(world, offered).size}",
   ]
   if copies > 1 { lines.push(scarce_line(world, copies)) }
-  lines.push("")
-  lines.append(rows)
+
+  lines.append(["", "Line Holding Library Can go Stays for copies Stays for the run"])
+  for at, withdrawal in batch.withdrawals {
+    cells = [sorted[at].going, sorted[at].for_copies, sorted[at].for_the_run].map(
+      books => ranges_or(volumes_in(world, books), "-")
+    )
+    library = world.holdings[withdrawal.holding].library
+    lines.push("{withdrawal.line} H{withdrawal.holding} L{library} {cells.join(" ")}")
+  }
+
+  left = runs.filter(run => not run.books.any(book => gone.has(book)))
   lines.append(["", "This run would remain:"])
   Expected { exit_code: 0, lines: lines + run_table(world, best_of(left)[0]) }
+}
+
+// Returns a row of a withdrawals file for these books, which are from one holding.
+pub fn withdrawal_row(world: World, books: [Int]) -> Text {
+  "H{world.books[books[0]].holding},{ranges(volumes_in(world, books), "; ")}\n"
 }

@@ -1,5 +1,6 @@
 // Words the answer to each command.
 import big { Integer, Nat }
+import csv
 import unicode
 import ./agreement { Agreement }
 import ./collection { Usable }
@@ -289,4 +290,19 @@ pub fn trim(agreement: Agreement, batch: [Withdrawal]) -> Report {
   text.add("\n{unicode.format_table(rows, [:right])}")
   text.add("\nThis run would remain:\n{run_table(survey, trimmed.survivor)}")
   Report { text, passes: true }
+}
+
+// Gives a withdrawals file of what can go. Names go in unaltered, so that it can be read back.
+pub fn trim_as_csv(agreement: Agreement, batch: [Withdrawal]) -> Report {
+  trimmed = trimming.trim(agreement, batch) else return not_judged(agreement.survey)
+  collection = agreement.survey.collection
+  var file = csv.Writer.for_programs(',', line_ending: :lf)
+  file.write_row(["holding", "volumes"])
+  for at, books in trimmed.books_that(:goes, batch) {
+    if books.is_empty() { continue }  // A blank cell would withdraw the whole holding.
+    name = collection.holdings[batch[at].holding].name
+    file.write_row([name, collection.volumes_in(books).text("; ")])
+  }
+
+  Report { text: file.take_text(), passes: true }
 }

@@ -123,10 +123,10 @@ pub fn Volumes.list(self) -> List<Volume> {
   numbers
 }
 
-pub fn Volumes.text(self) -> Text {
+pub fn Volumes.text(self, separator: Str = ", ") -> Text {
   @spans
     .map(span => if span.first == span.last { "{span.first}" } else { "{span.first}-{span.last}" })
-    .join(", ")
+    .join(separator)
 }
 
 // Returns a phrase such as "volume 7" or "volumes 1-3, 7".
