@@ -20,26 +20,49 @@ pub fn trim(agreement: Agreement, batch: [Withdrawal]) -> Trimmed? {
   survey = agreement.survey
   var spare = try survey.best_runs(survey.usable, 1).first()
   offers = offers_in(agreement, batch)
-  var usable = copy survey.usable, fates = List<Fate>()
-  for offer in offers {
-    after = collection.take_away(usable, [offer.book])
-    if agreement.is_any_short(after, [offer.book]) {
-      fates.push(:stays_for_copies)
-      continue
+  var usable = copy survey.usable, fates = List<Fate>(), reach: Size = 0
+  for turn, offer in offers {
+    usable[offer.book] = false
+    fate: Fate = if agreement.is_any_short(usable, [offer.book]) {
+      :stays_for_copies
+    } else if not spare.picks.any(pick => pick.book == offer.book) {
+      :goes
+    } else if lasting_run(agreement, usable, offers[turn + 1..], edit reach) is some(run) {
+      spare = run
+      :goes
+    } else {
+      :stays_for_the_run
     }
 
-    if spare.picks.any(pick => pick.book == offer.book) {
-      spare = survey.best_runs(after, 1).first() else {
-        fates.push(:stays_for_the_run)
-        continue
-      }
-    }
-
-    fates.push(:goes)
-    usable = after
+    if fate is not :goes { usable[offer.book] = survey.usable[offer.book] }
+    fates.push(fate)
   }
 
-  Trimmed { offers, fates, survivor: spare }
+  survivor = survey.best_runs(usable, 1).first() else panic("the spare run is left")
+  Trimmed { offers, fates, survivor }
+}
+
+// Returns a run of the `usable` books, if there is one.
+//
+// The best run often needs the very next book, which would mean a search at every turn. So this
+// looks for one that outlasts the next `reach` offers, and reaches further each time that works.
+fn lasting_run(agreement: Agreement, usable: Usable, upcoming: [Offer], edit reach: Size) -> Run? {
+  loop {
+    ahead = upcoming.first_items(reach)
+    var later = copy usable
+    for offer in ahead {
+      later[offer.book] = false
+      if agreement.is_any_short(later, [offer.book]) { later[offer.book] = usable[offer.book] }
+    }
+
+    if agreement.survey.best_runs(later, 1).first() is some(run) {
+      reach = ahead.size * 2 + 1
+      return run
+    }
+
+    if ahead.is_empty() { return none }
+    reach = ahead.size / 2
+  }
 }
 
 // Takes the withdrawals in order, and each one's books by their first volume.
