@@ -36,6 +36,36 @@ pub fn find(
   culprits.sorted_by(culprit => culprit.at)
 }
 
+// The same, but much quicker, for when `run` outlives them all. Only copies are at stake then, so
+// only a suspect that has one of the last straw's volumes can matter.
+pub fn find_by_copies(
+  agreement: Agreement,
+  batch: [List<BookId>],
+  last_straw: Size,
+  suspects: [Size],
+  run: Run,
+) -> List<Culprit> {
+  survey = agreement.survey
+  books = survey.collection.books
+  at_stake = Set.of(batch[last_straw].flat_map(id => books[id].volumes))
+  sharing = suspects.filter(at => {
+    batch[at].any(id => books[id].volumes.any(volume => at_stake.has(volume)))
+  })
+
+  var trial = Trial.new(survey), culprits = List<Culprit>()
+  trial.withdraw(survey, batch[last_straw])
+  for at in sharing { trial.withdraw(survey, batch[at]) }
+
+  for at in sharing.sorted_by(at => first_layer(survey, batch[at])).reversed() {
+    trial.spare(survey, batch[at])
+    if agreement.is_any_short(trial.usable, batch[last_straw]) { continue }
+    trial.withdraw(survey, batch[at])
+    culprits.push(Culprit { at, run })
+  }
+
+  culprits.sorted_by(culprit => culprit.at)
+}
+
 // Spares as many of the suspects as it can without making the group safe, and blames the rest.
 fn narrow(
   agreement: Agreement,

@@ -426,7 +426,13 @@ fn minimal_fatal_group(
   claim is_to_blame(agreement, batch, result) and explains(result, last_straw, approved)
 
   survey = agreement.survey
-  found = culprits.find(agreement, batch.map(withdrawal => withdrawal.books), last_straw, approved)
+  books = batch.map(withdrawal => withdrawal.books)
+  found = if survivor(survey, batch, (copy approved) + [last_straw]) is some(run) {
+    culprits.find_by_copies(agreement, books, last_straw, approved, run)
+  } else {
+    culprits.find(agreement, books, last_straw, approved)
+  }
+
   group = found.map(culprit => culprit.at) + [last_straw]
   is_unsafe =
     is_short_after(agreement, batch, group, last_straw) or survivor(survey, batch, group) is none
