@@ -1,4 +1,6 @@
 // A shared-print agreement, which keeps each volume in several libraries as well as keeping a run.
+part agreement_proof
+
 import ./collection { BookId, Collection, LibraryId, Usable }
 import ./survey { Survey }
 import ./volumes { Volume, Volumes }
@@ -19,12 +21,16 @@ spec fn are_indexed(
   collection: Collection,
   count: Int,
 ) -> Bool {
-  count <= collection.books.size and every volume: Volume, holder: Holder {
+  every volume: Volume, holder: Holder {
     (holders.get(volume) else []).has(holder)
-      == (holder.book < count
-        and collection.books[holder.book].library == holder.library
-        and collection.books[holder.book].volumes.has(volume))
+      == (holder.book < count and is_holder(holder, collection, volume))
   }
+}
+
+spec fn is_holder(holder: Holder, collection: Collection, volume: Volume) -> Bool {
+  collection.books.get(holder.book) is some(book)
+    and book.library == holder.library
+    and book.volumes.has(volume)
 }
 
 pub fn Agreement.new(take survey: Survey, copies: Int) -> Agreement {
@@ -33,7 +39,17 @@ pub fn Agreement.new(take survey: Survey, copies: Int) -> Agreement {
 
   var holders = Map<Volume, List<Holder>>()
   for id, book in survey.collection.books {
-    for volume in book.volumes {
+    invariant are_indexed(holders, survey.collection, id)
+
+    for done, volume in book.volumes {
+      invariant every other: Volume, holder: Holder {
+        (holders.get(other) else []).has(holder)
+          == (holder.book < id and is_holder(holder, survey.collection, other)
+            or holder.book == id
+              and holder.library == book.library
+              and book.volumes[..done].has(other))
+      }
+
       holders.get_or_insert(volume, []).push(Holder { book: id, library: book.library })
     }
   }
@@ -49,6 +65,8 @@ pub spec fn holds(collection: Collection, usable: [Bool], library: Int, volume: 
 }
 
 pub spec fn libraries_with(collection: Collection, usable: [Bool], volume: Volume) -> Int {
+  opaque
+
   range_list(0, collection.libraries.size)
     .count(library => holds(collection, usable, library, volume))
 }
@@ -63,15 +81,42 @@ pub spec fn Agreement.has_shortage(self, usable: [Bool]) -> Bool {
   any volume: Volume { @is_short(usable, volume) }
 }
 
+// A volume of one of these books is short.
+pub spec fn Agreement.has_shortage_in(self, usable: [Bool], books: [BookId]) -> Bool {
+  any volume: Volume {
+    @is_short(usable, volume) and is_in(volume, books, @survey.collection)
+  }
+}
+
+pub spec fn is_in(volume: Volume, books: [BookId], collection: Collection) -> Bool {
+  any id in books {
+    id < collection.books.size and collection.books[id].volumes.has(volume)
+  }
+}
+
 fn Agreement.count_libraries(self, usable: Usable, volume: Volume) -> Int {
   claim result == libraries_with(@survey.collection, usable, volume)
 
   var has_it = List.filled(@survey.collection.libraries.size, false)
   no_holders = List<Holder>()
-  for holder in @holders.get(volume) else no_holders {
+  holders = @holders.get(volume) else no_holders
+  for done, holder in holders {
+    invariant has_it.size == @survey.collection.libraries.size
+    invariant every earlier in holders[..done] { earlier.book < usable.size }
+    invariant every library in 0..has_it.size {
+      has_it[library]
+        == any earlier in holders[..done] { usable[earlier.book] and earlier.library == library }
+    }
+
     if usable[holder.book] { has_it[holder.library] = true }
   }
 
+  prove every id, book in @survey.collection.books {
+    holders.has(Holder { book: id, library: book.library }) == book.volumes.has(volume)
+  }
+
+  prove has_it
+    == range_list(0, has_it.size).map(library => holds(@survey.collection, usable, library, volume))
   has_it.count(has => has)
 }
 
@@ -85,24 +130,31 @@ fn Agreement.falls_short(self, usable: Usable, volume: Volume) -> Bool {
 // Returns the volumes of these books that are short, with only the `usable` books.
 pub fn Agreement.short_volumes(self, usable: Usable, books: [BookId]) -> Volumes {
   claim every volume: Volume {
-    result.has(volume)
-      == (@is_short(usable, volume) and any id in books { @survey.collection.has(id, volume) })
+    result.has(volume) == (@is_short(usable, volume) and is_in(volume, books, @survey.collection))
   }
 
   inside = Set.of(books.flat_map(id => @survey.collection.books[id].volumes))
-  Volumes.of_list(inside.keys().filter(volume => @falls_short(usable, volume)))
+  prove every volume: Volume {
+    inside.has(volume) == is_in(volume, books, @survey.collection)
+  }
+
+  short = inside.keys().filter(volume => @falls_short(usable, volume))
+  prove every volume: Volume {
+    short.has(volume) == (inside.has(volume) and @is_short(usable, volume))
+  }
+
+  Volumes.of_list(short)
 }
 
 // Says whether there are any of those, which is quicker.
 pub fn Agreement.is_any_short(self, usable: Usable, books: [BookId]) -> Bool {
-  claim result == any volume: Volume {
-    @is_short(usable, volume) and any id in books { @survey.collection.has(id, volume) }
-  }
+  claim result == @has_shortage_in(usable, books)
 
   books.any(id => @survey.collection.books[id].volumes.any(volume => @falls_short(usable, volume)))
 }
 
-// Returns the published volumes that are in too few libraries today.
+// Returns the published volumes that are in too few libraries today. It goes through them all, so
+// only call it if there's a run, which keeps them from being far too many.
 pub fn Agreement.scarce_volumes(self) -> Volumes {
   claim every volume: Volume {
     result.has(volume)
@@ -110,6 +162,6 @@ pub fn Agreement.scarce_volumes(self) -> Volumes {
         and libraries_with(@survey.collection, @survey.usable, volume) < @copies)
   }
 
-  plentiful = @holders.keys().filter(volume => @count_libraries(@survey.usable, volume) >= @copies)
-  @survey.collection.published.without(Volumes.of_list(plentiful).spans)
+  published = @survey.collection.published.list()
+  Volumes.of_list(published.filter(volume => @count_libraries(@survey.usable, volume) < @copies))
 }

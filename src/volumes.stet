@@ -66,6 +66,10 @@ pub fn Volumes.of(spans: [Span]) -> Volumes {
 }
 
 pub fn Volumes.of_list(numbers: [Volume]) -> Volumes {
+  claim every volume: Int {
+    result.has(volume) == any number in numbers { number == volume }
+  }
+
   Volumes.of(numbers.map(volume => Span { first: volume, last: volume }))
 }
 

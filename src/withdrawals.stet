@@ -1,7 +1,7 @@
 // Judges a batch of proposed withdrawals as a whole.
 part shortages, withdrawals_proof
 
-import ./agreement { Agreement }
+import ./agreement { Agreement, is_in }
 import ./collection { BookId, HoldingId, Usable }
 import ./culprits
 import ./run { Run }
@@ -87,6 +87,8 @@ spec fn remaining(survey: Survey, batch: [Withdrawal], group: [Size]) -> [Bool] 
 
 // Some volume would be short of copies after the withdrawals in `group`.
 pub spec fn leaves_short(agreement: Agreement, batch: [Withdrawal], group: [Size]) -> Bool {
+  opaque
+
   agreement.has_shortage(remaining(agreement.survey, batch, group))
 }
 
@@ -230,6 +232,8 @@ pub fn judge(agreement: Agreement, batch: [Withdrawal]) -> Verdict {
     return :safe(run)
   }
 
+  prove is_fatal(agreement, batch, all)
+
   today = survivor(survey, batch, []) else {
     prove every run: Run { not is_acceptable(run, survey) } by {
       is_not_ruinous(run, survey, batch, [])
@@ -238,14 +242,35 @@ pub fn judge(agreement: Agreement, batch: [Withdrawal]) -> Verdict {
     return :no_run_to_lose
   }
 
-  var ruinous_groups = Set.of(ruinous_singles_and_pairs(survey, batch, today))
-  var fatal_groups = fatal_singles_and_pairs(agreement, batch, ruinous_groups)
+  proof is_not_ruinous(today, survey, batch, [])
+  ruinous = ruinous_singles_and_pairs(survey, batch, today)
+  var fatal_groups = fatal_singles_and_pairs(agreement, batch, ruinous)
+  var ruinous_groups = Set.of(ruinous)
 
   // Earlier rows get the first chance to go ahead.
   var approved = Group(), to_cancel = Group(), left = today, usable = copy survey.usable
+  proof nothing_is_short_today(agreement, batch)
   for at, withdrawal in batch {
+    invariant survives(left, survey, batch, approved)
+    invariant usable == remaining(survey, batch, approved)
+      and not leaves_short(agreement, batch, approved)
+    invariant every earlier in 0..at { to_cancel.has(earlier) or approved.has(earlier) }
+    invariant every earlier in approved { earlier < at and not to_cancel.has(earlier) }
+    invariant every earlier in to_cancel { earlier < at }
+    invariant has_singles_and_pairs(fatal_groups, agreement, batch)
+    invariant has_ruinous_singles_and_pairs(fatal_groups, survey, batch)
+    invariant every group in ruinous_groups { is_ruinous(survey, batch, group) }
+    invariant every group in fatal_groups {
+      may_be_shown(agreement, batch, group)
+        and ruinous_groups.has(group) == is_ruinous(survey, batch, group)
+    }
+
+    invariant every canceled in to_cancel {
+      any group in fatal_groups { explains(group, canceled, approved) }
+    }
+
     after = collection.take_away(usable, withdrawal.books)
-    if safe_survivor(agreement, after, withdrawal, left) is some(run) {
+    if safe_survivor(agreement, batch, approved, at, after, left) is some(run) {
       approved.push(at)
       left = run
       usable = after
@@ -253,6 +278,7 @@ pub fn judge(agreement: Agreement, batch: [Withdrawal]) -> Verdict {
     }
 
     to_cancel.push(at)
+    proof is_not_ruinous(left, survey, batch, approved)
     if not fatal_groups.any(group => explains(group, at, approved)) {
       group = minimal_fatal_group(agreement, batch, at, approved)
       if survivor(survey, batch, group) is none { ruinous_groups.add(group) }
@@ -260,6 +286,13 @@ pub fn judge(agreement: Agreement, batch: [Withdrawal]) -> Verdict {
     }
   }
 
+  proof is_not_ruinous(left, survey, batch, approved)
+  prove to_cancel.size > 0 by {
+    if to_cancel.size == 0 { more_is_deadlier(agreement, batch, all, approved) }
+  }
+
+  prove any group in fatal_groups { explains(group, to_cancel[0], approved) }
+  proof more_is_deadlier(agreement, batch, all.filter(at => not to_cancel.has(at)), approved)
   fatal_groups.sort_by(group => (group.size, group[..]))
   :unsafe(Danger {
     fatal_groups,
@@ -270,11 +303,27 @@ pub fn judge(agreement: Agreement, batch: [Withdrawal]) -> Verdict {
   })
 }
 
-// `left` was the best run until the withdrawal, which leaves the `usable` books. Returns the best
-// run now, or none if the withdrawal isn't safe.
-fn safe_survivor(agreement: Agreement, usable: Usable, withdrawal: Withdrawal, left: Run) -> Run? {
-  if agreement.is_any_short(usable, withdrawal.books) { return none }
-  if not breaks(withdrawal, left) { return left }
+// `left` is the best run after the `approved` withdrawals. Returns the best one if the withdrawal
+// `at` goes ahead too, leaving the `usable` books, or none if that isn't safe.
+fn safe_survivor(
+  agreement: Agreement,
+  batch: [Withdrawal],
+  approved: [Size],
+  at: Size,
+  usable: Usable,
+  left: Run,
+) -> Run? {
+  proved require at < batch.size, survives(left, agreement.survey, batch, approved)
+  proved require not leaves_short(agreement, batch, approved)
+  proved require usable == remaining(agreement.survey, batch, approved + [at])
+  claim if result is some(run) {
+    survives(run, agreement.survey, batch, approved + [at])
+      and not leaves_short(agreement, batch, approved + [at])
+  }
+
+  proof only_the_newcomer_runs_short(agreement, batch, approved, approved + [at], at)
+  if agreement.is_any_short(usable, batch[at].books) { return none }
+  if not breaks(batch[at], left) { return left }
   agreement.survey.best_runs(usable, 1).first()
 }
 
@@ -453,8 +502,10 @@ fn minimal_fatal_group(
     }
 
     proof is_not_ruinous(culprit.run, survey, batch, others)
+    proof only_the_newcomer_runs_short(agreement, batch, approved, others, last_straw)
   }
 
-  proof more_is_worse(survey, batch, group.filter(at => at != last_straw), approved)
+  proof only_the_newcomer_runs_short(agreement, batch, approved, group, last_straw)
+  proof more_is_deadlier(agreement, batch, group.filter(at => at != last_straw), approved)
   group
 }

@@ -16,3 +16,104 @@ proof fn pair_is_to_blame(survey: Survey, batch: [Withdrawal], first: Size, seco
   claim is_to_blame_for_ruin(survey, batch, [first, second])
     == is_ruinous_pair(survey, batch, first, second)
 }
+
+// Withdrawing more never ends a shortage, and so never makes a group safe.
+proof fn more_is_deadlier(agreement: Agreement, batch: [Withdrawal], fewer: [Size], more: [Size]) {
+  require every at in fewer { more.has(at) }
+  claim if leaves_short(agreement, batch, fewer) { leaves_short(agreement, batch, more) }
+  claim if is_fatal(agreement, batch, fewer) { is_fatal(agreement, batch, more) }
+  claim every watched in 0..batch.size {
+    if leaves_its_volume_short(agreement, batch, fewer, watched) {
+      leaves_its_volume_short(agreement, batch, more, watched)
+    }
+  }
+
+  more_is_worse(agreement.survey, batch, fewer, more)
+  agreement.stays_short(
+    remaining(agreement.survey, batch, fewer),
+    remaining(agreement.survey, batch, more),
+  )
+}
+
+proof fn nothing_is_short_today(agreement: Agreement, batch: [Withdrawal]) {
+  claim remaining(agreement.survey, batch, []) == agreement.survey.usable
+  claim not leaves_short(agreement, batch, [])
+}
+
+// The group leaves short a volume of the withdrawal at `watched`.
+spec fn leaves_its_volume_short(
+  agreement: Agreement,
+  batch: [Withdrawal],
+  group: [Size],
+  watched: Size,
+) -> Bool {
+  opaque
+
+  watched < batch.size
+    and agreement.has_shortage_in(remaining(agreement.survey, batch, group), batch[watched].books)
+}
+
+// If the rest of a group leaves nothing short, it's enough to look at the newcomer's volumes.
+proof fn only_the_newcomer_runs_short(
+  agreement: Agreement,
+  batch: [Withdrawal],
+  harmless: [Size],
+  group: [Size],
+  newcomer: Size,
+) {
+  require newcomer < batch.size, not leaves_short(agreement, batch, harmless)
+  require every at in group { at == newcomer or harmless.has(at) }
+  claim leaves_short(agreement, batch, group)
+    == leaves_its_volume_short(agreement, batch, group, newcomer)
+  claim leaves_short(agreement, batch, group)
+    == agreement.has_shortage_in(remaining(agreement.survey, batch, group), batch[newcomer].books)
+
+  agreement.only_what_goes_is_short(
+    remaining(agreement.survey, batch, harmless),
+    remaining(agreement.survey, batch, group),
+    batch[newcomer].books,
+  )
+}
+
+// Two withdrawals that leave nothing short alone can only leave short a volume that both have.
+proof fn short_pairs_overlap(agreement: Agreement, batch: [Withdrawal], first: Size, second: Size) {
+  require first < batch.size, second < batch.size
+  require not leaves_short(agreement, batch, [first]), not leaves_short(agreement, batch, [second])
+  claim if leaves_short(agreement, batch, [first, second]) {
+    any volume: Volume {
+      is_in(volume, batch[first].books, agreement.survey.collection)
+        and is_in(volume, batch[second].books, agreement.survey.collection)
+    }
+  }
+
+  spec both = remaining(agreement.survey, batch, [first, second])
+  agreement.only_what_goes_is_short(
+    remaining(agreement.survey, batch, [first]),
+    both,
+    batch[second].books,
+  )
+  agreement.only_what_goes_is_short(
+    remaining(agreement.survey, batch, [second]),
+    both,
+    batch[first].books,
+  )
+}
+
+// A fatal pair is either one of the ruinous ones, or to blame for copies.
+proof fn fatal_pair_is_to_blame(
+  agreement: Agreement,
+  batch: [Withdrawal],
+  ruinous: [Group],
+  first: Size,
+  second: Size,
+) {
+  require first < second < batch.size, is_fatal_pair(agreement, batch, first, second)
+  require has_ruinous_singles_and_pairs(ruinous, agreement.survey, batch)
+  claim ruinous.has([first, second])
+    or leaves_short(agreement, batch, [first, second])
+      and is_to_blame_for_copies(agreement, batch, [first, second])
+
+  prove is_to_blame(agreement, batch, [first, second])
+  prove is_ruinous(agreement.survey, batch, [first, second])
+    == is_ruinous_pair(agreement.survey, batch, first, second)
+}
