@@ -2,6 +2,7 @@
 part agreement_proof
 
 import ./collection { BookId, Collection, LibraryId, Usable }
+import ./run { Run }
 import ./survey { Survey }
 import ./volumes { Volume, Volumes }
 
@@ -14,6 +15,8 @@ pub type Agreement {
   holders: Map<Volume, List<Holder>>,
 }
   claim @copies >= 1 and are_indexed(@holders, @survey.collection, @survey.collection.books.size)
+  // So counting the libraries that are listed leaves none out.
+  claim every book in @survey.collection.books { book.library < @survey.collection.libraries.size }
 
 // For each volume, `holders` has those of the first `count` books that have it.
 spec fn are_indexed(
@@ -35,6 +38,7 @@ spec fn is_holder(holder: Holder, collection: Collection, volume: Volume) -> Boo
 
 pub fn Agreement.new(take survey: Survey, copies: Int) -> Agreement {
   require copies >= 1
+  require survey.collection.books.all(book => book.library < survey.collection.libraries.size)
   claim identical(result.survey, old survey) and result.copies == copies
 
   var holders = Map<Volume, List<Holder>>()

@@ -54,3 +54,29 @@ pub proof fn Agreement.only_what_goes_is_short(
     fewer_books_fewer_libraries(@survey.collection, before, after, volume)
   }
 }
+
+proof fn one_library_counts(collection: Collection, usable: [Bool], library: Int, volume: Volume) {
+  require 0 <= library < collection.libraries.size, holds(collection, usable, library, volume)
+  claim libraries_with(collection, usable, volume) >= 1
+
+  spec libraries = range_list(0, collection.libraries.size)
+  prove libraries[library] == library
+  count_range(libraries, other => holds(collection, usable, other, volume))
+}
+
+// A run has a copy of every volume.
+pub proof fn Agreement.a_run_is_one_copy(self, run: Run, usable: [Bool]) {
+  require @copies == 1, run.is_complete(@survey.collection, usable)
+  claim not @has_shortage(usable)
+
+  spec collection = @survey.collection
+  prove every pick in run.picks { libraries_with(collection, usable, pick.volume) >= 1 } by {
+    one_library_counts(collection, usable, collection.books[pick.book].library, pick.volume)
+  }
+
+  prove every volume: Volume { not @is_short(usable, volume) } by {
+    prove collection.published.has(volume)
+      or libraries_with(collection, @survey.usable, volume) == 0
+    prove libraries_with(collection, usable, volume) >= 0
+  }
+}

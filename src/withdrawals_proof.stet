@@ -117,3 +117,16 @@ proof fn fatal_pair_is_to_blame(
   prove is_ruinous(agreement.survey, batch, [first, second])
     == is_ruinous_pair(agreement.survey, batch, first, second)
 }
+
+// So `--copies 1` changes no verdict, flag or advice.
+pub proof fn one_copy_is_just_a_run(agreement: Agreement, batch: [Withdrawal], group: [Size]) {
+  require agreement.copies == 1
+  claim is_fatal(agreement, batch, group) == is_ruinous(agreement.survey, batch, group)
+
+  spec usable = remaining(agreement.survey, batch, group)
+  prove every run: Run {
+    if survives(run, agreement.survey, batch, group) { not agreement.has_shortage(usable) }
+  } by {
+    agreement.a_run_is_one_copy(run, usable)
+  }
+}
