@@ -17,15 +17,17 @@ Build it with `stet build`, which writes tmp/main. Then:
     tmp/main list examples/holdings.csv $journal --top 2
     tmp/main depends examples/holdings.csv $journal --min-grade fair
     tmp/main withdraw examples/holdings.csv examples/withdrawals.csv $journal
+    tmp/main trim examples/holdings.csv examples/withdrawals.csv $journal
 
 | Command | Shows |
 |-|-|
 | `count` | how many runs keep within `--max-switches` (or `-k`), for each number of switches |
 | `list` | the runs that tie for the fewest switches, up to `--top` of them (10 by default) |
 | `depends` | how many runs use each holding, and which holdings are essential |
-| `withdraw` | whether a run survives the whole batch, and if not, what's to blame and what to cancel |
+| `withdraw` | whether the whole batch is safe, and if not, what's to blame and what to cancel |
+| `trim` | which of the batch's books can go, and why the others stay |
 
-`--min-grade` leaves out holdings in worse condition. The last example prints:
+`--min-grade` leaves out holdings in worse condition. The `withdraw` example prints:
 
     UNSAFE: these withdrawals would destroy the last complete run.
     Complete runs with at most 3 switches: 165
@@ -49,8 +51,43 @@ Every withdrawal that's fatal alone is named, and so is every pair that's fatal 
 groups can be too many to list, so just enough are shown to explain each cancellation. A line with no
 flag may still be in one, so if you cancel other lines than it advises, check the batch again.
 
-It exits with 0 if there's a run (after any withdrawals), 1 if there's none, 2 for bad input or
-bindings that are too tangled, and 3 if it couldn't write its answer.
+It exits with 1 if there's no run or `withdraw` calls the batch unsafe, 2 for bad input or bindings
+that are too tangled, 3 if it couldn't write its answer, and otherwise 0.
+
+## Spare copies
+
+`withdraw` and `trim` take `--copies N`, which is 1 by default. A library counts once for a volume,
+and only with a copy that meets `--min-grade`. Withdrawals leave a volume **short** if it ends up in
+fewer than N libraries, and in fewer than today. A batch is **safe** just if a run survives and no
+volume is short, and a line or a group of lines is **fatal** if it isn't safe.
+
+With N above 1, `withdraw` also gives the volumes that are in fewer than N libraries today, and those
+that the batch leaves short. It still shows every line and pair that it would without `--copies`.
+
+## Trimming a batch
+
+`trim` takes the lines in order, and each line's books by their first volume. A book goes if that's
+safe together with all that went before it. Otherwise it stays whole: for copies if it would leave a
+volume short, and else for the run. A book that several lines name belongs to the first. The example
+prints:
+
+    Complete runs with at most 3 switches: 165
+    Volumes that can go: 13 of 16
+
+    Line  Holding  Library  Can go  Stays for copies  Stays for the run
+       2  B2       Bayview  1-3     -                 -
+       3  C1       Corwin   25-30   -                 -
+       4  B1       Bayview  7-10    -                 -
+       5  D1       Dunmore  -       28-30             -
+
+    This run would remain:
+      1-10          Ashford  A1  good
+      11-14, 19-20  Bayview  B1  fine
+      21-30         Dunmore  D1  fair
+
+With `--csv`, it prints just a withdrawals file of what can go, which `withdraw` calls safe with the
+same options. No book that stays could be added to it, though another order of lines might let more
+go. If there's no run today, NOT JUDGED goes to standard error.
 
 ## The files
 
@@ -76,7 +113,7 @@ whole holding.
 
 A bound book **skips** any published volume between its first and last that it doesn't have, so
 `1+101` skips 2-100. Books that skip the same volume multiply the work. A file that would take more
-than **3,500,000 points** of it is refused by all four commands, within a few seconds and in under
+than **3,500,000 points** of it is refused by every command, within a few seconds and in under
 1 GB. The message names a book to blame. To mend that, number each supplement next to its volume.
 
 Points depend only on the holdings and on which volumes were published, and not on `-k` or
@@ -104,9 +141,12 @@ this many supplements are accepted:
 ## Speed
 
 With 1,000 volumes, 100 libraries and 15 switches, `count` and `list` take a tenth of a second, and
-`depends` and `withdraw` 2 to 15 seconds, even for a batch of 9,000 rows. These are much slower:
-- Bindings that are near the limit above. Up to `-k 15` they can take about 4 GB, and `depends` and
-  `withdraw` can take minutes if there are many holdings. Second copies of a long journal make the
+`depends` and `withdraw` 2 to 15 seconds, even for a batch of 9,000 rows. With every holding offered,
+`withdraw --copies 3` takes 1 to 14 seconds, and `trim` under 7. These are much slower:
+- `depends` and `withdraw` if most libraries have second copies of the whole journal. They take
+  about 50 seconds if each of the 100 has two full sets.
+- Bindings that are near the limit above. Up to `-k 15` they can take about 4 GB, and `depends`,
+  `withdraw` and `trim` can take minutes if there are many holdings. Second copies of a long journal make the
   counts longer, and so add to that: 6 GB if 29 libraries each have two sets of 1,000 volumes.
 - A very high switch limit. At the size above, `depends` takes 15 seconds with `-k 100`, and over
   8 GB with `-k 999`.
@@ -129,11 +169,18 @@ Proved:
 - No run has fewer switches than the ones that are listed. If a command finds no run within the
   limit and grade, there is none.
 - The number for a holding, or for one withdrawal, is exactly how many runs would be lost without it.
-- A batch is unsafe just if there's a run today and none would survive it. It goes unjudged just if
-  there's no run today.
-- Every withdrawal that's fatal alone is flagged, and so is every pair that's fatal only together.
-  Each single line or pair that's shown as fatal is so. An unsafe batch has at least one flagged
-  group.
+- A batch is unsafe just if there's a run today, and it would leave no run or a volume short. It goes
+  unjudged just if there's no run today. What's left after the advised cancellations has no volume
+  short.
+- Every withdrawal that's fatal alone is flagged, and so is every pair that's fatal only together,
+  or that destroys the last run only together. Each single line or pair that's shown as fatal is so.
+  An unsafe batch has at least one flagged group.
+- The batch, or a flagged group, is found to destroy the last run just if it does. The volumes that
+  it's found to leave short are exactly those, and so are the ones with too few libraries today.
+- With `--copies 1`, withdrawals are fatal just if they destroy the last run.
+- `trim` gives each offered book a turn, under the first line that names it. The book goes just if
+  that's safe with all that went before, and stays for copies just if it would leave a volume short.
+- All that `trim` lets go is safe together, and wouldn't be with any one book that stays.
 - The volumes that it finds missing are exactly the published ones that no acceptable book has, so
   one that was never published is never among them.
 - A file whose books skip no published volume is never refused as too tangled. For a file that isn't
@@ -157,6 +204,8 @@ of up to 18 volumes, 14 holdings and 8 withdrawals:
 - That the reports put the right numbers, runs and flags in the right places, including "Left after
   the whole batch" and "Runs left if alone", and that the exit code matches.
 - The reason that's given for there being no run, and the shares in `depends`.
+- The order of the turns in `trim`, and its totals. That `--csv` writes the right books, and that
+  `withdraw` reads that file back, whatever the names, and calls it safe.
 - That `list` leaves out no tied run, the order of what's listed, and which of the larger fatal
   groups are shown.
 
