@@ -124,13 +124,10 @@ pub spec fn without(usable: [Bool], group: [BookId]) -> [Bool] {
   range_list(0, usable.size).map(id => usable[id] and not any book in group { book == id })
 }
 
-pub fn take_away(usable: Usable, group: [BookId]) -> Usable {
-  claim result == without(usable, group)
+pub fn take_away(edit usable: Usable, group: [BookId]) {
+  claim usable == without(old usable, group)
 
-  var rest = copy usable
-  for book in group { rest[book] = false }
-
-  rest
+  for book in group { usable[book] = false }
 }
 
 pub fn Collection.graded_at_least(self, lowest: Grade) -> Usable {

@@ -147,8 +147,17 @@ pub fn usable_after(survey: Survey, batch: [Withdrawal], group: [Size]) -> Usabl
   }
 
   var usable = copy survey.usable
-  for at in group {
-    for book in batch[at].books { usable[book] = false }
+  for done, at in group {
+    // Each withdrawal takes its own books, and leaves the rest as they were.
+    invariant usable.size == survey.usable.size
+      and every earlier in group[..done] { earlier < batch.size }
+    invariant every book in 0..usable.size {
+      usable[book]
+        == (survey.usable[book]
+          and every earlier in group[..done] { not batch[earlier].books.has(book) })
+    }
+
+    collection.take_away(edit usable, batch[at].books)
   }
 
   usable
@@ -269,7 +278,8 @@ pub fn judge(agreement: Agreement, batch: [Withdrawal]) -> Verdict {
       any group in fatal_groups { explains(group, canceled, approved) }
     }
 
-    after = collection.take_away(usable, withdrawal.books)
+    var after = copy usable
+    collection.take_away(edit after, withdrawal.books)
     if safe_survivor(agreement, batch, approved, at, after, left) is some(run) {
       approved.push(at)
       left = run
