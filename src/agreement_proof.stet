@@ -14,10 +14,6 @@ proof fn fewer_books_fewer_libraries(
     }
 
   claim libraries_with(collection, fewer, volume) <= libraries_with(collection, more, volume)
-
-  prove every library in 0..collection.libraries.size {
-    if holds(collection, fewer, library, volume) { holds(collection, more, library, volume) }
-  }
 }
 
 // Withdrawing more never ends a shortage.
@@ -61,7 +57,6 @@ proof fn one_library_counts(collection: Collection, usable: [Bool], library: Int
 
   spec libraries = range_list(0, collection.libraries.size)
   prove libraries[library] == library
-  count_range(libraries, other => holds(collection, usable, other, volume))
 }
 
 // A run has a copy of every volume.
@@ -77,6 +72,5 @@ pub proof fn Agreement.a_run_is_one_copy(self, run: Run, usable: [Bool]) {
   prove every volume: Volume { not @is_short(usable, volume) } by {
     prove collection.published.has(volume)
       or libraries_with(collection, @survey.usable, volume) == 0
-    prove libraries_with(collection, usable, volume) >= 0
   }
 }

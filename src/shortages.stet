@@ -185,10 +185,7 @@ fn short_partners(
     return []
   }
 
-  if suspects is [only] {
-    proof more_is_deadlier(agreement, batch, [watched] + suspects, [only, watched])
-    return [only]
-  }
+  if suspects is [only] { return [only] }
 
   half = suspects.size / 2
   short_partners(agreement, batch, watched, suspects[..half])

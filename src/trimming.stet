@@ -88,14 +88,14 @@ pub fn trim(agreement: Agreement, batch: [Withdrawal]) -> Trimmed? {
   var spare = copy try survey.best_runs(survey.usable, 1).first()
   offers = offers_in(agreement, batch)
   var usable = copy survey.usable, fates = List<Fate>(), reach: Size = 0
-  prove usable == left_after(survey.usable, offers, fates)
   for turn, offer in offers {
     invariant fates.size == turn and usable == left_after(survey.usable, offers, fates)
+
+    // What has gone so far is safe, and each book so far has met its due fate.
     invariant survey.accepts(spare, usable) and not agreement.has_shortage(usable)
     invariant are_due(fates, agreement, offers)
 
     fate = decide(agreement, offer.book, offers[turn + 1..], edit usable, edit spare, edit reach)
-    proof one_more_fate(agreement, offers, fates, fate)
     fates.push(fate)
   }
 
@@ -129,19 +129,16 @@ fn decide(
   proof agreement.only_what_goes_is_short(old usable, usable, [book])
   if agreement.is_any_short(usable, [book]) {
     usable[book] = was_usable
-    prove usable == old usable
     return :stays_for_copies
   }
 
   if spare.picks.any(pick => pick.book == book) {
     spare = lasting_run(agreement, usable, upcoming, edit reach) else {
       usable[book] = was_usable
-      prove usable == old usable
       return :stays_for_the_run
     }
   }
 
-  prove agreement.survey.accepts(spare, usable)
   :goes
 }
 
@@ -158,12 +155,10 @@ fn lasting_run(agreement: Agreement, usable: Usable, upcoming: [Offer], edit rea
   loop {
     ahead = upcoming.first_items(reach)
     var later = copy usable
-    for done, offer in ahead {
+    for offer in ahead {
       invariant later.size == usable.size and every id in 0..later.size {
         if later[id] { usable[id] }
       }
-
-      invariant if done == 0 { later == usable }
 
       later[offer.book] = false
       if agreement.is_any_short(later, [offer.book]) { later[offer.book] = usable[offer.book] }
@@ -190,8 +185,6 @@ fn offers_in(agreement: Agreement, batch: [Withdrawal]) -> List<Offer> {
     invariant every id: BookId {
       seen.has(id) == any earlier in 0..at { batch[earlier].books.has(id) }
     }
-
-    invariant every offer in offers { seen.has(offer.book) }
 
     in_order = withdrawal.books.sorted_by(id => books[id].volumes[0])
     spec seen_before = seen
@@ -228,14 +221,6 @@ pub fn Trimmed.books_that(self, fate: Fate, batch: [Withdrawal]) -> List<List<Bo
 
   var books = List.filled(batch.size, List<BookId>())
   for turn, offer in @offers {
-    invariant books.size == batch.size and every at in 0..batch.size {
-      every book: BookId {
-        books[at].has(book) == any earlier in 0..turn {
-          @offers[earlier] == Offer { book, at } and @fates.get(earlier) == fate
-        }
-      }
-    }
-
     if @fates[turn] == fate { books[offer.at].push(offer.book) }
   }
 

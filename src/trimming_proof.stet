@@ -1,20 +1,6 @@
 // The lemmas that show that each book meets the right fate, and that none stays needlessly.
 part of trimming
 
-proof fn one_more_fate(agreement: Agreement, offers: [Offer], fates: [Fate], fate: Fate) {
-  spec before = left_after(agreement.survey.usable, offers, fates)
-
-  require fates.size < offers.size, are_due(fates, agreement, offers)
-  require fate == due_fate(agreement, without(before, [offers[fates.size].book]))
-
-  claim are_due(fates + [fate], agreement, offers)
-  claim left_after(agreement.survey.usable, offers, fates + [fate])
-    == if fate is :goes { without(before, [offers[fates.size].book]) } else { before }
-
-  prove every turn in 0..=fates.size { (fates + [fate])[..turn] == fates[..turn] }
-  prove fates[..fates.size] == fates
-}
-
 // A book that had to stay at its turn still has to once more have gone.
 proof fn is_still_needed(agreement: Agreement, offers: [Offer], fates: [Fate], turn: Int) {
   require 0 <= turn < fates.size == offers.size, are_due(fates, agreement, offers)
@@ -28,7 +14,4 @@ proof fn is_still_needed(agreement: Agreement, offers: [Offer], fates: [Fate], t
   spec now = without(left_after(agreement.survey.usable, offers, fates), [offers[turn].book])
   prove fates[turn] == due_fate(agreement, then)
   agreement.stays_short(then, now)
-  prove every run: Run {
-    if agreement.survey.accepts(run, now) { agreement.survey.accepts(run, then) }
-  }
 }

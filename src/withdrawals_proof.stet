@@ -28,7 +28,6 @@ proof fn more_is_deadlier(agreement: Agreement, batch: [Withdrawal], fewer: [Siz
     }
   }
 
-  more_is_worse(agreement.survey, batch, fewer, more)
   agreement.stays_short(
     remaining(agreement.survey, batch, fewer),
     remaining(agreement.survey, batch, more),
@@ -113,7 +112,6 @@ proof fn fatal_pair_is_to_blame(
     or leaves_short(agreement, batch, [first, second])
       and is_to_blame_for_copies(agreement, batch, [first, second])
 
-  prove is_to_blame(agreement, batch, [first, second])
   prove is_ruinous(agreement.survey, batch, [first, second])
     == is_ruinous_pair(agreement.survey, batch, first, second)
 }
