@@ -175,8 +175,9 @@ Proved:
 - Every withdrawal that's fatal alone is flagged, and so is every pair that's fatal only together,
   or that destroys the last run only together. Each single line or pair that's shown as fatal is so.
   An unsafe batch has at least one flagged group.
-- The batch, or a flagged group, is found to destroy the last run just if it does. The volumes that
-  it's found to leave short are exactly those, and so are the ones with too few libraries today.
+- The batch, or a flagged group, is found to destroy the last run just if it does.
+- It finds exactly the volumes that a batch or a group leaves short, and exactly those that are in
+  too few libraries today.
 - With `--copies 1`, withdrawals are fatal just if they destroy the last run.
 - `trim` gives each offered book a turn, under the first line that names it. The book goes just if
   that's safe with all that went before, and stays for copies just if it would leave a volume short.
