@@ -61,8 +61,9 @@ and only with a copy that meets `--min-grade`. Withdrawals leave a volume **shor
 fewer than N libraries, and in fewer than today. A batch is **safe** just if a run survives and no
 volume is short, and a line or a group of lines is **fatal** if it isn't safe.
 
-With N above 1, `withdraw` also gives the volumes that are in fewer than N libraries today, and those
-that the batch leaves short. It still shows every line and pair that it would without `--copies`.
+With N above 1, `withdraw` also gives the volumes that are in fewer than N libraries today, and
+those that the batch leaves short. It still shows every line and pair that it would without
+`--copies`.
 
 ## Trimming a batch
 
@@ -113,8 +114,8 @@ whole holding.
 
 A bound book **skips** any published volume between its first and last that it doesn't have, so
 `1+101` skips 2-100. Books that skip the same volume multiply the work. A file that would take more
-than **3,500,000 points** of it is refused by every command, within a few seconds and in under
-1 GB. The message names a book to blame. To mend that, number each supplement next to its volume.
+than **3,500,000 points** of it is refused by every command, within a few seconds and in under 1 GB.
+The message names a book to blame. To mend that, number each supplement next to its volume.
 
 Points depend only on the holdings and on which volumes were published, and not on `-k` or
 `--min-grade`. For each published volume, take each combination of bound books that a run could have
@@ -141,13 +142,14 @@ this many supplements are accepted:
 ## Speed
 
 With 1,000 volumes, 100 libraries and 15 switches, `count` and `list` take a tenth of a second, and
-`depends` and `withdraw` 2 to 15 seconds, even for a batch of 9,000 rows. With every holding offered,
-`withdraw --copies 3` takes 1 to 14 seconds, and `trim` under 7. These are much slower:
+`depends` and `withdraw` 2 to 15 seconds, even for a batch of 9,000 rows. With every holding
+offered, `withdraw --copies 3` takes 1 to 14 seconds, and `trim` under 7. These are much slower:
 - `depends` and `withdraw` if most libraries have second copies of the whole journal. They take
   about 50 seconds if each of the 100 has two full sets.
 - Bindings that are near the limit above. Up to `-k 15` they can take about 4 GB, and `depends`,
-  `withdraw` and `trim` can take minutes if there are many holdings. Second copies of a long journal make the
-  counts longer, and so add to that: 6 GB if 29 libraries each have two sets of 1,000 volumes.
+  `withdraw` and `trim` can take minutes if there are many holdings. Second copies of a long journal
+  make the counts longer, and so add to that: 6 GB if 29 libraries each have two sets of 1,000
+  volumes.
 - A very high switch limit. At the size above, `depends` takes 15 seconds with `-k 100`, and over
   8 GB with `-k 999`.
 - A batch with a great many fatal pairs, since each is listed. 160,000 of them take 15 seconds.
@@ -169,9 +171,9 @@ Proved:
 - No run has fewer switches than the ones that are listed. If a command finds no run within the
   limit and grade, there is none.
 - The number for a holding, or for one withdrawal, is exactly how many runs would be lost without it.
-- A batch is unsafe just if there's a run today, and it would leave no run or a volume short. It goes
-  unjudged just if there's no run today. What's left after the advised cancellations has no volume
-  short.
+- A batch is unsafe just if there's a run today, and it would leave no run or a volume short. It
+  goes unjudged just if there's no run today. What's left after the advised cancellations has no
+  volume short.
 - Every withdrawal that's fatal alone is flagged, and so is every pair that's fatal only together,
   or that destroys the last run only together. Each single line or pair that's shown as fatal is so.
   An unsafe batch has at least one flagged group.
