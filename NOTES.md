@@ -1,18 +1,21 @@
 # Notes
 
 ## Open questions about the spec
-- **Should `trim --csv` change a name that a terminal or a spreadsheet would act on,** such as one
-  with an escape code or a leading `=`? Taken as: no. It's written exactly as in the holdings, since
-  `withdraw` has to accept the file. Tables and messages still show no escape code.
+- **With `--only`, may a run use two bound books that share only a volume that isn't wanted,** such
+  as 1-3 and 3-5 for `--only 1-2,4-5`? Taken as: yes, as if the rows had been cut down by hand.
+- **May `--only` name a volume that's outside `--volumes`, but is in `--unpublished`?** Taken as:
+  yes, as a holding may. So `--volumes 1-4,7-12 --unpublished 5-6 --only 1-8` is accepted.
 
 ## Rules that must always hold
-1. A run that I'm shown has every published volume exactly once, and never splits a bound book.
+The **wanted** volumes are the published ones in `--only`, or all the published ones without it.
+
+1. A run that I'm shown has every wanted volume exactly once, and never splits a bound book.
 2. The count is exact: every complete run within my switch limit is counted once, and nothing else.
 3. No run has fewer switches than the ones that are listed.
 4. The number beside a holding is exactly how many runs I'd lose without it.
 5. A batch of withdrawals is never called safe unless a complete run survives all of it.
 6. Two withdrawals that jointly destroy the last run are flagged, even if each is harmless alone.
-7. A volume that was never published is never a gap.
+7. A volume that was never published, or isn't wanted, is never a gap.
 8. However my books are bound, I get the exact answer or a prompt refusal that tells me what to
    change.
 9. A file that's too tangled to work through never gets a partial count, "no run", SAFE or UNSAFE.
@@ -20,6 +23,7 @@
 11. `withdraw`, with the same options, always accepts the file that `trim` gives me, and calls it
     safe.
 12. Nothing stays needlessly: adding any one book that stays to that file would make it unsafe.
+13. If I don't give `--only`, it changes no answer and slows none.
 
 ## Other rules
 - Two runs differ if they use different physical books. So a library's second copy of a volume makes
@@ -29,6 +33,13 @@
   more switches is unsafe.
 - A run depends on a holding even if it uses only part of it.
 - A bound book may lack a volume in its middle. A run may use it, and take that volume from another.
+- A run may use a bound book that has other volumes besides wanted ones, and shows just the wanted
+  ones. The book is still withdrawn, kept, counted by `trim` and named in messages as a whole.
+- A book with no wanted volume is in no run, and can always go.
+- With `--only`, the count's line names the wanted volumes, even if they're the whole journal.
+- `--only` excuses no mistake in a file, even in a row with no wanted volume.
+- Where books or withdrawals are taken in order of their first volume, it needn't be a wanted one.
+- Only wanted volumes count towards the limit on bindings.
 - A file that's too tangled is refused before the withdrawals are read. The book that's named is the
   one that cost the most points, though the only copy of a first volume is named only as a last
   resort.
@@ -38,11 +49,12 @@
   the answer is "no run", whatever is bound after it.
 - Volumes are whole numbers from 0 up. Parts, supplements and new series need numbers of their own,
   which are best given in shelf order.
-- In a cell or in `--unpublished`, a number such as `1,005` is refused if the journal goes up to
-  1005, since it could be one volume or two. In `--volumes`, a comma always separates.
+- In a cell, `--unpublished` or `--only`, a number such as `1,005` is refused if the journal goes up
+  to 1005, since it could be one volume or two. In `--volumes`, a comma always separates.
 - Names of libraries, holdings and columns match whatever their case and surrounding spaces. Any
   other difference, even a typo, makes another library. That adds switches, so it can lose runs or
-  make a batch unsafe, but can't make one safe.
+  make a batch unsafe. It also counts as another library for `--copies`, so with 2 or more it can
+  make a batch safe, or let `trim` give up a book that should stay.
 - Each of a file's columns has to be there just once, even if it's blank. Other headings may repeat.
 - A wholly blank row is skipped, even above the headings. Any other needs a cell for each heading.
 - The first mistake in a file stops the command, which gives its line.
@@ -55,14 +67,17 @@
   answer is the same for any `--copies`.
 - A library counts once towards `--copies` if it has the volume in a book that meets `--min-grade`,
   even a book that no run could use.
-- A volume is short if it ends up in fewer than `--copies` libraries, and in fewer than today. A
-  batch, or a group of its lines, is fatal if it leaves a volume short or destroys the last run.
+- A wanted volume is short if it ends up in fewer than `--copies` libraries, and in fewer than
+  today. No other volume is ever short, or in too few libraries today.
+- A batch, or a group of its lines, is fatal if it leaves a volume short or destroys the last run.
 - A pair that destroys the last run, though neither line does alone, is shown for any `--copies`,
   even if one or both are fatal alone. No other group is shown if a part of it is fatal.
 - `trim` takes the lines in order, and each line's books by their first volume. A book belongs to
   the first line that names it, and counts once among those offered.
 - `trim` keeps the last copy of a volume "for copies", even without `--copies`. A book that's below
   `--min-grade` can always go.
+- `trim --csv` writes names exactly as in the holdings, even with an escape code or a leading `=`.
+  Tables and messages show no escape code.
 - The advice lets earlier withdrawals go ahead first. No cancellation in it is needless, but another
   order might need fewer.
 - A fatal group of three or more is shown only for a cancellation that no single line or pair
@@ -70,4 +85,4 @@
 - Tied runs are listed by the first volume where they differ, with the higher row of the file first.
 - `depends` puts the most used holding first, and rounds shares down, so only an essential holding
   shows 100%.
-- `--volumes` and `--unpublished` may be repeated, and their ranges add up.
+- `--volumes`, `--unpublished` and `--only` may be repeated, and their ranges add up.
