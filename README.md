@@ -65,6 +65,10 @@ With N above 1, `withdraw` also gives the volumes that are in fewer than N libra
 those that the batch leaves short. It still shows every line and pair that it would without
 `--copies`.
 
+**Check how the libraries' names are spelled before you rely on `--copies`.** Case and surrounding
+spaces don't matter, but "Ashford" and "Ashfrod" count as two libraries. So with `--copies 2` or
+more, a typo can make `withdraw` call a batch safe when it isn't, or `trim` let a needed book go.
+
 ## Trimming a batch
 
 `trim` takes the lines in order, and each line's books by their first volume. A book goes if that's

@@ -254,6 +254,16 @@ test "--copies still shows a pair that destroys the last run" with scenarios {
   })
 }
 
+test "a typo in a library's name makes another library for --copies" with scenarios {
+  (spelling, verdict) = each(("Ashford", "UNSAFE"), (" ASHFORD", "UNSAFE"), ("Ashfrod", "SAFE"))
+  with_tool(() => {
+    write_holdings("A1,Ashford,1-4,,,good\nA2,{spelling},1-4,,,good\nB1,Bayview,1-4,,,good")
+    write_file("w.csv", "holding,volumes\nB1,\n")
+    outcome = run_command("withdraw h.csv w.csv --volumes 1-4 -k 0 --copies 2")
+    expect outcome.stdout.starts_with(verdict)
+  })
+}
+
 test "--copies is at least 1, and only for a batch of withdrawals" with scenarios {
   with_tool(() => {
     withdraw = "withdraw {example} withdrawals.csv -k 3"
