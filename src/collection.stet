@@ -23,8 +23,10 @@ pub type Book {
   pub readonly holding: HoldingId,
   pub readonly library: LibraryId,
   pub readonly volumes: List<Volume>,
+  pub readonly wanted: List<Volume>,  // those of them that a run needs, which may be none
 }
   claim @volumes.size > 0 and volumes.is_rising(@volumes)
+  claim volumes.is_rising(@wanted)
 
 pub fn Book.has(self, volume: Int) -> Bool {
   claim result == any own in @volumes { own == volume }
@@ -35,6 +37,7 @@ pub fn Book.has(self, volume: Int) -> Bool {
 pub type Collection {
   pub readonly published: Volumes,
   pub readonly unpublished: Volumes,
+  pub readonly wanted: Volumes,  // the published volumes that are asked about
   pub libraries: List<Text> = [],
   pub readonly holdings: List<Holding> = [],
   pub readonly books: List<Book> = [],
@@ -42,6 +45,16 @@ pub type Collection {
   claim every volume: Int { not (@published.has(volume) and @unpublished.has(volume)) }
   claim every book in @books {
     every volume in book.volumes { @published.has(volume) }
+  }
+  claim every volume: Int {
+    if @wanted.has(volume) { @published.has(volume) }
+  }
+  // A book's `wanted` has all of its volumes that are wanted, and no others.
+  claim every book in @books {
+    every volume in book.wanted { @wanted.has(volume) and book.volumes.has(volume) }
+  }
+  claim every book in @books {
+    every volume in book.volumes { book.wanted.has(volume) or not @wanted.has(volume) }
   }
   // Each book belongs to a holding, is in its library, and is within its ranges.
   claim every book in @books {
@@ -66,9 +79,12 @@ pub spec fn Collection.overlap(self, id: Int, other: Int) -> Bool {
   0 <= id < @books.size and any volume in @books[id].volumes { @has(other, volume) }
 }
 
-// `journal` is every volume number that the journal spans, including the `unpublished` ones.
-pub fn Collection.new(journal: Volumes, take unpublished: Volumes) -> Collection {
-  Collection { published: journal.without(unpublished.spans), unpublished }
+// `journal` is every volume number that the journal spans, including the `unpublished` ones. With
+// no `only`, all the published ones are wanted.
+pub fn Collection.new(journal: Volumes, take unpublished: Volumes, only: Volumes?) -> Collection {
+  published = journal.without(unpublished.spans)
+  wanted = if only is some(named) { published.among(named) } else { published }
+  Collection { published, unpublished, wanted }
 }
 
 // Returns every volume number, whether or not it was published.
@@ -105,7 +121,13 @@ pub fn Collection.add_holding(
 
   first = @books.size
   holding = @holdings.size
-  @books.append(contents.map(inside => Book { holding, library, volumes: inside }))
+  @books.append(contents.map(inside => Book {
+    holding,
+    library,
+    volumes: inside,
+    wanted: inside.filter(volume => @wanted.has(volume)),
+  }))
+
   books = List.filled_by(contents.size, at => BookId(first + at))
   prove every book in first..@books.size { books[book - first] == book }
   @holdings.push(Holding { name, library, grade, listed, books })

@@ -6,15 +6,29 @@ import ./volumes { Volume, Volumes }
 
 const columns: [Str] = ["holding", "library", "volumes", "gaps", "bound", "grade"]
 
-// `journal` is every volume number that the journal spans, including the `unpublished` ones.
-pub fn read(text: Str, journal: Volumes, unpublished: Volumes) -> Collection {
+// `journal` is every volume number that the journal spans, including the `unpublished` ones. With
+// no `only`, all the published ones are wanted.
+pub fn read(
+  text: Str,
+  journal: Volumes,
+  unpublished: Volumes,
+  only: Volumes? = none,
+) -> Collection {
   claim if succeeds {
     every volume: Int {
       result.published.has(volume) == (journal.has(volume) and not unpublished.has(volume))
     }
   }
 
-  var collection = Collection.new(journal, unpublished)
+  claim if succeeds {
+    every volume: Int {
+      result.wanted.has(volume)
+        == (result.published.has(volume)
+          and if only is some(named) { named.has(volume) } else { true })
+    }
+  }
+
+  var collection = Collection.new(journal, unpublished, only)
   var first_lines = Map<Text, Int>(), library_ids = Map<Text, LibraryId>()
   sheet.each_row(text, columns, (line, cells) => {
     [name, library_name, listed, gaps, bound, grade] = cells else panic("one for each column")

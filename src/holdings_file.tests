@@ -24,6 +24,13 @@ test "a book lacks its holding's gaps, and the volumes that were never published
   expect books_of("A1,Ash,1-3,2-3,2-3,good") == "[[1]]"
 }
 
+test "a book keeps all its volumes, and knows which of them are wanted" {
+  collection = model.collection_of("A1,Ash,1-7,,1-3;4-6,good", "1-9", "5", only: "3-5,9")
+  expect collection.wanted.text() == "3-4, 9"
+  expect "{collection.books.map(book => book.volumes)}" == "[[1, 2, 3], [4, 6], [7]]"
+  expect "{collection.books.map(book => book.wanted)}" == "[[3], [4], []]"
+}
+
 test "a volume that was never published isn't a gap, however it's entered" {
   row = each("A1,Ash,1-9,,,good", "A1,Ash,1-9,5,,good", "A1,Ash,1-4;6-9,5,4-6,good")
   collection = read_text(heading + row)
@@ -77,12 +84,13 @@ test "no cell can crash the reader" (listed: Text, gaps: Text, bound: Text) {
 }
 
 test "reads the books that a random file was written from" (seed: u64) {
-  world = model.random_world(seed)
+  world = model.random_world(seed, each(model.Scope.all))
   collection = world.collection
   expect collection.books.size == world.books.size
   for id, plain in world.books {
     book = collection.books[id]
     expect book.volumes.map(volume => Int(volume)) == plain.volumes
+    expect book.wanted == book.volumes.filter(volume => world.wanted.has(volume))
     expect book.holding == plain.holding and collection.holdings[book.holding].books.has(id)
     expect collection.libraries[book.library] == "L{plain.library}"
     expect Int(collection.holdings[book.holding].grade) == plain.grade

@@ -11,9 +11,14 @@ pub data PlainBook { holding: Int, library: Int, grade: Int, volumes: List<Int> 
 // A run's books are listed by volume, so a bound book appears once for each of its volumes.
 pub data PlainRun { books: List<Int>, switches: Int }
 
+// Whether a question is about the whole journal, or is narrowed by --only.
+pub type Scope = whole | narrowed
+
 pub data World {
   published: List<Int>,
   unpublished: List<Int>,
+  only: List<Int>?,
+  wanted: List<Int>,
   holdings: List<PlainHolding>,
   books: List<PlainBook>,
   lowest_grade: Int,
@@ -37,27 +42,41 @@ pub fn ranges(numbers: [Int], separator: Str = ", ") -> Text {
   parts.join(separator)
 }
 
-pub fn collection_of(rows: Str, journal: Str, unpublished: Str = "") -> Collection {
+pub fn collection_of(rows: Str, journal: Str, unpublished: Str = "", only: Str = "") -> Collection {
   text = "holding,library,volumes,gaps,bound,grade\n{rows}"
-  holdings_file.read(text, volumes.parse(journal), volumes.parse(unpublished))
+  named = if only.is_empty() { none } else { some(volumes.parse(only)) }
+  holdings_file.read(text, volumes.parse(journal), volumes.parse(unpublished), named)
 }
 
 // A holding is left out if the model might then have to list more runs than this.
 const max_runs = 6.pow(6)
 
-fn most_runs(published: [Int], books: [PlainBook]) -> Int {
+fn most_runs(wanted: [Int], books: [PlainBook]) -> Int {
+  starts = books.map(book => book.volumes.filter(own => wanted.has(own)).min())
   var product = 1
-  for volume in published {
-    product *= max(books.count(book => book.volumes[0] == volume), 1)
+  for volume in wanted { product *= max(starts.count(start => start == volume), 1) }
+  product
+}
+
+// Picks either a stretch of the journal, or volumes here and there. Both include `anchor`.
+fn random_only(edit rng: random.Rng, journal: [Int], anchor: Int) -> List<Int> {
+  if rng.below(2) == 0 {
+    reach = rng.below(journal.size)
+    return journal.filter(volume => (volume - anchor).abs() * 2 <= reach + 1)
   }
 
-  product
+  var only = List<Int>()
+  for volume in journal {
+    if volume == anchor or rng.below(3) > 0 { only.push(volume) }
+  }
+
+  only
 }
 
 // Makes a consortium with gaps, second copies, volumes that were never published, and bound books
 // whose volumes needn't be consecutive. Most have up to 6 volumes, 3 libraries and 6 holdings. One
 // in four has up to 18 volumes, 5 libraries and 14 holdings, and longer books.
-pub fn random_world(seed: u64) -> World {
+pub fn random_world(seed: u64, scope: Scope = :whole) -> World {
   var rng = random.new(seed)
   is_large = rng.below(4) == 0
   length = if is_large { 7 + rng.below(12) } else { 1 + rng.below(6) }
@@ -72,6 +91,10 @@ pub fn random_world(seed: u64) -> World {
       published.push(volume)
     }
   }
+
+  journal = List.filled_by(length, at => start + at)
+  only = if scope is :narrowed { some(random_only(edit rng, journal, anchor)) } else { none }
+  wanted = published.filter(volume => (only else journal).has(volume))
 
   var rows = "", holdings = List<PlainHolding>(), books = List<PlainBook>()
   for _ in 0..2 + rng.below(if is_large { 13 } else { 5 }) {
@@ -101,7 +124,7 @@ pub fn random_world(seed: u64) -> World {
       .filter(inside => not inside.is_empty())
       .sorted()
       .map(inside => PlainBook { holding: holdings.size, library, grade, volumes: inside })
-    if added.is_empty() or most_runs(published, (copy books) + added) > max_runs { continue }
+    if added.is_empty() or most_runs(wanted, (copy books) + added) > max_runs { continue }
 
     rng.shuffle(edit bindings)
     bound = bindings.filter(inside => inside.size > 1).map(inside => ranges(inside, "+")).join(";")
@@ -112,9 +135,11 @@ pub fn random_world(seed: u64) -> World {
   }
 
   World {
-    collection: collection_of(rows, "{start}-{last}", ranges(unpublished)),
+    collection: collection_of(rows, "{start}-{last}", ranges(unpublished), ranges(only else [])),
     published,
     unpublished,
+    only,
+    wanted,
     holdings,
     books,
     lowest_grade: if rng.below(3) == 0 { rng.below(4) } else { 0 },

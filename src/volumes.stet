@@ -57,6 +57,13 @@ pub fn Volumes.without(self, cuts: [Span]) -> Volumes {
   rest
 }
 
+// Returns those of these volumes that are also in `other`.
+pub fn Volumes.among(self, other: Volumes) -> Volumes {
+  claim every volume: Int { result.has(volume) == (@has(volume) and other.has(volume)) }
+
+  @without(@without(other.spans).spans)
+}
+
 // Returns the volumes that are in any of `spans`.
 pub fn Volumes.of(spans: [Span]) -> Volumes {
   claim every volume: Int { result.has(volume) == spans.any(span => span.has(volume)) }
