@@ -1,17 +1,17 @@
-// What it means to count the runs: try every book for every published volume, and count the choices
+// What it means to count the runs: try every book for every wanted volume, and count the choices
 // that make a run. The program's answers are proved against this, and none of it runs.
 //
-// `chosen` lists the books that supply the published volumes in order, so a bound book appears once
-// for each of its volumes.
+// `chosen` lists the books that supply the wanted volumes in order, so a bound book appears once
+// for each of its wanted volumes.
 import ./collection { Collection }
 
-// Each book is usable and has its volume, and no two of the books have a volume in common. Once
-// there's a book for every volume, that leaves no way to take just part of a bound one.
+// Each book is usable and has its volume, and no two of the books have a wanted volume in common.
+// Once there's a book for every volume, that leaves no way to split a bound one.
 pub spec fn starts_a_run(chosen: [Int], collection: Collection, usable: [Bool]) -> Bool {
-  published = collection.published.in_order()
-  chosen.size <= published.size
+  wanted = collection.wanted.in_order()
+  chosen.size <= wanted.size
     and (every at, id in chosen {
-      0 <= id < usable.size and usable[id] and collection.has(id, published[at])
+      0 <= id < usable.size and usable[id] and collection.supplies(id, wanted[at])
     })
     and every id in chosen {
       every other in chosen { id == other or not collection.overlap(id, other) }
@@ -19,7 +19,7 @@ pub spec fn starts_a_run(chosen: [Int], collection: Collection, usable: [Bool]) 
 }
 
 pub spec fn is_a_run(chosen: [Int], collection: Collection, usable: [Bool]) -> Bool {
-  chosen.size == collection.published.in_order().size and starts_a_run(chosen, collection, usable)
+  chosen.size == collection.wanted.in_order().size and starts_a_run(chosen, collection, usable)
 }
 
 pub spec fn library_of(id: Int, collection: Collection) -> Int {
@@ -37,7 +37,7 @@ pub spec fn switches(chosen: [Int], collection: Collection) -> Int {
 
 // How many runs begin with `chosen`, and have at most `limit` switches.
 pub spec fn extending(chosen: [Int], collection: Collection, usable: [Bool], limit: Int) -> Int {
-  trying(collection.published.in_order().size - chosen.size, chosen, collection, usable, limit)
+  trying(collection.wanted.in_order().size - chosen.size, chosen, collection, usable, limit)
 }
 
 // Tries every way to choose `count` more books.
@@ -61,7 +61,7 @@ pub spec fn trying(
 // How many runs have at most `limit` switches.
 pub spec fn within(collection: Collection, usable: [Bool], limit: Int) -> Int {
   claim result >= 0 by {
-    is_never_negative(collection.published.in_order().size, [], collection, usable, limit)
+    is_never_negative(collection.wanted.in_order().size, [], collection, usable, limit)
   }
 
   extending([], collection, usable, limit)

@@ -1,9 +1,9 @@
-// Lays out every way to assemble a run as a graph, with one layer of steps for each published
+// Lays out every way to assemble a run as a graph, with one layer of steps for each wanted
 // volume. A step takes that volume from one book, and each path through all the layers is one run.
 //
 // Steps meet at junctions. A junction stands for the bound books that have been started but not
 // finished, so a path has to take the rest of their volumes, and can't take those from anywhere
-// else.
+// else. Only wanted volumes count here, so a book starts at the first of those that it has.
 part choices_proof
 
 import ./collection { BookId, Collection, LibraryId }
@@ -31,26 +31,26 @@ pub data Layer {
 // Returns the layers in order of volume. If no path can reach some volume, its layer is empty and
 // is the last one. Fails if the bindings are too tangled.
 pub fn lay_out(collection: Collection, max_points: Int = tangle.max_points) -> List<Layer> {
-  require not collection.published.is_empty()
+  require not collection.wanted.is_empty()
   claim if succeeds { are_laid_out(result, collection) }
 
-  // If no book skips a published volume, the collection is accepted, whatever its size.
+  // If no book skips a wanted volume, the collection is accepted, whatever its size.
   claim if fails {
-    any book in collection.books { tangle.skips_a_published_volume(book, collection) }
+    any book in collection.books { tangle.skips_a_wanted_volume(book, collection) }
   }
 
   starting_at = by_first_volume(collection)
   no_books = List<BookId>()
   var layers = List<Layer>(), junctions: Junctions = [[]]
   var budget = Budget.new(collection, max_points)
-  for done, span in collection.published.spans {
-    invariant follow(layers, collection.published.in_first_spans(done))
+  for done, span in collection.wanted.spans {
+    invariant follow(layers, collection.wanted.in_first_spans(done))
 
     for volume in span.first..=span.last {
       invariant lead_to(layers, junctions, collection)
       invariant follow(
         layers,
-        collection.published.in_first_spans(done) + range_list(span.first, volume),
+        collection.wanted.in_first_spans(done) + range_list(span.first, volume),
       )
 
       (layer, next) = next_layer(
@@ -63,7 +63,7 @@ pub fn lay_out(collection: Collection, max_points: Int = tangle.max_points) -> L
       proof one_more_layer(layers, junctions, layer, collection)
       layers.push(layer)
       if next.is_empty() {
-        proof collection.published.first_spans_come_first(done + 1, collection.published.spans.size)
+        proof collection.wanted.first_spans_come_first(done + 1, collection.wanted.spans.size)
         return layers
       }
 
@@ -85,7 +85,7 @@ fn by_first_volume(collection: Collection) -> Map<Volume, List<BookId>> {
       start_at(starting_at.get(volume) else [], collection, volume, id)
     }
 
-    starting_at.get_or_insert(book.volumes[0], []).push(id)
+    if book.wanted.first() is some(first) { starting_at.get_or_insert(first, []).push(id) }
   }
 
   starting_at
@@ -103,7 +103,7 @@ fn next_layer(
   claim if succeeds { is_right(result.0, collection) and result.0.volume == volume }
   claim if succeeds { result.0.before == junctions and result.0.after == result.1 }
   claim if fails {
-    any book in collection.books { tangle.skips_a_published_volume(book, collection) }
+    any book in collection.books { tangle.skips_a_wanted_volume(book, collection) }
   }
 
   var steps = List<Step>(), next = Map<List<BookId>, Junction>()
@@ -156,11 +156,13 @@ fn candidates(
   }
 
   books = collection.books
-  if open.first_where(id => books[id].has(volume)) is some(id) { return [id] }
+  if open.first_where(id => books[id].supplies(volume)) is some(id) { return [id] }
   starting.filter(id => {
-    is_loose = books[id].volumes.size == 1
+    is_loose = books[id].wanted.size == 1
     is_loose
-      or not open.any(other => books[other].volumes.any(its_volume => books[id].has(its_volume)))
+      or not open.any(
+        other => books[other].wanted.any(its_volume => books[id].supplies(its_volume))
+      )
   })
 }
 
@@ -175,6 +177,6 @@ fn still_open(
 
   var unfinished = copy open
   unfinished.push_unique(book)
-  unfinished.retain(id => collection.books[id].volumes.last() != volume)
+  unfinished.retain(id => collection.books[id].wanted.last() != volume)
   unfinished
 }

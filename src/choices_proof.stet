@@ -3,18 +3,23 @@ part of choices
 
 // With these books open, `volume` can be taken from book `id`.
 pub spec fn can_supply(id: Int, collection: Collection, volume: Int, open: [BookId]) -> Bool {
-  if open.first_where(other => collection.has(other, volume)) is some(owner) { return id == owner }
+  if open.first_where(other => collection.supplies(other, volume)) is some(owner) {
+    return id == owner
+  }
+
   starts_at(id, collection, volume) and every other in open { not collection.overlap(id, other) }
 }
 
 pub spec fn starts_at(id: Int, collection: Collection, volume: Int) -> Bool {
-  0 <= id < collection.books.size and collection.books[id].volumes[0] == volume
+  0 <= id < collection.books.size
+    and collection.books[id].wanted.first() is some(first)
+    and first == volume
 }
 
 pub spec fn ends_at(id: Int, collection: Collection, volume: Int) -> Bool {
-  if not 0 <= id < collection.books.size { return false }
-  inside = collection.books[id].volumes
-  inside[inside.size - 1] == volume
+  0 <= id < collection.books.size
+    and collection.books[id].wanted.last() is some(last)
+    and last == volume
 }
 
 // Of the first `count` books, `ids` has each that starts at `volume`, once.
@@ -124,11 +129,11 @@ spec fn follow(layers: [Layer], volumes: [Int]) -> Bool {
   layers.size == volumes.size and every at, layer in layers { layer.volume == volumes[at] }
 }
 
-// There's a layer for each published volume, unless they stop early at one that has no steps.
+// There's a layer for each wanted volume, unless they stop early at one that has no steps.
 pub spec fn are_laid_out(layers: [Layer], collection: Collection) -> Bool {
-  published = collection.published.in_order()
-  0 < layers.size <= published.size
-    and (every at, layer in layers { layer.volume == published[at] })
-    and (layers.size == published.size or layers[layers.size - 1].steps.size == 0)
+  wanted = collection.wanted.in_order()
+  0 < layers.size <= wanted.size
+    and (every at, layer in layers { layer.volume == wanted[at] })
+    and (layers.size == wanted.size or layers[layers.size - 1].steps.size == 0)
     and are_linked(layers, collection)
 }

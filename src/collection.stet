@@ -28,10 +28,11 @@ pub type Book {
   claim @volumes.size > 0 and volumes.is_rising(@volumes)
   claim volumes.is_rising(@wanted)
 
-pub fn Book.has(self, volume: Int) -> Bool {
-  claim result == any own in @volumes { own == volume }
+// The volume is wanted, and the book has it.
+pub fn Book.supplies(self, volume: Int) -> Bool {
+  claim result == any own in @wanted { own == volume }
 
-  @volumes.get(@volumes.partition_point(own => own < volume)) is some(own) and own == volume
+  @wanted.get(@wanted.partition_point(own => own < volume)) is some(own) and own == volume
 }
 
 pub type Collection {
@@ -69,14 +70,14 @@ pub type Collection {
     }
   }
 
-// There's such a book, and it has the volume.
-pub spec fn Collection.has(self, id: Int, volume: Int) -> Bool {
-  0 <= id < @books.size and any own in @books[id].volumes { own == volume }
+// There's such a book, and it has the volume, which is wanted.
+pub spec fn Collection.supplies(self, id: Int, volume: Int) -> Bool {
+  0 <= id < @books.size and any own in @books[id].wanted { own == volume }
 }
 
-// The two books have a volume in common.
+// The two books have a wanted volume in common.
 pub spec fn Collection.overlap(self, id: Int, other: Int) -> Bool {
-  0 <= id < @books.size and any volume in @books[id].volumes { @has(other, volume) }
+  0 <= id < @books.size and any volume in @books[id].wanted { @supplies(other, volume) }
 }
 
 // `journal` is every volume number that the journal spans, including the `unpublished` ones. With
@@ -165,18 +166,18 @@ pub fn Collection.volumes_in(self, books: [BookId]) -> Volumes {
   Volumes.of_list(books.flat_map(id => @books[id].volumes))
 }
 
-// Returns the consortium's gaps: the published volumes that no usable book has.
+// Returns the consortium's gaps: the wanted volumes that no usable book has.
 pub fn Collection.missing(self, usable: Usable) -> Volumes {
   require usable.size == @books.size
 
-  // A volume that was never published is never a gap.
+  // A volume that was never published, or isn't wanted, is never a gap.
   claim every volume: Int {
-    if result.has(volume) { @published.has(volume) }
+    if result.has(volume) { @published.has(volume) and @wanted.has(volume) }
   }
 
   // Every other volume is one, unless a usable book has it.
   claim every volume: Volume {
-    if @published.has(volume) {
+    if @wanted.has(volume) {
       result.has(volume)
         == every id, book in @books { not (usable[id] and book.volumes.has(volume)) }
     }
@@ -192,5 +193,5 @@ pub fn Collection.missing(self, usable: Usable) -> Volumes {
     if usable[id] { held.extend(book.volumes) }
   }
 
-  @published.without(Volumes.of_list(held).spans)
+  @wanted.without(Volumes.of_list(held).spans)
 }

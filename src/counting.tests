@@ -2,8 +2,14 @@ import ./choices
 import ./collection { Grade }
 import ./model
 
-fn counts(rows: Str, journal: Str, max_switches: Int, unpublished: Str = "") -> Text {
-  collection = model.collection_of(rows, journal, unpublished)
+fn counts(
+  rows: Str,
+  journal: Str,
+  max_switches: Int,
+  unpublished: Str = "",
+  only: Str = "",
+) -> Text {
+  collection = model.collection_of(rows, journal, unpublished, only)
   usable = collection.graded_at_least(:poor)
   count_runs(choices.lay_out(collection), usable, max_switches).map(runs => "{runs}").join(" ")
 }
@@ -31,6 +37,16 @@ test "a run passes over volumes that were never published" {
   expect counts("A,Ash,1,,,good\nB,Bay,4,,,good", "1-4", 1, unpublished: "2-3") == "0 1"
 }
 
+test "a run switches across volumes that aren't wanted" {
+  expect counts("A,Ash,1-2,,,good\nB,Bay,4,,,good", "1-4", 1, only: "1,4") == "0 1"
+}
+
+test "bound books can be joined if they only overlap where they aren't wanted" {
+  rows = "A,Ash,1-3,,1-3,good\nB,Bay,3-5,,3-5,good"
+  expect counts(rows, "1-5", 1, only: "1-2,4-5") == "0 1"
+  expect counts(rows, "1-5", 1, only: "2-4") == "0 0"
+}
+
 test "a journal far longer than its holdings has no run" {
   expect counts("A,Ash,1-3,,,good", "1-9223372036854775807", 0) == "0"
   expect counts("", "1-3", 5) == "0"
@@ -43,7 +59,7 @@ test "a count too large for 64 bits is exact" {
 }
 
 test "the counts agree with the model" (seed: u64) {
-  world = model.random_world(seed)
+  world = model.random_world(seed, each(model.Scope.all))
   usable = world.collection.graded_at_least(Grade.all[world.lowest_grade])
   expect usable == world.usable()
 

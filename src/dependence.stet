@@ -74,7 +74,7 @@ pub fn runs_using(survey: Survey, groups: [List<BookId>]) -> List<Integer> {
   counts
 }
 
-// Returns the positions of the groups, by the first volume that each has.
+// Returns the positions of the groups, by the first wanted volume that each has, if any.
 fn by_first_volume(survey: Survey, groups: [List<BookId>]) -> Map<Int, List<Size>> {
   claim every group in groups {
     every book in group { book < survey.collection.books.size }
@@ -96,7 +96,7 @@ fn by_first_volume(survey: Survey, groups: [List<BookId>]) -> Map<Int, List<Size
         == (earlier < id and begins_at(survey, groups[earlier], volume))
     }
 
-    if group.map(book => first_volume(survey, book)).min() is some(volume) {
+    if group.filter_map(book => first_volume(survey, book)).min() is some(volume) {
       starting_at.get_or_insert(volume, []).push(id)
     }
   }
@@ -104,7 +104,9 @@ fn by_first_volume(survey: Survey, groups: [List<BookId>]) -> Map<Int, List<Size
   starting_at
 }
 
-fn first_volume(survey: Survey, book: BookId) -> Int { survey.collection.books[book].volumes[0] }
+fn first_volume(survey: Survey, book: BookId) -> Int? {
+  try survey.collection.books[book].wanted.first()
+}
 
 // Returns a tally for each step of each layer, whose item n is the ways to finish a run from that
 // step with at most n more switches. It's the same count as from the start, with the steps
@@ -163,10 +165,12 @@ fn count_first_uses(
 
   var others = copy survey.usable, last_start = 0
   for done, book in group {
-    invariant every earlier in 0..done { first_of(survey, group[earlier]) <= last_start }
+    invariant every earlier in 0..done {
+      if first_of(survey, group[earlier]) is some(first) { first <= last_start }
+    }
 
     others[book] = false
-    last_start = max(last_start, first_volume(survey, book))
+    if first_volume(survey, book) is some(first) { last_start = max(last_start, first) }
   }
 
   layers = survey.layers

@@ -3,7 +3,7 @@ import ./collection { Grade }
 import ./model
 
 test "the runs that use a holding, or any set of books, agree with the model" (seed: u64) {
-  world = model.random_world(seed)
+  world = model.random_world(seed, each(model.Scope.all))
   survey = Survey.new(world.collection, Grade.all[world.lowest_grade], world.max_switches)
   runs = world.runs()
 

@@ -6,19 +6,24 @@ spec fn lost(survey: Survey, group: [BookId]) -> Int {
   survey.runs(survey.usable) - survey.runs(without(survey.usable, group))
 }
 
-spec fn first_of(survey: Survey, id: Int) -> Int {
-  if survey.collection.books.get(id) is some(book) { book.volumes[0] } else { -1 }
+// A book starts at its first wanted volume. One that has none never starts.
+spec fn first_of(survey: Survey, id: Int) -> Int? {
+  book = try survey.collection.books.get(id)
+  try book.wanted.first()
 }
 
 spec fn begins_at(survey: Survey, group: [BookId], volume: Int) -> Bool {
-  (any book in group { first_of(survey, book) == volume })
-    and every book in group { first_of(survey, book) >= volume }
+  (any book in group { first_of(survey, book) == volume }) and every book in group {
+    if first_of(survey, book) is some(first) { first >= volume }
+  }
 }
 
 // None of the group's books starts in the first `count` layers.
 spec fn is_untouched(survey: Survey, group: [BookId], count: Int) -> Bool {
   count <= survey.layers.size and every at in 0..count {
-    every book in group { survey.layers[at].volume < first_of(survey, book) }
+    every book in group {
+      if first_of(survey, book) is some(first) { survey.layers[at].volume < first }
+    }
   }
 }
 
@@ -196,8 +201,9 @@ proof fn starts_or_is_open(survey: Survey, at: Int, step: Step) {
   claim {
     layer = survey.layers[at]
     choices.is_move(step, survey.collection, layer.volume, layer.before, layer.after)
-      and first_of(survey, step.book) <= layer.volume
-      and (first_of(survey, step.book) == layer.volume or layer.before[step.from].has(step.book))
+      and first_of(survey, step.book) is some(first)
+      and first <= layer.volume
+      and (first == layer.volume or layer.before[step.from].has(step.book))
   }
 
   spec layer = survey.layers[at]
@@ -280,7 +286,10 @@ proof fn needs_open_books(
 // Once all of the group's books have started, a path that uses one has done so already.
 proof fn none_is_lost_late(survey: Survey, group: [BookId], limit: Int, start: Int, end: Int) {
   require 0 <= start <= end <= survey.layers.size, start < survey.layers.size
-  require every book in group { first_of(survey, book) < survey.layers[start].volume }
+  require every book in group {
+    if first_of(survey, book) is some(first) { first < survey.layers[start].volume }
+  }
+
   claim lost_before(survey.layers, without(survey.usable, group), survey.usable, end, limit)
     == lost_before(survey.layers, without(survey.usable, group), survey.usable, start, limit)
   decreases end

@@ -37,6 +37,11 @@ test "a volume that was never published isn't a gap, however it's entered" {
   expect collection.missing(collection.graded_at_least(:poor)).is_empty()
 }
 
+test "a volume that isn't wanted isn't a gap" {
+  collection = model.collection_of("A1,Ash,1-7,2;6,,good", "1-9", only: "3-8")
+  expect collection.missing(collection.graded_at_least(:poor)).text() == "6, 8"
+}
+
 test "a holding below the lowest grade fills no gap" {
   collection = read_text(heading + "A1,Ash,1-7,2,,good\nB1,Bay,1-8,,,fair")
   expect collection.missing(collection.graded_at_least(:fair)).text() == "9"

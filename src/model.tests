@@ -8,7 +8,7 @@ import ./volumes
 pub data PlainHolding { library: Int, grade: Int, listed: List<Int> }
 pub data PlainBook { holding: Int, library: Int, grade: Int, volumes: List<Int> }
 
-// A run's books are listed by volume, so a bound book appears once for each of its volumes.
+// A run's books are listed by volume, so a bound book appears once for each wanted one in it.
 pub data PlainRun { books: List<Int>, switches: Int }
 
 // Whether a question is about the whole journal, or is narrowed by --only.
@@ -152,13 +152,13 @@ pub fn World.usable(self) -> List<Bool> { @books.map(book => book.grade >= @lowe
 
 // Returns every complete run, however often it switches.
 pub fn World.all_runs(self) -> List<PlainRun> {
-  // Every set of good enough books that has each volume so far, and in which none appears twice.
+  // Every set of good enough books that has each wanted volume so far, and no wanted one twice.
   var sets: List<List<Int>> = [[]]
-  for volume in @published {
+  for volume in @wanted {
     var larger = sets.filter(set => set.any(id => @books[id].volumes.has(volume)))
     for id, book in @books {
       if book.grade < @lowest_grade or not book.volumes.has(volume) { continue }
-      clashes = @books.map(other => other.volumes.any(v => book.volumes.has(v)))
+      clashes = @books.map(other => other.volumes.any(v => book.volumes.has(v) and @wanted.has(v)))
       for set in sets {
         if not set.any(other => clashes[other]) { larger.push(set + [id]) }
       }
@@ -169,7 +169,7 @@ pub fn World.all_runs(self) -> List<PlainRun> {
 
   var runs = List<PlainRun>()
   for set in sets {
-    books = @published.flat_map(volume => set.filter(id => @books[id].volumes.has(volume)))
+    books = @wanted.flat_map(volume => set.filter(id => @books[id].volumes.has(volume)))
     var switches = 0
     for at in 1..books.size {
       if @books[books[at - 1]].library != @books[books[at]].library { switches += 1 }

@@ -39,11 +39,11 @@ pub proof fn finds_each_run(layers: [Layer], collection: Collection, usable: [Bo
 
 // `open` is the chosen books that have a volume that's still to come.
 spec fn are_open(open: [BookId], chosen: [Int], collection: Collection) -> Bool {
-  published = collection.published.in_order()
-  0 <= chosen.size <= published.size and every id: BookId {
+  wanted = collection.wanted.in_order()
+  0 <= chosen.size <= wanted.size and every id: BookId {
     open.has(id)
       == (chosen.has(id)
-        and any at in chosen.size..published.size { collection.has(id, published[at]) })
+        and any at in chosen.size..wanted.size { collection.supplies(id, wanted[at]) })
   }
 }
 
@@ -51,9 +51,9 @@ spec fn are_open(open: [BookId], chosen: [Int], collection: Collection) -> Bool 
 proof fn has_no_ending(chosen: [Int], collection: Collection, usable: [Bool], limit: Int) {
   require not starts_a_run(chosen, collection, usable) or switches(chosen, collection) > limit
   claim extending(chosen, collection, usable, limit) == 0
-  decreases collection.published.in_order().size - chosen.size
+  decreases collection.wanted.in_order().size - chosen.size
 
-  if chosen.size < collection.published.in_order().size {
+  if chosen.size < collection.wanted.in_order().size {
     prove every id in 0..collection.books.size {
       extending(chosen + [id], collection, usable, limit) == 0
     } by {
@@ -63,12 +63,12 @@ proof fn has_no_ending(chosen: [Int], collection: Collection, usable: [Bool], li
 }
 
 proof fn one_more_book(chosen: [Int], collection: Collection, usable: [Bool], id: Int) {
-  require chosen.size < collection.published.in_order().size
+  require chosen.size < collection.wanted.in_order().size
   claim starts_a_run(chosen + [id], collection, usable)
     == (starts_a_run(chosen, collection, usable)
       and 0 <= id < usable.size
       and usable[id]
-      and collection.has(id, collection.published.in_order()[chosen.size])
+      and collection.supplies(id, collection.wanted.in_order()[chosen.size])
       and every other in chosen { id == other or not collection.overlap(id, other) })
   claim switches(chosen + [id], collection)
     == switches(chosen, collection)
@@ -79,12 +79,12 @@ proof fn one_more_book(chosen: [Int], collection: Collection, usable: [Bool], id
       }
 }
 
-// Each of a book's volumes has a place among the published ones.
-proof fn is_published(collection: Collection, id: Int, volume: Int) {
-  require collection.has(id, volume)
-  claim collection.published.in_order().has(volume)
-  claim collection.books[id].volumes[0] <= volume
-  claim volume <= collection.books[id].volumes[collection.books[id].volumes.size - 1]
+// Each volume that a book supplies has a place among the wanted ones.
+proof fn is_wanted(collection: Collection, id: Int, volume: Int) {
+  require collection.supplies(id, volume)
+  claim collection.wanted.in_order().has(volume)
+  claim collection.books[id].wanted[0] <= volume
+  claim volume <= collection.books[id].wanted[collection.books[id].wanted.size - 1]
 }
 
 // The graph offers a book at a junction just if it's a valid next choice.
@@ -96,33 +96,33 @@ proof fn offers_valid_books(
   id: BookId,
 ) {
   require starts_a_run(chosen, collection, usable), are_open(open, chosen, collection)
-  require chosen.size < collection.published.in_order().size
+  require chosen.size < collection.wanted.in_order().size
   claim starts_a_run(chosen + [id], collection, usable)
     == (id < usable.size
       and usable[id]
-      and choices.can_supply(id, collection, collection.published.in_order()[chosen.size], open))
+      and choices.can_supply(id, collection, collection.wanted.in_order()[chosen.size], open))
 
-  spec published = collection.published.in_order()
-  spec volume = published[chosen.size]
-  spec fits = collection.has(id, volume)
+  spec wanted = collection.wanted.in_order()
+  spec volume = wanted[chosen.size]
+  spec fits = collection.supplies(id, volume)
     and every other in chosen { id == other or not collection.overlap(id, other) }
   one_more_book(chosen, collection, usable, id)
-  if open.first_where(other => collection.has(other, volume)) is some(owner) {
+  if open.first_where(other => collection.supplies(other, volume)) is some(owner) {
     prove chosen.has(owner)
-  } else if id < collection.books.size {
-    spec first = collection.books[id].volumes[0]
-    is_published(collection, id, first)
+  } else if id < collection.books.size and collection.books[id].wanted.size > 0 {
+    spec first = collection.books[id].wanted[0]
+    is_wanted(collection, id, first)
     if fits {
       // An earlier volume of this book would have been taken from another, or it would be open.
-      is_published(collection, id, volume)
-      prove every at in 0..chosen.size { published[at] != first }
+      is_wanted(collection, id, volume)
+      prove every at in 0..chosen.size { wanted[at] != first }
     } else if choices.can_supply(id, collection, volume, open) {
       // A finished book has only earlier volumes, so only an open one can be in the way.
       prove every other in chosen {
-        every own in collection.books[id].volumes { not collection.has(other, own) }
+        every own in collection.books[id].wanted { not collection.supplies(other, own) }
       } by {
-        is_published(collection, id, own)
-        if collection.has(other, own) { prove open.has(other) }
+        is_wanted(collection, id, own)
+        if collection.supplies(other, own) { prove open.has(other) }
       }
     }
   }
@@ -135,22 +135,22 @@ proof fn keeps_track_of_open_books(
   collection: Collection,
   book: BookId,
 ) {
-  require are_open(open, chosen, collection), chosen.size < collection.published.in_order().size
-  require collection.has(book, collection.published.in_order()[chosen.size])
+  require are_open(open, chosen, collection), chosen.size < collection.wanted.in_order().size
+  require collection.supplies(book, collection.wanted.in_order()[chosen.size])
   require choices.stay_open(
     unfinished,
     collection,
-    collection.published.in_order()[chosen.size],
+    collection.wanted.in_order()[chosen.size],
     open,
     book,
   )
   claim are_open(unfinished, chosen + [book], collection)
 
-  spec published = collection.published.in_order()
+  spec wanted = collection.wanted.in_order()
   prove every id: BookId {
     unfinished.has(id)
       == ((chosen + [book]).has(id)
-        and any at in chosen.size + 1..published.size { collection.has(id, published[at]) })
+        and any at in chosen.size + 1..wanted.size { collection.supplies(id, wanted[at]) })
   }
 }
 

@@ -9,24 +9,24 @@ pub data Pick { volume: Volume, book: BookId }
 pub data Run { picks: List<Pick> }
 
 pub spec fn Run.is_complete(self, collection: Collection, usable: [Bool]) -> Bool {
-  @covers_once(collection.published) and @takes_whole_books(collection.books, usable)
+  @covers_once(collection.wanted) and @takes_whole_books(collection.books, usable)
 }
 
-// The run has each published volume exactly once, in order, and no other.
-pub spec fn Run.covers_once(self, published: Volumes) -> Bool {
+// The run has each wanted volume exactly once, in order, and no other.
+pub spec fn Run.covers_once(self, wanted: Volumes) -> Bool {
   (every at in 1..@picks.size { @picks[at - 1].volume < @picks[at].volume }) and every volume: Int {
-    published.has(volume) == any pick in @picks { pick.volume == volume }
+    wanted.has(volume) == any pick in @picks { pick.volume == volume }
   }
 }
 
-// Each volume comes from a usable book that has it, and so do all of that book's other volumes.
+// Each volume comes from a usable book that has it, and so do all of that book's other wanted ones.
 pub spec fn Run.takes_whole_books(self, books: [Book], usable: [Bool]) -> Bool {
   every pick in @picks {
     pick.book < books.size
       and pick.book < usable.size
       and usable[pick.book]
       and books[pick.book].volumes.has(pick.volume)
-      and every volume in books[pick.book].volumes { @picks.has(Pick { volume, book: pick.book }) }
+      and every volume in books[pick.book].wanted { @picks.has(Pick { volume, book: pick.book }) }
   }
 }
 
@@ -41,15 +41,15 @@ pub proof fn Run.is_counted(self, collection: Collection, usable: [Bool]) {
   require @is_complete(collection, usable)
   claim all_runs.within(collection, usable, @switch_count(collection)) > 0
 
-  spec published = collection.published.in_order()
+  spec wanted = collection.wanted.in_order()
   spec taken = @picks.map(pick => Int(pick.volume))
   prove every later in 0..@picks.size {
     every earlier in 0..later { @picks[earlier].volume < @picks[later].volume }
   }
 
-  prove every volume in taken { published.has(volume) }
+  prove every volume in taken { wanted.has(volume) }
 
-  same_members_sorted(taken, published, (a, b) => a < b)
+  same_members_sorted(taken, wanted, (a, b) => a < b)
   prove every pick in @picks {
     every other in @picks {
       pick.book == other.book or not collection.overlap(pick.book, other.book)
@@ -67,15 +67,15 @@ pub fn Run.passes_check(self, collection: Collection, usable: Usable) -> Bool {
   }
 
   taken = Set.of(@picks)
-  Volumes.of_list(@picks.map(pick => pick.volume)) == collection.published and @picks.all(pick => {
-    inside = collection.books[pick.book].volumes
+  Volumes.of_list(@picks.map(pick => pick.volume)) == collection.wanted and @picks.all(pick => {
+    book = collection.books[pick.book]
     usable[pick.book]
-      and inside.has(pick.volume)
-      and inside.all(volume => taken.has(Pick { volume, book: pick.book }))
+      and book.volumes.has(pick.volume)
+      and book.wanted.all(volume => taken.has(Pick { volume, book: pick.book }))
   })
 }
 
-// How often one volume and the next published one come from different libraries.
+// How often one volume and the next wanted one come from different libraries.
 pub fn Run.switches(self, collection: Collection) -> Int {
   claim result == range_list(1, @picks.size).count(at => {
     collection.books[@picks[at - 1].book].library != collection.books[@picks[at].book].library

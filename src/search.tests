@@ -2,7 +2,7 @@ import ./choices
 import ./model
 
 test "finds exactly the model's runs with the fewest switches, in order" (seed: u64, limit: u8) {
-  world = model.random_world(seed)
+  world = model.random_world(seed, each(model.Scope.all))
   layers = choices.lay_out(world.collection)
   fewest = world.all_runs().map(run => run.switches).min()
   expect fewest_switches(layers, world.usable()) == fewest
@@ -10,7 +10,7 @@ test "finds exactly the model's runs with the fewest switches, in order" (seed: 
   expected = world.runs().filter(run => fewest == run.switches).map(run => run.books).sorted()
   found = best_runs(world.collection, layers, world.usable(), world.max_switches, limit)
   expect found.map(run => run.picks.map(pick => Int(pick.book))) == expected.first_items(limit)
-  expect found.all(run => run.picks.map(pick => Int(pick.volume)) == world.published)
+  expect found.all(run => run.picks.map(pick => Int(pick.volume)) == world.wanted)
 }
 
 test "the longest first stretch isn't always the best start" {

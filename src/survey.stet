@@ -23,7 +23,7 @@ pub type Survey {
 
 // Fails if the bindings are too tangled. Every answer comes from a Survey, so there's none then.
 pub fn Survey.new(take collection: Collection, lowest_grade: Grade, max_switches: Int) -> Survey {
-  require not collection.published.is_empty(), max_switches >= 0
+  require not collection.wanted.is_empty(), max_switches >= 0
   claim if succeeds {
     result.collection == old collection and result.max_switches == max_switches
   }
@@ -36,7 +36,7 @@ pub fn Survey.new(take collection: Collection, lowest_grade: Grade, max_switches
   }
 
   claim if fails {
-    any book in (old collection).books { tangle.skips_a_published_volume(book, old collection) }
+    any book in (old collection).books { tangle.skips_a_wanted_volume(book, old collection) }
   }
 
   layers = choices.lay_out(collection)

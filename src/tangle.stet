@@ -2,7 +2,7 @@
 //
 // While a bound book skips a volume, other books can be started. So the combinations of open books
 // multiply, and choices.stet needs a junction for each. They're paid for as they're found, which
-// stops the work before it takes much memory.
+// stops the work before it takes much memory. As in choices.stet, only wanted volumes count.
 import ./collection { Book, BookId, Collection }
 import ./volumes { Volume }
 
@@ -24,15 +24,15 @@ pub fn TooTangled.message(self) -> Text {
 }
 
 fn skips(book: Book, volume: Int) -> Bool {
-  book.volumes[0] < volume < book.volumes[book.volumes.size - 1] and not book.has(volume)
+  book.wanted[0] < volume < book.wanted[book.wanted.size - 1] and not book.supplies(volume)
 }
 
-pub spec fn skips_a_published_volume(book: Book, collection: Collection) -> Bool {
+pub spec fn skips_a_wanted_volume(book: Book, collection: Collection) -> Bool {
   any volume: Volume {
-    collection.published.has(volume)
+    collection.wanted.has(volume)
       and not book.volumes.has(volume)
-      and (any earlier in book.volumes { earlier < volume })
-      and any later in book.volumes { later > volume }
+      and (any earlier in book.wanted { earlier < volume })
+      and any later in book.wanted { later > volume }
   }
 }
 
@@ -44,7 +44,10 @@ pub type Budget {
 
 pub fn Budget.new(collection: Collection, points: Int) -> Budget {
   var starts = Map<Volume, Int>()
-  for book in collection.books { starts.increment(book.volumes[0]) }
+  for book in collection.books {
+    if book.wanted.first() is some(first) { starts.increment(first) }
+  }
+
   Budget { points_left: points, starts, blame: List.filled(collection.books.size, 0) }
 }
 
@@ -52,16 +55,16 @@ pub fn Budget.new(collection: Collection, points: Int) -> Budget {
 // be tried from it. That's free unless one of the books skips the next volume.
 pub fn Budget.pay(edit self, collection: Collection, done: Volume, open: [BookId]) {
   claim if fails {
-    any book in collection.books { skips_a_published_volume(book, collection) }
+    any book in collection.books { skips_a_wanted_volume(book, collection) }
   }
 
-  volume = collection.published.first_after(done) else return
+  volume = collection.wanted.first_after(done) else return
   skipping = open.filter(id => skips(collection.books[id], volume))
   if skipping.is_empty() { return }
 
   // If an open book has the volume, no other is tried.
   tries = if skipping.size < open.size { 0 } else { @starts.get(volume) else 0 }
-  times = 1 + open.sum(id => collection.books[id].volumes.size) / volumes_to_pay_again
+  times = 1 + open.sum(id => collection.books[id].wanted.size) / volumes_to_pay_again
   points = (points_for_a_junction + tries) * times
   for id in skipping { @blame[id] += points }
   @points_left -= points
@@ -76,10 +79,10 @@ pub fn Budget.pay(edit self, collection: Collection, done: Volume, open: [BookId
 fn Budget.most_to_blame(self, collection: Collection) -> BookId {
   var copies = Map<Volume, Int>()
   for book in collection.books {
-    for volume in book.volumes { copies.increment(volume) }
+    for volume in book.wanted { copies.increment(volume) }
   }
 
   ids = List.filled_by(@blame.size, id => BookId(id)).filter(id => @blame[id] > 0)
-  ids.max_by(id => (copies[collection.books[id].volumes[0]] > 1, @blame[id]))
+  ids.max_by(id => (copies[collection.books[id].wanted[0]] > 1, @blame[id]))
     else panic("a book was blamed for each point")
 }

@@ -10,9 +10,14 @@ fn passes_over(book: PlainBook, volume: Int) -> Bool {
 // Adds up the points as README.md describes them, by listing every way to begin a run. The random
 // worlds are too short for a combination to have 100 volumes.
 fn plain_points(world: World) -> Int {
+  cut_down = world.books.map(book => PlainBook {
+    ..book,
+    volumes: book.volumes.filter(volume => world.wanted.has(volume)),
+  })
+
   var points = 0, beginnings: List<List<PlainBook>> = [[]]
-  for volume in world.published {
-    starting = world.books.filter(book => book.volumes[0] == volume)
+  for volume in world.wanted {
+    starting = cut_down.filter(book => book.volumes.first() == volume)
     combinations = Set.of(beginnings.map(books => {
       books.filter(book => book.volumes.any(own => own >= volume))
     }))
@@ -35,7 +40,7 @@ fn plain_points(world: World) -> Int {
 }
 
 test "a file is refused just if it's over the limit, and for a book that skips" (seed: u64) {
-  world = model.random_world(seed)
+  world = model.random_world(seed, each(model.Scope.all))
   points = plain_points(world)
   expect choices.lay_out(world.collection, points) succeeds
   if points == 0 { return }
@@ -44,7 +49,7 @@ test "a file is refused just if it's over the limit, and for a book that skips" 
     and world.books.any(book => {
       "H{book.holding}" == blamed.holding
         and book.volumes == blamed.volumes.map(volume => Int(volume))
-        and world.published.any(volume => passes_over(book, volume))
+        and world.wanted.any(volume => passes_over(book, volume))
     })
 }
 
@@ -57,6 +62,12 @@ test "a combination pays again for each 100 volumes in its books" {
 
 test "a book that only skips volumes that were never published costs nothing" {
   collection = model.collection_of("A,Ash,1-9,,1+9,good\nB,Bay,1-9,,1-9,good", "1-9", "2-8")
+  expect choices.lay_out(collection, 0) succeeds
+}
+
+test "a supplement that isn't wanted costs nothing, and nor does skipping what isn't" {
+  only = each("1-8", "2-9", "1,9")
+  collection = model.collection_of("A,Ash,1-9,,1+9,good\nB,Bay,1-9,,,good", "1-9", only: only)
   expect choices.lay_out(collection, 0) succeeds
 }
 
