@@ -1,4 +1,4 @@
-// A shared-print agreement, which keeps each volume in several libraries as well as keeping a run.
+// A shared-print agreement, which keeps each wanted volume in several libraries, as well as a run.
 part agreement_proof
 
 import ./collection { BookId, Collection, LibraryId, Usable }
@@ -75,10 +75,13 @@ pub spec fn libraries_with(collection: Collection, usable: [Bool], volume: Volum
     .count(library => holds(collection, usable, library, volume))
 }
 
-// With only the `usable` books, the volume is in too few libraries, and in fewer than today.
+// The volume is wanted. With only the `usable` books it's in too few libraries, and in fewer than
+// today.
 pub spec fn Agreement.is_short(self, usable: [Bool], volume: Volume) -> Bool {
   left = libraries_with(@survey.collection, usable, volume)
-  left < @copies and left < libraries_with(@survey.collection, @survey.usable, volume)
+  @survey.collection.wanted.has(volume)
+    and left < @copies
+    and left < libraries_with(@survey.collection, @survey.usable, volume)
 }
 
 pub spec fn Agreement.has_shortage(self, usable: [Bool]) -> Bool {
@@ -128,7 +131,9 @@ fn Agreement.falls_short(self, usable: Usable, volume: Volume) -> Bool {
   claim result == @is_short(usable, volume)
 
   left = @count_libraries(usable, volume)
-  left < @copies and left < @count_libraries(@survey.usable, volume)
+  left < @copies
+    and @survey.collection.wanted.has(volume)
+    and left < @count_libraries(@survey.usable, volume)
 }
 
 // Returns the volumes of these books that are short, with only the `usable` books.
@@ -157,15 +162,15 @@ pub fn Agreement.is_any_short(self, usable: Usable, books: [BookId]) -> Bool {
   books.any(id => @survey.collection.books[id].volumes.any(volume => @falls_short(usable, volume)))
 }
 
-// Returns the published volumes that are in too few libraries today. It goes through them all, so
+// Returns the wanted volumes that are in too few libraries today. It goes through them all, so
 // only call it if there's a run, which keeps them from being far too many.
 pub fn Agreement.scarce_volumes(self) -> Volumes {
   claim every volume: Volume {
     result.has(volume)
-      == (@survey.collection.published.has(volume)
+      == (@survey.collection.wanted.has(volume)
         and libraries_with(@survey.collection, @survey.usable, volume) < @copies)
   }
 
-  published = @survey.collection.published.list()
-  Volumes.of_list(published.filter(volume => @count_libraries(@survey.usable, volume) < @copies))
+  wanted = @survey.collection.wanted.list()
+  Volumes.of_list(wanted.filter(volume => @count_libraries(@survey.usable, volume) < @copies))
 }

@@ -10,13 +10,13 @@ const rows = """
   D1,Dun,1-5,,,poor
   """
 
-fn agreed(copies: Int) -> Agreement {
-  Agreement.new(Survey.new(model.collection_of(rows, "1-7", "6"), :fair, 1), copies)
+fn agreed(copies: Int, only: Str = "") -> Agreement {
+  Agreement.new(Survey.new(model.collection_of(rows, "1-7", "6", only), :fair, 1), copies)
 }
 
 // Returns the volumes that are short without these holdings.
-fn short_without(copies: Int, holdings: [Size]) -> Text {
-  agreement = agreed(copies)
+fn short_without(copies: Int, holdings: [Size], only: Str = "") -> Text {
+  agreement = agreed(copies, only)
   gone = holdings.flat_map(id => agreement.survey.collection.holdings[id].books)
   var usable = copy agreement.survey.usable
   for id in gone { usable[id] = false }
@@ -40,10 +40,16 @@ test "a volume isn't short if it's left in as many libraries as today" {
   expect short_without(9, [0]) == "3-5"
 }
 
+test "only a wanted volume can be short, or in too few libraries today" {
+  expect agreed(3, only: "3-6").scarce_volumes().text() == "4-5"
+  expect short_without(2, [2, 3], only: "3-6") == "3-4"
+  expect short_without(2, [2], only: "3") == ""  // It's bound with volume 2.
+}
+
 type Copies = Int where 1 <= it <= 4
 
 test "the short and the scarce volumes are the model's" (seed: u64, copies: Copies) {
-  world = model.random_world(seed)
+  world = model.random_world(seed, each(model.Scope.all))
   agreement = Agreement.new(Survey.new(world.collection, Grade.all[world.lowest_grade], 0), copies)
   var rng = random.new(seed), usable = world.usable(), gone = List<BookId>()
   for id in 0..usable.size {

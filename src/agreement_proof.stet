@@ -59,7 +59,7 @@ proof fn one_library_counts(collection: Collection, usable: [Bool], library: Int
   prove libraries[library] == library
 }
 
-// A run has a copy of every volume.
+// A run has a copy of every wanted volume.
 pub proof fn Agreement.a_run_is_one_copy(self, run: Run, usable: [Bool]) {
   require @copies == 1, run.is_complete(@survey.collection, usable)
   claim not @has_shortage(usable)
@@ -67,10 +67,5 @@ pub proof fn Agreement.a_run_is_one_copy(self, run: Run, usable: [Bool]) {
   spec collection = @survey.collection
   prove every pick in run.picks { libraries_with(collection, usable, pick.volume) >= 1 } by {
     one_library_counts(collection, usable, collection.books[pick.book].library, pick.volume)
-  }
-
-  prove every volume: Volume { not @is_short(usable, volume) } by {
-    prove collection.published.has(volume)
-      or libraries_with(collection, @survey.usable, volume) == 0
   }
 }

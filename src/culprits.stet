@@ -28,7 +28,10 @@ pub fn find(
   trial.withdraw(survey, batch[last_straw])
   for at in suspects { trial.withdraw(survey, batch[at]) }
 
-  by_volume = suspects.sorted_by(at => first_layer(survey, batch[at]))
+  // A withdrawal that takes no wanted volume can't be to blame.
+  by_volume = suspects
+    .filter(at => first_layer(survey, batch[at]) is not none)
+    .sorted_by(at => first_volume(survey, batch[at]))
   if not by_volume.is_empty() {
     narrow(agreement, batch, last_straw, by_volume, edit trial, edit culprits)
   }
@@ -56,7 +59,7 @@ pub fn find_by_copies(
   trial.withdraw(survey, batch[last_straw])
   for at in sharing { trial.withdraw(survey, batch[at]) }
 
-  for at in sharing.sorted_by(at => first_layer(survey, batch[at])).reversed() {
+  for at in sharing.sorted_by(at => first_volume(survey, batch[at])).reversed() {
     trial.spare(survey, batch[at])
     if agreement.is_any_short(trial.usable, batch[last_straw]) { continue }
     trial.withdraw(survey, batch[at])
@@ -78,7 +81,7 @@ fn narrow(
   survey = agreement.survey
   for at in suspects { trial.spare(survey, batch[at]) }
   if agreement.is_any_short(trial.usable, batch[last_straw]) { return }
-  layer = first_layer(survey, batch[suspects[0]])
+  layer = first_layer(survey, batch[suspects[0]]) else panic("each suspect has a wanted volume")
   place = trial.step_of_a_run(survey, layer) else return
   if suspects is [at] {
     culprits.push(Culprit { at, run: trial.run_through(survey, layer, place) })
@@ -97,9 +100,14 @@ fn layer_of(survey: Survey, volume: Int) -> Size {
   survey.layers.partition_point(layer => layer.volume < volume)
 }
 
-// With no books, any layer will do.
-fn first_layer(survey: Survey, books: [BookId]) -> Size {
-  layer_of(survey, books.map(id => survey.collection.books[id].volumes[0]).min() else 0)
+// Returns none if the books have no wanted volume.
+fn first_layer(survey: Survey, books: [BookId]) -> Size? {
+  layer_of(survey, try books.filter_map(id => survey.collection.books[id].wanted.first()).min())
+}
+
+// It needn't be wanted. With no books, any volume will do.
+fn first_volume(survey: Survey, books: [BookId]) -> Int {
+  books.map(id => survey.collection.books[id].volumes[0]).min() else 0
 }
 
 // The collection with some books withdrawn.
@@ -134,7 +142,8 @@ fn Trial.adjust(edit self, survey: Survey, books: [BookId], times: Int) {
     @usable[id] = survey.usable[id] and @times_withdrawn[id] == 0
 
     // A distance is out of date if the way from there may pass through the book.
-    inside = survey.collection.books[id].volumes
+    inside = survey.collection.books[id].wanted
+    if inside.is_empty() { continue }
     @to_start.known.truncate(layer_of(survey, inside[0]))
     @to_end.known.truncate(survey.layers.size - 1 - layer_of(survey, inside[inside.size - 1]))
   }

@@ -198,11 +198,11 @@ fn World.libraries_with(self, volume: Int, gone: [Int]) -> Int {
 }
 
 pub fn World.scarce(self, copies: Int) -> List<Int> {
-  @published.filter(volume => @libraries_with(volume, []) < copies)
+  @wanted.filter(volume => @libraries_with(volume, []) < copies)
 }
 
 pub fn World.short_without(self, gone: [Int], copies: Int) -> List<Int> {
-  @published.filter(volume => {
+  @wanted.filter(volume => {
     left = @libraries_with(volume, gone)
     left < copies and left < @libraries_with(volume, [])
   })

@@ -1,6 +1,6 @@
 import random
 import ./collection { Grade }
-import ./model { World }
+import ./model { Scope, World }
 
 // Proposes withdrawing each of the named holdings whole, and returns the fatal groups and the
 // advice.
@@ -85,8 +85,8 @@ fn random_batch(world: World, seed: u64) -> List<Withdrawal> {
 }
 
 // Returns the size of the largest fatal group, or 0.
-fn compare_with_model(seed: u64) -> Int {
-  world = model.random_world(seed)
+fn compare_with_model(seed: u64, scope: Scope) -> Int {
+  world = model.random_world(seed, scope)
   batch = random_batch(world, seed)
   runs = world.runs().map(run => run.books)
   all = List.filled_by(batch.size, at => Size(at))
@@ -136,10 +136,13 @@ fn is_minimal_and_fatal(runs: [List<Int>], batch: [Withdrawal], group: [Size]) -
     )
 }
 
-test "the verdict agrees with the model" (seed: u64) { _ = compare_with_model(seed) }
+test "the verdict agrees with the model" (seed: u64) {
+  _ = compare_with_model(seed, each(Scope.all))
+}
 
 test "it agrees on enough batches to meet fatal groups of each size" {
+  scope = each(Scope.all)
   var sizes = Set<Int>()
-  for seed in 0..1_000 { sizes.add(compare_with_model(u64(seed))) }
+  for seed in 0..1_000 { sizes.add(compare_with_model(u64(seed), scope)) }
   expect sizes.has_all(Set.of([0, 1, 2, 3, 4]))
 }
