@@ -38,7 +38,8 @@ pub fn Book.supplies(self, volume: Int) -> Bool {
 pub type Collection {
   pub readonly published: Volumes,
   pub readonly unpublished: Volumes,
-  pub readonly wanted: Volumes,  // the published volumes that are asked about
+  pub readonly wanted: Volumes,    // the published volumes that are asked about
+  pub readonly is_narrowed: Bool,  // whether they were named, as they are by --only
   pub libraries: List<Text> = [],
   pub readonly holdings: List<Holding> = [],
   pub readonly books: List<Book> = [],
@@ -85,7 +86,7 @@ pub spec fn Collection.overlap(self, id: Int, other: Int) -> Bool {
 pub fn Collection.new(journal: Volumes, take unpublished: Volumes, only: Volumes?) -> Collection {
   published = journal.without(unpublished.spans)
   wanted = if only is some(named) { published.among(named) } else { published }
-  Collection { published, unpublished, wanted }
+  Collection { published, unpublished, wanted, is_narrowed: only is not none }
 }
 
 // Returns every volume number, whether or not it was published.

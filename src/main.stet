@@ -15,6 +15,7 @@ import ./withdrawals_file
 data Options {
   volumes: Required,          // the journal's volumes, such as 1-40
   unpublished: List<Text>,    // those that were never published, such as 15-18,22
+  only: List<Text>,           // ask about just these volumes, such as 1-20
   max_switches: SwitchLimit,  // how often a run may change library
   min_grade: Grade = :poor,   // leave out holdings in worse condition
   command: Command,
@@ -49,6 +50,7 @@ type Copies = Int where it >= 1
 Options is cli.Cli {
   volumes as "--volumes RANGES",
   unpublished as "--unpublished RANGES",
+  only as "--only RANGES",
   max_switches as "-k --max-switches N",
   min_grade as "--min-grade",
   command as "COMMAND"
@@ -68,6 +70,32 @@ fn volumes_option(name: Str, uses: [Text]) -> Volumes {
   }
 }
 
+// The same, for when the journal is known, and so can show that a comma is doubtful.
+fn part_option(name: Str, uses: [Text], journal: Volumes) -> Volumes {
+  named = volumes_option(name, uses)
+  for text in uses {
+    volumes.check_commas(text, journal) catch e {
+      fail Refusal { message: "{name}: {e.message()}" }
+    }
+  }
+
+  named
+}
+
+// Returns none if --only wasn't given. Like any range, it may name an unpublished volume.
+fn only_option(uses: [Text], journal: Volumes, unpublished: Volumes) -> Volumes? {
+  if uses.is_empty() { return none }
+  only = part_option("--only", uses, journal)
+  wanted = only.without(unpublished.spans)
+  outside = wanted.without(journal.spans)
+  if not outside.is_empty() {
+    fail Refusal { message: "--only: the journal's --volumes don't include {outside.text()}" }
+  }
+
+  if wanted.is_empty() { fail Refusal { message: "--only has no published volume" } }
+  only
+}
+
 // Reads a file and parses it, and names the file in any failure.
 fn read_file<T: Owned>(file: cli.File, parse: fn(Str) -> T fails Mistake) -> T {
   text = io.read_text(file.path()) catch e { fail Refusal { message: e.unquoted() } }
@@ -78,18 +106,13 @@ fn read_file<T: Owned>(file: cli.File, parse: fn(Str) -> T fails Mistake) -> T {
 
 fn read_survey(options: Options, holdings: cli.File) -> Survey {
   journal = volumes_option("--volumes", options.volumes)
-  unpublished = volumes_option("--unpublished", options.unpublished)
-  for text in options.unpublished {
-    volumes.check_commas(text, journal) catch e {
-      fail Refusal { message: "--unpublished: {e.message()}" }
-    }
-  }
-
+  unpublished = part_option("--unpublished", options.unpublished, journal)
   if journal.without(unpublished.spans).is_empty() {
     fail Refusal { message: "--volumes has no published volume" }
   }
 
-  collection = read_file(holdings, text => holdings_file.read(text, journal, unpublished))
+  only = only_option(options.only, journal, unpublished)
+  collection = read_file(holdings, text => holdings_file.read(text, journal, unpublished, only))
   Survey.new(collection, options.min_grade, options.max_switches) catch e {
     fail Refusal { message: "{holdings}: {e.message()}" }
   }

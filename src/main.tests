@@ -407,6 +407,153 @@ test "trim refuses, or doesn't judge, whatever withdraw does" with scenarios {
   })
 }
 
+const twelve_volumes = "--volumes 1-12 --unpublished 5-6"
+const lacking_volume_9 = """
+  A1,Ashford,1-4,,1-2,good
+  B1,Bayview,3-12,9,10-12,fine
+  C1,Corwin,1-8,3,,fair
+  D1,Dunmore,10-12,,,good
+  E1,Elmfield,1-2,,,poor
+  """
+
+test "count --only names the wanted volumes, and only misses one of those" with scenarios {
+  with_tool(() => {
+    write_holdings(lacking_volume_9)
+    expect run_command("count h.csv {twelve_volumes} -k 2 --only 1-8") == printed(0, """
+      Complete runs of volumes 1-4, 7-8 with at most 2 switches: 32
+
+      Switches  Runs
+             1     7
+             2    25
+      """)
+
+    expect run_command("count h.csv {twelve_volumes} -k 2 --only 9") == printed(1, """
+      Complete runs of volume 9 with at most 2 switches: 0
+      Why: no library has a copy of volume 9.
+      """)
+  })
+}
+
+test "list --only switches across a stretch that isn't wanted" with scenarios {
+  with_tool(() => {
+    write_holdings(lacking_volume_9)
+    expect run_command("list h.csv {twelve_volumes} -k 1 --only 1-2 --only 10-12 --min-grade good")
+      == printed(0, """
+        Complete runs of volumes 1-2, 10-12 graded good or better with at most 1 switch: 2
+        With the fewest, 1 switch: 2
+
+        Run 1
+          1-2    Ashford  A1  good
+          10-12  Bayview  B1  fine
+
+        Run 2
+          1-2    Ashford  A1  good
+          10-12  Dunmore  D1  good
+        """)
+  })
+}
+
+test "depends --only lists every holding with all its ranges" with scenarios {
+  with_tool(() => {
+    write_holdings(lacking_volume_9)
+    expect run_command("depends h.csv {twelve_volumes} -k 1 --only 1-8 --min-grade fair")
+      == printed(0, """
+        Complete runs of volumes 1-4, 7-8 graded fair or better with at most 1 switch: 6
+
+        Holding  Library   Volumes  Grade  Runs  Share
+        A1       Ashford   1-4      good      5    83%
+        B1       Bayview   3-12     fine      4    66%
+        C1       Corwin    1-8      fair      3    50%
+        D1       Dunmore   10-12    good      0     0%
+        E1       Elmfield  1-2      poor      0     0%  below --min-grade
+        """)
+  })
+}
+
+test "withdraw --only needn't keep the other volumes" with scenarios {
+  with_tool(() => {
+    write_holdings(lacking_volume_9)
+    write_file("w.csv", "holding,volumes\nD1,\nB1,10-12\nE1,\n")
+    expect run_command("withdraw h.csv w.csv {twelve_volumes} -k 1 --only 1-8 --copies 2")
+      == printed(0, """
+        SAFE: a complete run survives all of these withdrawals together.
+        Complete runs of volumes 1-4, 7-8 with at most 1 switch: 7
+        Left after the whole batch: 6
+        Volumes in fewer than 2 libraries today: none
+        Volumes that the batch leaves short: none
+
+        Line  Holding  Library   Volumes  Runs left if alone
+           2  D1       Dunmore   10-12                     7
+           3  B1       Bayview   10-12                     7
+           4  E1       Elmfield  1-2                       6
+
+        This run would remain:
+          1-4  Ashford  A1  good
+          7-8  Bayview  B1  fine
+        """)
+
+    write_file("w.csv", "holding,volumes\nD1,\nB1,8-12\nC1,7-8\n")
+    expect run_command("withdraw h.csv w.csv {twelve_volumes} -k 1 --only 1-8") == printed(1, """
+      UNSAFE: these withdrawals would destroy the last complete run.
+      Complete runs of volumes 1-4, 7-8 with at most 1 switch: 7
+      Left after the whole batch: 0
+
+      Line  Holding  Library  Volumes  Runs left if alone
+         2  D1       Dunmore  10-12                     7
+         3  B1       Bayview  8-12                      2  fatal with others
+         4  C1       Corwin   7-8                       5  fatal with others
+
+      What destroys the last run:
+        After lines 3, 4 together, no library has a copy of volume 8.
+
+      Cancel line 4, and any others can go ahead. This run would remain:
+        1-4  Ashford  A1  good
+        7-8  Corwin   C1  fair
+      """)
+  })
+}
+
+test "trim --only lists and counts the other volumes with the rest" with scenarios {
+  with_tool(() => {
+    write_holdings(lacking_volume_9)
+    write_file("w.csv", "holding,volumes\nD1,\nB1,\nC1,\n")
+    expect run_command("trim h.csv w.csv {twelve_volumes} -k 1 --only 1-8") == printed(0, """
+      Complete runs of volumes 1-4, 7-8 with at most 1 switch: 7
+      Volumes that can go: 13 of 15
+
+      Line  Holding  Library  Can go           Stays for copies  Stays for the run
+         2  D1       Dunmore  10-12            -                 -
+         3  B1       Bayview  3-4, 7-8, 10-12  -                 -
+         4  C1       Corwin   1-2, 4           7-8               -
+
+      This run would remain:
+        1-4  Ashford  A1  good
+        7-8  Corwin   C1  fair
+      """)
+  })
+}
+
+test "--only is refused if it goes outside the journal, or has no published volume" with scenarios {
+  (only, message) = each(
+    ("10-13", "--only: the journal's --volumes don't include 13"),
+    ("5-6", "--only has no published volume"),
+    ("''", "--only has no published volume"),
+    ("9-1", "--only: \"9-1\" isn't a volume such as 7, or a rising range such as 1-12"),
+  )
+  with_tool(() => {
+    write_holdings(lacking_volume_9)
+    expect run_command("count h.csv {twelve_volumes} -k 2 --only {only}") == refused(message)
+  })
+}
+
+test "--only may name the whole journal, and any volume that was never published" with scenarios {
+  journal = "--volumes {each("1-30", "1-14,19-30")} --unpublished 15-18"
+  with_tool(() => {
+    expect run_command("count holdings.csv {journal} -k 3 --only 1-30").stdout
+      .starts_with("Complete runs of volumes 1-14, 19-30 with at most 3 switches: 165\n")
+  })
+}
+
 test "if there's no run, each command says why and exits with 1" with scenarios {
   with_tool(() => {
     command = each("count", "list", "depends")
@@ -461,7 +608,7 @@ test "withdrawing the only copy of volume 1,005 isn't taken for volumes 1 and 5"
 }
 
 type LargeVolume = Int where 1000 <= it <= 999_999
-type Place = in_volumes | in_gaps | in_bound | in_withdrawal | in_unpublished
+type Place = in_volumes | in_gaps | in_bound | in_withdrawal | in_unpublished | in_only
 
 // Withdraws from a journal that ends with `last`, with `text` written in one place.
 fn withdraw_with(text: Str, place: Place, last: Int) -> CommandResult {
@@ -470,9 +617,10 @@ fn withdraw_with(text: Str, place: Place, last: Int) -> CommandResult {
   bound = if place is :in_bound { text } else { "" }
   withdrawn = if place is :in_withdrawal { text } else { "" }
   unpublished = if place is :in_unpublished { " --unpublished {text}" } else { "" }
+  only = if place is :in_only { " --only {text}" } else { "" }
   write_holdings("A,Ash,\"{listed}\",\"{gaps}\",\"{bound}\",good")
   write_file("w.csv", "holding,volumes\nA,\"{withdrawn}\"")
-  run_command("withdraw h.csv w.csv --volumes 0-999 --volumes {last}{unpublished} -k 0")
+  run_command("withdraw h.csv w.csv --volumes 0-999 --volumes {last}{unpublished}{only} -k 0")
 }
 
 test "a volume with a thousands comma is never read as other volumes" (

@@ -33,7 +33,9 @@ fn grade_rule(survey: Survey) -> Text {
 }
 
 fn headline(survey: Survey, runs: Integer) -> Text {
-  "Complete runs{grade_rule(survey)} with at most {switches(survey.max_switches)}: {with_commas(runs)}\n"
+  scope = if survey.collection.is_narrowed { " of {survey.collection.wanted.phrase()}" } else { "" }
+  limit = switches(survey.max_switches)
+  "Complete runs{scope}{grade_rule(survey)} with at most {limit}: {with_commas(runs)}\n"
 }
 
 // Explains why the `usable` books make no acceptable run.
