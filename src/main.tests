@@ -1,7 +1,7 @@
 // These tests run the real main on a simulated machine.
 import csv
 import server/scenarios { CommandResult, run_command, write_file }
-import ./model
+import ./model { Scope }
 import ./model_reports { Expected }
 
 const example_holdings: [u8] = embed "../examples/holdings.csv"
@@ -533,6 +533,47 @@ test "trim --only lists and counts the other volumes with the rest" with scenari
   })
 }
 
+test "a book that's only partly wanted goes or stays whole" with scenarios {
+  options = "h.csv w.csv --volumes 1-6 -k 1 --only 1-3"
+  with_tool(() => {
+    write_holdings("A,Ash,1-6,,3-4,good\nB,Bay,3-6,,3-5,good")
+    write_file("w.csv", "holding,volumes\nA,\nB,\n")
+    expect run_command("trim {options}") == printed(0, """
+      Complete runs of volumes 1-3 with at most 1 switch: 2
+      Volumes that can go: 5 of 10
+
+      Line  Holding  Library  Can go  Stays for copies  Stays for the run
+         2  A        Ash      3-6     1-2               -
+         3  B        Bay      6       3-5               -
+
+      This run would remain:
+        1-2  Ash  A  good
+        3    Bay  B  good
+      """)
+    expect run_command("trim {options} --csv") == printed(0, "holding,volumes\nA,3-6\nB,6")
+
+    write_file("w.csv", "holding,volumes\nB,{each("3", "4-6")}")
+    expect run_command("withdraw {options}")
+      == refused("w.csv: line 2: B has volumes 3-5 bound together, so withdraw all of them or none")
+  })
+}
+
+test "a group of three is blamed among books that go past the last wanted volume" with scenarios {
+  with_tool(() => {
+    write_holdings("A,Ash,1-4,,2-3,good\nB,Bay,1-4,,,good\nC,Cove,1-4,,,good")
+    write_file("w.csv", "holding,volumes\nC,4\nA,\nB,\nC,2\n")
+    expect run_command("withdraw h.csv w.csv --volumes 1-4 -k 1 --only 1-2").stdout
+      .contains("  After lines 3, 4, 5 together, no library has a copy of volume 2.\n")
+  })
+}
+
+test "--only excuses no mistake in the rest of a file" with scenarios {
+  with_tool(() => {
+    expect run_command("count holdings.csv --volumes 1-29 -k 1 --only 1-8")
+      == refused("holdings.csv: line 5: volumes: the journal's --volumes don't include 30")
+  })
+}
+
 test "--only is refused if it goes outside the journal, or has no published volume" with scenarios {
   (only, message) = each(
     ("10-13", "--only: the journal's --volumes don't include 13"),
@@ -670,6 +711,14 @@ test "every command refuses ten supplements in four libraries" with scenarios {
   })
 }
 
+test "they're answered if the supplements aren't wanted" with scenarios {
+  with_tool(() => {
+    write_four_libraries(10)
+    expect run_command("count h.csv --volumes 1-110 -k 0 --only 1-100").stdout
+      .starts_with("Complete runs of volumes 1-100 with at most 0 switches: 4\n")
+  })
+}
+
 test "forty supplements are refused if another library holds them loose" with scenarios {
   with_tool(() => {
     write_holdings("A1,Ashford,1-140,,{supplements(40)},good\nB1,Bayview,1-140,,,fair")
@@ -749,7 +798,7 @@ fn outcome_of(command: Str) -> Expected {
 type Top = Int where 1 <= it <= 5
 
 test "count, list and depends print the model's answers" (seed: u64, top: Top) with scenarios {
-  world = model.random_world(seed)
+  world = model.random_world(seed, each(Scope.all))
   options = model_reports.options(world)
   with_tool(() => {
     write_holdings(world.rows)
@@ -760,8 +809,8 @@ test "count, list and depends print the model's answers" (seed: u64, top: Top) w
 }
 
 // Returns what was printed.
-fn compare_withdraw(seed: u64, copies: Int = 1) -> Text {
-  world = model.random_world(seed)
+fn compare_withdraw(seed: u64, scope: Scope, copies: Int = 1) -> Text {
+  world = model.random_world(seed, scope)
   batch = model_reports.random_batch(world, seed)
   write_holdings(world.rows)
   write_file("w.csv", batch.file)
@@ -771,14 +820,16 @@ fn compare_withdraw(seed: u64, copies: Int = 1) -> Text {
 }
 
 test "withdraw prints the model's answer" (seed: u64) with scenarios {
-  with_tool(() => { _ = compare_withdraw(seed) })
+  scope = each(Scope.all)
+  with_tool(() => { _ = compare_withdraw(seed, scope) })
 }
 
 test "it does so on enough batches to meet each verdict, flag and reason" with scenarios {
   set_time_limit(120s)
+  scope = each(Scope.all)
   with_tool(() => {
     var output = ""
-    for seed in 0..300 { output.add("\n{compare_withdraw(u64(seed))}") }
+    for seed in 0..300 { output.add("\n{compare_withdraw(u64(seed), scope)}") }
     phrases: [Str] = [
       "\nSAFE",
       "\nUNSAFE",
@@ -799,15 +850,17 @@ test "it does so on enough batches to meet each verdict, flag and reason" with s
 type FewCopies = Int where 1 <= it <= 4
 
 test "withdraw --copies prints the model's answer" (seed: u64, copies: FewCopies) with scenarios {
-  with_tool(() => { _ = compare_withdraw(seed, copies) })
+  scope = each(Scope.all)
+  with_tool(() => { _ = compare_withdraw(seed, scope, copies) })
 }
 
 test "it does so on enough batches to meet each way of being short" with scenarios {
   set_time_limit(120s)
+  scope = each(Scope.all)
   with_tool(() => {
     var output = ""
     for seed in 0..300 {
-      output.add("\n{compare_withdraw(u64(seed), 2 + seed % 3 / 2)}")
+      output.add("\n{compare_withdraw(u64(seed), scope, 2 + seed % 3 / 2)}")
     }
 
     phrases: [Str] = [
@@ -829,8 +882,8 @@ test "it does so on enough batches to meet each way of being short" with scenari
 }
 
 // Returns what was printed.
-fn compare_trim(seed: u64, copies: Int) -> Text {
-  world = model.random_world(seed)
+fn compare_trim(seed: u64, scope: Scope, copies: Int) -> Text {
+  world = model.random_world(seed, scope)
   batch = model_reports.random_batch(world, seed)
   write_holdings(world.rows)
   write_file("w.csv", batch.file)
@@ -840,14 +893,18 @@ fn compare_trim(seed: u64, copies: Int) -> Text {
 }
 
 test "trim prints the model's answer" (seed: u64, copies: FewCopies) with scenarios {
-  with_tool(() => { _ = compare_trim(seed, copies) })
+  scope = each(Scope.all)
+  with_tool(() => { _ = compare_trim(seed, scope, copies) })
 }
 
 test "it does so on enough batches to meet books that stay for the run" with scenarios {
   set_time_limit(120s)
+  scope = each(Scope.all)
   with_tool(() => {
     var output = ""
-    for seed in 0..300 { output.add("\n{compare_trim(u64(seed), 1 + seed % 3 / 2)}") }
+    for seed in 0..500 {
+      output.add("\n{compare_trim(u64(seed), scope, 1 + seed % 3 / 2)}")
+    }
 
     // Only a row of the table has a holding for its second word, and its last cell is for the run.
     rows = output.lines().filter(line => (line.words().get(1) else "").starts_with("H"))
@@ -859,7 +916,7 @@ test "withdraw calls trim's file safe, but not with any one book that stays" (
   seed: u64,
   copies: FewCopies,
 ) with scenarios {
-  world = model.random_world(seed)
+  world = model.random_world(seed, each(Scope.all))
   if world.runs().is_empty() { return }
 
   batch = model_reports.random_batch(world, seed)

@@ -143,7 +143,7 @@ pub fn random_world(seed: u64, scope: Scope = :whole) -> World {
     holdings,
     books,
     lowest_grade: if rng.below(3) == 0 { rng.below(4) } else { 0 },
-    max_switches: rng.below(length + 1),
+    max_switches: rng.below((only else journal).size + 1),
     rows,
   }
 }

@@ -17,7 +17,9 @@ pub fn options(world: World) -> Text {
     " --unpublished {ranges(world.unpublished, ",")}"
   }
 
-  "--volumes {journal}{unpublished} -k {world.max_switches} --min-grade {grade_names[world.lowest_grade]}"
+  only = if world.only is some(named) { " --only {ranges(named, ",")}" } else { "" }
+  grade = grade_names[world.lowest_grade]
+  "--volumes {journal}{unpublished}{only} -k {world.max_switches} --min-grade {grade}"
 }
 
 fn switches(number: Int) -> Text {
@@ -29,13 +31,16 @@ fn grade_rule(world: World) -> Text {
 }
 
 fn headline(world: World, runs: Int) -> Text {
-  "Complete runs{grade_rule(world)} with at most {switches(world.max_switches)}: {runs.with_commas()}"
+  noun = if world.wanted.size == 1 { "volume" } else { "volumes" }
+  scope = if world.only is none { "" } else { " of {noun} {ranges(world.wanted)}" }
+  limit = switches(world.max_switches)
+  "Complete runs{scope}{grade_rule(world)} with at most {limit}: {runs.with_commas()}"
 }
 
 // Why no run is acceptable, if the `gone` books are withdrawn. `left` is the complete runs without
 // them, however often they switch.
 fn obstacle(world: World, gone: [Int], left: [PlainRun]) -> Text {
-  var missing = copy world.published
+  var missing = copy world.wanted
   for id, book in world.books {
     if book.grade >= world.lowest_grade and not gone.has(id) {
       missing.retain(volume => not book.volumes.has(volume))
@@ -63,7 +68,7 @@ fn run_table(world: World, run: PlainRun) -> List<Text> {
   var lines = List<Text>(), stretch = List<Int>()
   for at, id in run.books {
     book = world.books[id]
-    stretch.push(world.published[at])
+    stretch.push(world.wanted[at])
     if run.books.get(at + 1) is some(next) and world.books[next].holding == book.holding {
       continue
     }

@@ -71,6 +71,11 @@ test "a supplement that isn't wanted costs nothing, and nor does skipping what i
   expect choices.lay_out(collection, 0) succeeds
 }
 
+test "a book is blamed by all of its volumes, wanted or not" {
+  collection = model.collection_of("A,Ash,1-9,,1-2+9,good", "1-9", only: "2-9")
+  expect choices.lay_out(collection, 0) fails TooTangled { holding: "A", volumes: [1, 2, 9] }
+}
+
 test "neither a sole copy nor a small hole is blamed, wherever the points run out" {
   rows = "S,Ash,1;30,,1+30,good\nA,Ash,2-29,24,2+20;23-25,good\nB,Bay,2-29,,,good"
   collection = model.collection_of(rows, "1-30")
