@@ -76,6 +76,11 @@ pub spec fn Collection.supplies(self, id: Int, volume: Int) -> Bool {
   0 <= id < @books.size and any own in @books[id].wanted { own == volume }
 }
 
+// There's such a book, and none of its volumes is wanted.
+pub spec fn Collection.is_unwanted(self, id: Int) -> Bool {
+  0 <= id < @books.size and every volume in @books[id].volumes { not @wanted.has(volume) }
+}
+
 // The two books have a wanted volume in common.
 pub spec fn Collection.overlap(self, id: Int, other: Int) -> Bool {
   0 <= id < @books.size and any volume in @books[id].wanted { @supplies(other, volume) }

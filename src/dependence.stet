@@ -22,6 +22,11 @@ pub fn runs_using(survey: Survey, groups: [List<BookId>]) -> List<Integer> {
     result[id].value() == survey.runs(survey.usable) - survey.runs(without(survey.usable, group))
   }
 
+  // No run depends on books that have no wanted volume.
+  claim every id, group in groups {
+    if every book in group { survey.collection.is_unwanted(book) } { result[id].value() == 0 }
+  }
+
   layers = survey.layers
   width = counting.tally_width(layers, survey.max_switches)
   finishes = ways_to_finish(survey, width)

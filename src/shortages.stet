@@ -9,6 +9,11 @@ pub fn short_volumes(agreement: Agreement, batch: [Withdrawal], group: [Size]) -
 
   claim result.is_empty() == not leaves_short(agreement, batch, group)
 
+  // Nobody is asked to keep a volume that isn't wanted.
+  claim every volume: Volume {
+    if result.has(volume) { agreement.survey.collection.wanted.has(volume) }
+  }
+
   usable = usable_after(agreement.survey, batch, group)
   books = group.flat_map(at => batch[at].books)
   proof agreement.only_what_goes_is_short(agreement.survey.usable, usable, books)

@@ -84,6 +84,13 @@ pub fn trim(agreement: Agreement, batch: [Withdrawal]) -> Trimmed? {
       }
   }
 
+  // A book with no wanted volume never has to stay.
+  claim if result is some(trimmed) {
+    every turn, offer in trimmed.offers {
+      if agreement.survey.collection.is_unwanted(offer.book) { trimmed.fates[turn] is :goes }
+    }
+  }
+
   survey = agreement.survey
   var spare = copy try survey.best_runs(survey.usable, 1).first()
   offers = offers_in(agreement, batch)
@@ -103,6 +110,14 @@ pub fn trim(agreement: Agreement, batch: [Withdrawal]) -> Trimmed? {
     fates[turn] is :goes or not is_safe(agreement, without(usable, [offer.book]))
   } by {
     is_still_needed(agreement, offers, fates, turn)
+  }
+
+  prove every offer in offers {
+    if survey.collection.is_unwanted(offer.book) {
+      is_safe(agreement, without(usable, [offer.book]))
+    }
+  } by {
+    is_never_needed(agreement, usable, spare, offer.book)
   }
 
   survivor = survey.best_runs(usable, 1).first() else panic("the spare run is left")
