@@ -244,7 +244,6 @@ proof fn endings_agree(
   spec layer = layers[chosen.size]
   spec open = layer.before[junction]
   prove choices.is_right(layer, collection)
-  prove choices.has_all_moves(layer.steps, collection, layer.volume, junction, open)
 
   prove every id in 0..collection.books.size {
     choices.moves(layer.steps, junction, id) == 1

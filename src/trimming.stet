@@ -98,8 +98,10 @@ pub fn trim(agreement: Agreement, batch: [Withdrawal]) -> Trimmed? {
   for turn, offer in offers {
     invariant fates.size == turn and usable == left_after(survey.usable, offers, fates)
 
-    // What has gone so far is safe, and each book so far has met its due fate.
+    // What has gone so far is safe.
     invariant survey.accepts(spare, usable) and not agreement.has_shortage(usable)
+
+    // Each book so far has met its due fate.
     invariant are_due(fates, agreement, offers)
 
     fate = decide(agreement, offer.book, offers[turn + 1..], edit usable, edit spare, edit reach)

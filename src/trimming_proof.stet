@@ -17,11 +17,11 @@ proof fn is_still_needed(agreement: Agreement, offers: [Offer], fates: [Fate], t
 }
 
 // What's safe is still safe without a book that has no wanted volume.
-proof fn is_never_needed(agreement: Agreement, usable: Usable, run: Run, book: BookId) {
+proof fn is_never_needed(agreement: Agreement, usable: [Bool], run: Run, book: BookId) {
   require agreement.survey.accepts(run, usable), not agreement.has_shortage(usable)
   require agreement.survey.collection.is_unwanted(book)
   claim is_safe(agreement, without(usable, [book]))
 
-  agreement.only_what_goes_is_short(usable, without(usable, [book]), [book])
-  prove agreement.survey.accepts(run, without(usable, [book]))
+  spec after = without(usable, [book])
+  agreement.only_what_goes_is_short(usable, after, [book])
 }
