@@ -85,7 +85,7 @@ fn by_first_volume(collection: Collection) -> Map<Volume, List<BookId>> {
       start_at(starting_at.get(volume) else [], collection, volume, id)
     }
 
-    if book.wanted.first() is some(first) { starting_at.get_or_insert(first, []).push(id) }
+    if book.wanted().first() is some(first) { starting_at.get_or_insert(first, []).push(id) }
   }
 
   starting_at
@@ -158,10 +158,10 @@ fn candidates(
   books = collection.books
   if open.first_where(id => books[id].supplies(volume)) is some(id) { return [id] }
   starting.filter(id => {
-    is_loose = books[id].wanted.size == 1
+    is_loose = books[id].wanted().size == 1
     is_loose
       or not open.any(
-        other => books[other].wanted.any(its_volume => books[id].supplies(its_volume))
+        other => books[other].wanted().any(its_volume => books[id].supplies(its_volume))
       )
   })
 }
@@ -177,6 +177,6 @@ fn still_open(
 
   var unfinished = copy open
   unfinished.push_unique(book)
-  unfinished.retain(id => collection.books[id].wanted.last() != volume)
+  unfinished.retain(id => collection.books[id].wanted().last() != volume)
   unfinished
 }

@@ -12,13 +12,13 @@ pub spec fn can_supply(id: Int, collection: Collection, volume: Int, open: [Book
 
 pub spec fn starts_at(id: Int, collection: Collection, volume: Int) -> Bool {
   0 <= id < collection.books.size
-    and collection.books[id].wanted.first() is some(first)
+    and collection.books[id].wanted().first() is some(first)
     and first == volume
 }
 
 pub spec fn ends_at(id: Int, collection: Collection, volume: Int) -> Bool {
   0 <= id < collection.books.size
-    and collection.books[id].wanted.last() is some(last)
+    and collection.books[id].wanted().last() is some(last)
     and last == volume
 }
 

@@ -23,16 +23,22 @@ pub type Book {
   pub readonly holding: HoldingId,
   pub readonly library: LibraryId,
   pub readonly volumes: List<Volume>,
-  pub readonly wanted: List<Volume>,  // those of them that a run needs, which may be none
+  cut_down: Box<List<Volume>>?,  // the wanted ones, unless the whole journal is wanted
 }
   claim @volumes.size > 0 and volumes.is_rising(@volumes)
-  claim volumes.is_rising(@wanted)
+  claim if @cut_down is some(fewer) { volumes.is_rising(fewer) }
+
+// Returns those of the book's volumes that a run needs. There may be none.
+pub fn Book.wanted(self) -> [Volume] {
+  if @cut_down is some(fewer) { fewer[..] } else { @volumes[..] }
+}
 
 // The volume is wanted, and the book has it.
 pub fn Book.supplies(self, volume: Int) -> Bool {
-  claim result == any own in @wanted { own == volume }
+  claim result == any own in @wanted() { own == volume }
 
-  @wanted.get(@wanted.partition_point(own => own < volume)) is some(own) and own == volume
+  wanted = @wanted()
+  wanted.get(wanted.partition_point(own => own < volume)) is some(own) and own == volume
 }
 
 pub type Collection {
@@ -51,12 +57,13 @@ pub type Collection {
   claim every volume: Int {
     if @wanted.has(volume) { @published.has(volume) }
   }
-  // A book's `wanted` has all of its volumes that are wanted, and no others.
+  claim @is_narrowed or @wanted == @published
+  // A book's `wanted()` has all of its volumes that are wanted, and no others.
   claim every book in @books {
-    every volume in book.wanted { @wanted.has(volume) and book.volumes.has(volume) }
+    every volume in book.wanted() { @wanted.has(volume) and book.volumes.has(volume) }
   }
   claim every book in @books {
-    every volume in book.volumes { book.wanted.has(volume) or not @wanted.has(volume) }
+    every volume in book.volumes { book.wanted().has(volume) or not @wanted.has(volume) }
   }
   // Each book belongs to a holding, is in its library, and is within its ranges.
   claim every book in @books {
@@ -73,7 +80,7 @@ pub type Collection {
 
 // There's such a book, and it has the volume, which is wanted.
 pub spec fn Collection.supplies(self, id: Int, volume: Int) -> Bool {
-  0 <= id < @books.size and any own in @books[id].wanted { own == volume }
+  0 <= id < @books.size and any own in @books[id].wanted() { own == volume }
 }
 
 // There's such a book, and none of its volumes is wanted.
@@ -83,7 +90,7 @@ pub spec fn Collection.is_unwanted(self, id: Int) -> Bool {
 
 // The two books have a wanted volume in common.
 pub spec fn Collection.overlap(self, id: Int, other: Int) -> Bool {
-  0 <= id < @books.size and any volume in @books[id].wanted { @supplies(other, volume) }
+  0 <= id < @books.size and any volume in @books[id].wanted() { @supplies(other, volume) }
 }
 
 // `journal` is every volume number that the journal spans, including the `unpublished` ones. With
@@ -132,7 +139,11 @@ pub fn Collection.add_holding(
     holding,
     library,
     volumes: inside,
-    wanted: inside.filter(volume => @wanted.has(volume)),
+    cut_down: if @is_narrowed {
+      Box.of(inside.filter(volume => @wanted.has(volume)))
+    } else {
+      none
+    },
   }))
 
   books = List.filled_by(contents.size, at => BookId(first + at))

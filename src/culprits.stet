@@ -102,7 +102,7 @@ fn layer_of(survey: Survey, volume: Int) -> Size {
 
 // Returns none if the books have no wanted volume.
 fn first_layer(survey: Survey, books: [BookId]) -> Size? {
-  layer_of(survey, try books.filter_map(id => survey.collection.books[id].wanted.first()).min())
+  layer_of(survey, try books.filter_map(id => survey.collection.books[id].wanted().first()).min())
 }
 
 // It needn't be wanted. With no books, any volume will do.
@@ -142,7 +142,7 @@ fn Trial.adjust(edit self, survey: Survey, books: [BookId], times: Int) {
     @usable[id] = survey.usable[id] and @times_withdrawn[id] == 0
 
     // A distance is out of date if the way from there may pass through the book.
-    inside = survey.collection.books[id].wanted
+    inside = survey.collection.books[id].wanted()
     if inside.is_empty() { continue }
     @to_start.known.truncate(layer_of(survey, inside[0]))
     @to_end.known.truncate(survey.layers.size - 1 - layer_of(survey, inside[inside.size - 1]))

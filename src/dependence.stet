@@ -110,7 +110,7 @@ fn by_first_volume(survey: Survey, groups: [List<BookId>]) -> Map<Int, List<Size
 }
 
 fn first_volume(survey: Survey, book: BookId) -> Int? {
-  try survey.collection.books[book].wanted.first()
+  try survey.collection.books[book].wanted().first()
 }
 
 // Returns a tally for each step of each layer, whose item n is the ways to finish a run from that

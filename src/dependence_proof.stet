@@ -9,7 +9,7 @@ spec fn lost(survey: Survey, group: [BookId]) -> Int {
 // A book starts at its first wanted volume. One that has none never starts.
 spec fn first_of(survey: Survey, id: Int) -> Int? {
   book = try survey.collection.books.get(id)
-  try book.wanted.first()
+  try book.wanted().first()
 }
 
 spec fn begins_at(survey: Survey, group: [BookId], volume: Int) -> Bool {

@@ -28,7 +28,7 @@ test "a book keeps all its volumes, and knows which of them are wanted" {
   collection = model.collection_of("A1,Ash,1-7,,1-3;4-6,good", "1-9", "5", only: "3-5,9")
   expect collection.wanted.text() == "3-4, 9"
   expect "{collection.books.map(book => book.volumes)}" == "[[1, 2, 3], [4, 6], [7]]"
-  expect "{collection.books.map(book => book.wanted)}" == "[[3], [4], []]"
+  expect "{collection.books.map(book => book.wanted())}" == "[[3], [4], []]"
 }
 
 test "a volume that was never published isn't a gap, however it's entered" {
@@ -95,7 +95,7 @@ test "reads the books that a random file was written from" (seed: u64) {
   for id, plain in world.books {
     book = collection.books[id]
     expect book.volumes.map(volume => Int(volume)) == plain.volumes
-    expect book.wanted == book.volumes.filter(volume => world.wanted.has(volume))
+    expect book.wanted() == book.volumes.filter(volume => world.wanted.has(volume))
     expect book.holding == plain.holding and collection.holdings[book.holding].books.has(id)
     expect collection.libraries[book.library] == "L{plain.library}"
     expect Int(collection.holdings[book.holding].grade) == plain.grade

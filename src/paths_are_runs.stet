@@ -83,8 +83,8 @@ proof fn one_more_book(chosen: [Int], collection: Collection, usable: [Bool], id
 proof fn is_wanted(collection: Collection, id: Int, volume: Int) {
   require collection.supplies(id, volume)
   claim collection.wanted.in_order().has(volume)
-  claim collection.books[id].wanted[0] <= volume
-  claim volume <= collection.books[id].wanted[collection.books[id].wanted.size - 1]
+  claim collection.books[id].wanted()[0] <= volume
+  claim volume <= collection.books[id].wanted()[collection.books[id].wanted().size - 1]
 }
 
 // The graph offers a book at a junction just if it's a valid next choice.
@@ -109,8 +109,8 @@ proof fn offers_valid_books(
   one_more_book(chosen, collection, usable, id)
   if open.first_where(other => collection.supplies(other, volume)) is some(owner) {
     prove chosen.has(owner)
-  } else if id < collection.books.size and collection.books[id].wanted.size > 0 {
-    spec first = collection.books[id].wanted[0]
+  } else if id < collection.books.size and collection.books[id].wanted().size > 0 {
+    spec first = collection.books[id].wanted()[0]
     is_wanted(collection, id, first)
     if fits {
       // An earlier volume of this book would have been taken from another, or it would be open.
@@ -119,7 +119,7 @@ proof fn offers_valid_books(
     } else if choices.can_supply(id, collection, volume, open) {
       // A finished book has only earlier volumes, so only an open one can be in the way.
       prove every other in chosen {
-        every own in collection.books[id].wanted { not collection.supplies(other, own) }
+        every own in collection.books[id].wanted() { not collection.supplies(other, own) }
       } by {
         is_wanted(collection, id, own)
         if collection.supplies(other, own) { prove open.has(other) }

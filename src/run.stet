@@ -26,7 +26,7 @@ pub spec fn Run.takes_whole_books(self, books: [Book], usable: [Bool]) -> Bool {
       and pick.book < usable.size
       and usable[pick.book]
       and books[pick.book].volumes.has(pick.volume)
-      and every volume in books[pick.book].wanted { @picks.has(Pick { volume, book: pick.book }) }
+      and every volume in books[pick.book].wanted() { @picks.has(Pick { volume, book: pick.book }) }
   }
 }
 
@@ -71,7 +71,7 @@ pub fn Run.passes_check(self, collection: Collection, usable: Usable) -> Bool {
     book = collection.books[pick.book]
     usable[pick.book]
       and book.volumes.has(pick.volume)
-      and book.wanted.all(volume => taken.has(Pick { volume, book: pick.book }))
+      and book.wanted().all(volume => taken.has(Pick { volume, book: pick.book }))
   })
 }
 

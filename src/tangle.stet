@@ -24,15 +24,15 @@ pub fn TooTangled.message(self) -> Text {
 }
 
 fn skips(book: Book, volume: Int) -> Bool {
-  book.wanted[0] < volume < book.wanted[book.wanted.size - 1] and not book.supplies(volume)
+  book.wanted()[0] < volume < book.wanted()[book.wanted().size - 1] and not book.supplies(volume)
 }
 
 pub spec fn skips_a_wanted_volume(book: Book, collection: Collection) -> Bool {
   any volume: Volume {
     collection.wanted.has(volume)
       and not book.volumes.has(volume)
-      and (any earlier in book.wanted { earlier < volume })
-      and any later in book.wanted { later > volume }
+      and (any earlier in book.wanted() { earlier < volume })
+      and any later in book.wanted() { later > volume }
   }
 }
 
@@ -45,7 +45,7 @@ pub type Budget {
 pub fn Budget.new(collection: Collection, points: Int) -> Budget {
   var starts = Map<Volume, Int>()
   for book in collection.books {
-    if book.wanted.first() is some(first) { starts.increment(first) }
+    if book.wanted().first() is some(first) { starts.increment(first) }
   }
 
   Budget { points_left: points, starts, blame: List.filled(collection.books.size, 0) }
@@ -64,7 +64,7 @@ pub fn Budget.pay(edit self, collection: Collection, done: Volume, open: [BookId
 
   // If an open book has the volume, no other is tried.
   tries = if skipping.size < open.size { 0 } else { @starts.get(volume) else 0 }
-  times = 1 + open.sum(id => collection.books[id].wanted.size) / volumes_to_pay_again
+  times = 1 + open.sum(id => collection.books[id].wanted().size) / volumes_to_pay_again
   points = (points_for_a_junction + tries) * times
   for id in skipping { @blame[id] += points }
   @points_left -= points
@@ -79,10 +79,10 @@ pub fn Budget.pay(edit self, collection: Collection, done: Volume, open: [BookId
 fn Budget.most_to_blame(self, collection: Collection) -> BookId {
   var copies = Map<Volume, Int>()
   for book in collection.books {
-    for volume in book.wanted { copies.increment(volume) }
+    for volume in book.wanted() { copies.increment(volume) }
   }
 
   ids = List.filled_by(@blame.size, id => BookId(id)).filter(id => @blame[id] > 0)
-  ids.max_by(id => (copies[collection.books[id].wanted[0]] > 1, @blame[id]))
+  ids.max_by(id => (copies[collection.books[id].wanted()[0]] > 1, @blame[id]))
     else panic("a book was blamed for each point")
 }
