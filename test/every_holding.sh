@@ -49,3 +49,12 @@ run 1 withdraw h.csv w.csv
 run 0 trim h.csv w.csv --csv
 mv out trimmed.csv
 run 0 withdraw h.csv trimmed.csv
+
+# Only wanted volumes stay, so what's safe for part of the journal isn't safe for all of it.
+only="--only 101-500 --only 601-900"
+run 1 withdraw h.csv w.csv $only
+run 0 trim h.csv w.csv $only --csv
+mv out trimmed.csv
+run 0 withdraw h.csv trimmed.csv $only
+run 1 withdraw h.csv trimmed.csv
+grep -q '^Volumes that the batch leaves short: 1-100, 501-600, 901-1000$' out
