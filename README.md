@@ -4,9 +4,9 @@ No library in a consortium owns every volume of an old journal, though together 
 counts the ways that their holdings can be joined into a complete run, and shows which planned
 withdrawals would remove the last ones.
 
-A **run** is a set of books that has every published volume exactly once, so it takes all of a bound
-book or none of it. It **switches** wherever one published volume and the next come from different
-libraries.
+A **run** is a set of books that has every wanted volume exactly once, and it takes all of a bound
+book or none of it. It **switches** wherever one wanted volume and the next come from different
+libraries. All the published volumes are **wanted**, unless you give `--only`.
 
 ## Running it
 
@@ -54,12 +54,31 @@ flag may still be in one, so if you cancel other lines than it advises, check th
 It exits with 1 if there's no run or `withdraw` calls the batch unsafe, 2 for bad input or bindings
 that are too tangled, 3 if it couldn't write its answer, and otherwise 0.
 
+## Part of a journal
+
+Every command takes `--only RANGES`, and then just the published volumes in RANGES are wanted.
+`--volumes` still gives the whole journal, so your files needn't change:
+
+    tmp/main count examples/holdings.csv $journal --only 1-8,11
+
+- A run needs and shows just the wanted volumes, and the count's line names them. A change of
+  library is a switch even across a stretch that isn't wanted.
+- Only a wanted volume can be missing, short, or in too few libraries today.
+- Withdrawals may name the other volumes, and `trim` lists and counts them with the rest. A book
+  with no wanted volume can always go, even if it's the last copy.
+- A bound book that's partly wanted still goes or stays whole. A run may use two books that share a
+  volume that isn't wanted.
+- `depends` lists every holding with all its ranges. One with no wanted volume has 0 runs.
+
+`--only` is written like `--unpublished`, and may be repeated. It's refused if it has no published
+volume, or goes outside `--volumes` other than into `--unpublished`.
+
 ## Spare copies
 
 `withdraw` and `trim` take `--copies N`, which is 1 by default. A library counts once for a volume,
-and only with a copy that meets `--min-grade`. Withdrawals leave a volume **short** if it ends up in
-fewer than N libraries, and in fewer than today. A batch is **safe** just if a run survives and no
-volume is short, and a line or a group of lines is **fatal** if it isn't safe.
+and only with a copy that meets `--min-grade`. Withdrawals leave a wanted volume **short** if it
+ends up in fewer than N libraries, and in fewer than today. A batch is **safe** just if a run
+survives and no volume is short, and a line or a group of lines is **fatal** if it isn't safe.
 
 With N above 1, `withdraw` also gives the volumes that are in fewer than N libraries today, and
 those that the batch leaves short. It still shows every line and pair that it would without
@@ -116,16 +135,17 @@ whole holding.
 
 ## The limit on bindings
 
-A bound book **skips** any published volume between its first and last that it doesn't have, so
+A bound book **skips** any wanted volume between its first and last that it doesn't have, so
 `1+101` skips 2-100. Books that skip the same volume multiply the work. A file that would take more
 than **3,500,000 points** of it is refused by every command, within a few seconds and in under 1 GB.
 The message names a book to blame. To mend that, number each supplement next to its volume.
 
-Points depend only on the holdings and on which volumes were published, and not on `-k` or
-`--min-grade`. For each published volume, take each combination of bound books that a run could have
+Points depend only on the holdings and on which volumes are wanted, and not on `-k` or
+`--min-grade`. For each wanted volume, take each combination of bound books that a run could have
 started but not finished on reaching it. If any of them skips the volume, the combination costs 4
 points. If they all do, it costs one more for each book, loose or bound, that starts there. It pays
-all that again for each full 100 volumes in its books.
+all that again for each full 100 volumes in its books. With `--only`, each book counts as if it had
+just its wanted volumes.
 
 So where some libraries hold the whole journal, and bind the same volumes with their supplements,
 this many supplements are accepted:
@@ -163,11 +183,12 @@ offered, `withdraw --copies 3` takes 1 to 14 seconds, and `trim` under 7. These 
 The proofs start from a file's cells, once they've been read as ranges, and stop at the numbers, runs
 and verdicts that go into a report. They cover consortia of any size, but don't say that a command
 finishes, or that it can't stop with an internal error. "The number of runs" means what you'd get by
-trying every book for every published volume (src/all_runs.stet).
+trying every book for every wanted volume (src/all_runs.stet).
 
 Proved:
 - A holding's books have each of its volumes once, less its gaps and any that were never published,
   and are bound just as its row says.
+- The wanted volumes are exactly the published ones in `--only`, or all of them without it.
 - A withdrawal takes exactly those books of its holding that its ranges name, and never part of one.
   A blank cell takes them all.
 - The count is exactly the number of runs within the limit, and so is the count for each number of
@@ -175,6 +196,7 @@ Proved:
 - No run has fewer switches than the ones that are listed. If a command finds no run within the
   limit and grade, there is none.
 - The number for a holding, or for one withdrawal, is exactly how many runs would be lost without it.
+  That's 0 if it has no wanted volume.
 - A batch is unsafe just if there's a run today, and it would leave no run or a volume short. It
   goes unjudged just if there's no run today. What's left after the advised cancellations has no
   volume short.
@@ -183,18 +205,19 @@ Proved:
   An unsafe batch has at least one flagged group.
 - The batch, or a flagged group, is found to destroy the last run just if it does.
 - It finds exactly the volumes that a batch or a group leaves short, and exactly those that are in
-  too few libraries today.
+  too few libraries today. All of those are wanted.
 - With `--copies 1`, withdrawals are fatal just if they destroy the last run.
 - `trim` gives each offered book a turn, under the first line that names it. The book goes just if
   that's safe with all that went before, and stays for copies just if it would leave a volume short.
-- All that `trim` lets go is safe together, and wouldn't be with any one book that stays.
-- The volumes that it finds missing are exactly the published ones that no acceptable book has, so
-  one that was never published is never among them.
-- A file whose books skip no published volume is never refused as too tangled. For a file that isn't
+- All that `trim` lets go is safe together, and wouldn't be with any one book that stays. A book
+  with no wanted volume never stays.
+- The volumes that it finds missing are exactly the wanted ones that no acceptable book has, so one
+  that was never published, or is outside `--only`, is never among them.
+- A file whose books skip no wanted volume is never refused as too tangled. For a file that isn't
   refused, the limit cuts nothing short, so all of the above holds for it.
 
 Checked on every call, by a check that's proved to let nothing else through:
-- Each run that it finds has every published volume once, splits no bound book, meets the grade, and
+- Each run that it finds has every wanted volume once, splits no bound book, meets the grade, and
   has no more switches than the limit or any other run.
 - A batch is judged safe only with such a run in hand that needs none of the withdrawn books. The
   same goes for what's left after the advised cancellations.
@@ -205,7 +228,7 @@ If a search ever failed its check, or couldn't produce a run that it knew of, th
 stop with an internal error. That it never does is only tested.
 
 Only tested, by comparing each command's whole output and exit code with a model's, on random files
-of up to 18 volumes, 14 holdings and 8 withdrawals:
+of up to 18 volumes, 14 holdings and 8 withdrawals, both with `--only` and without:
 - That every row of a file is read, and that the options, ranges, bindings, grades and library names
   are read correctly.
 - That the reports put the right numbers, runs and flags in the right places, including "Left after
