@@ -183,7 +183,8 @@ offered, `withdraw --copies 3` takes 1 to 14 seconds, and `trim` under 7. These 
 The proofs start from a file's cells, once they've been read as ranges, and stop at the numbers, runs
 and verdicts that go into a report. They cover consortia of any size, but don't say that a command
 finishes, or that it can't stop with an internal error. "The number of runs" means what you'd get by
-trying every book for every wanted volume (src/all_runs.stet).
+trying every book for every wanted volume (src/all_runs.stet). Only books that meet `--min-grade`
+count towards a run or a copy.
 
 Proved:
 - A holding's books have each of its volumes once, less its gaps and any that were never published,
@@ -191,36 +192,37 @@ Proved:
 - The wanted volumes are exactly the published ones in `--only`, or all of them without it.
 - A withdrawal takes exactly those books of its holding that its ranges name, and never part of one.
   A blank cell takes them all.
-- The count is exactly the number of runs within the limit, and so is the count for each number of
-  switches.
-- No run has fewer switches than the ones that are listed. If a command finds no run within the
-  limit and grade, there is none.
-- The number for a holding, or for one withdrawal, is exactly how many runs would be lost without it.
-  That's 0 if it has no wanted volume.
-- A batch is unsafe just if there's a run today, and it would leave no run or a volume short. It
-  goes unjudged just if there's no run today. What's left after the advised cancellations has no
-  volume short.
+- The count is exactly the number of runs within the switch limit, and so is the count for each
+  number of switches. If a command finds no run within that limit, there is none.
+- The number beside a holding in `depends` is exactly how many runs would be lost without it. That's
+  0 if it has no wanted volume.
+- The runs that one withdrawal would lose are counted exactly too. `withdraw` shows the runs that
+  are left, and that subtraction is only tested.
+- A batch goes unjudged just if there's no run today. Otherwise it's unsafe just if it would leave
+  no run, or leave a volume short. What's left after the advised cancellations has no volume short.
 - Every withdrawal that's fatal alone is flagged, and so is every pair that's fatal only together,
   or that destroys the last run only together. Each single line or pair that's shown as fatal is so.
   An unsafe batch has at least one flagged group.
-- The batch, or a flagged group, is found to destroy the last run just if it does.
+- It's never wrong about whether the batch, or a flagged group, destroys the last run.
 - It finds exactly the volumes that a batch or a group leaves short, and exactly those that are in
   too few libraries today. All of those are wanted.
 - With `--copies 1`, withdrawals are fatal just if they destroy the last run.
-- `trim` gives each offered book a turn, under the first line that names it. The book goes just if
+- `trim` decides on every offered book, under the first line that names it. The book goes just if
   that's safe with all that went before, and stays for copies just if it would leave a volume short.
 - All that `trim` lets go is safe together, and wouldn't be with any one book that stays. A book
   with no wanted volume never stays.
-- The volumes that it finds missing are exactly the wanted ones that no acceptable book has, so one
-  that was never published, or is outside `--only`, is never among them.
+- The volumes that it finds missing are exactly the wanted ones that no library has a copy of. So
+  one that was never published, or is outside `--only`, is never among them.
 - A file whose books skip no wanted volume is never refused as too tangled. For a file that isn't
-  refused, the limit cuts nothing short, so all of the above holds for it.
+  refused, the limit on bindings cuts nothing short, so all of the above holds for it.
 
 Checked on every call, by a check that's proved to let nothing else through:
-- Each run that it finds has every wanted volume once, splits no bound book, meets the grade, and
-  has no more switches than the limit or any other run.
-- A batch is judged safe only with such a run in hand that needs none of the withdrawn books. The
-  same goes for what's left after the advised cancellations.
+- Each run that's shown has every wanted volume once, meets the grade and keeps within the switch
+  limit. If it uses a bound book, it takes all of that book's wanted volumes from it.
+- No run has fewer switches than the ones that `list` shows.
+- Nothing is called safe without such a run in hand that needs none of the withdrawn books. That
+  goes for a batch, for what's left after the advised cancellations, and for what `trim` lets go.
+  The proofs above rely on this check wherever they say that a run survives.
 - Each flagged group of three or more is fatal, and wouldn't be without any one of its lines.
 - No cancellation is needless: each is in a fatal group whose other lines all go ahead.
 
@@ -238,6 +240,7 @@ of up to 18 volumes, 14 holdings and 8 withdrawals, both with `--only` and witho
   `withdraw` reads that file back, whatever the names, and calls it safe.
 - That `list` leaves out no tied run, the order of what's listed, and which of the larger fatal
   groups are shown.
+- That the run shown under "This run would remain" has the fewest switches of those that are left.
 
 No proof says that a good file is accepted. It's tested on random input that other columns and blank
 rows change nothing, that a number such as `1,005` is refused, and that a file is too tangled just if
