@@ -79,3 +79,89 @@ Each of these follows the rules as written, but could cost a needed book.
   B have no flag, so canceling `A,1` looks like enough, but it still loses volume 2.
 - **The last `--copies`, `--min-grade` or `-k` wins without a word,** though repeated ranges add up.
   `--copies 2 --copies 1` calls a batch SAFE that `--copies 2` doesn't.
+
+## 2027-01-09, at 6c28fcd
+A second look at the same code, so the bugs above are still open. I found one wrong SAFE, and three
+more ways for `withdraw` to take minutes. Times varied by up to half between runs.
+
+### What I tried
+- Larger random consortia than before, with bound books, gaps, grades, `--only` and `--copies`.
+  On 11,000 with 150 volumes and 30 libraries, I gave `withdraw` its own advice, the last group
+  that it blamed, and `trim`'s file. It never contradicted itself, and had no internal error.
+- 400 more with 1,000 volumes, 100 libraries and up to 9,000 rows, timed. `withdraw` took over 15 s
+  on 11 of them, which led to bugs 2 and 3.
+- The program from before `--only` (453957a) against this one, on 454 files with all five commands.
+  The output was the same, and so was the time, within about 2%.
+- Twelve tangled files that aren't in README.md's table. Each was refused within 1 s and 310 MB.
+- Options on both sides of the command, names in other languages, notes with line breaks, and
+  journals with many unpublished numbers or up to 1,000 libraries.
+
+### Bugs
+**1. A Turkish name in capitals counts as another library, so a batch is wrongly SAFE.**
+
+    printf '%s\n' holding,library,volumes,gaps,bound,grade \
+      A,Boğaziçi,1-5,,,good B,BOĞAZİÇİ,1-5,,,good C,Ankara,1-5,,,good > h.csv
+    printf 'holding,volumes\nC,\n' > w.csv
+    tmp/main withdraw h.csv w.csv --volumes 1-5 -k 0 --copies 2
+
+- Right: UNSAFE, since only one library is left. Both names are spelled correctly, as İ is the
+  Turkish capital of i. NOTES.md says that names "match whatever their case", and README.md says
+  that case doesn't matter where it tells you to check the spelling for `--copies`.
+- Seen: **SAFE**, with no volume short, and `trim --csv` lets all of C go. With the misspelled
+  `BOĞAZIÇI` it's UNSAFE.
+
+**2. `withdraw` takes minutes if the only full set is offered a volume at a time, and the other sets
+have scattered gaps.** Each of the others lacks 30% of the volumes:
+
+    awk 'BEGIN { print "holding,library,volumes,gaps,bound,grade\nA,A,1-1000,,,good"
+      print "holding,volumes" > "w.csv"; s = 1
+      for (n = 1; n < 100; n++) {
+        gaps = ""
+        for (v = 1; v <= 1000; v++) if ((s = s * 16807 % 2147483647) % 10 < 3) gaps = gaps ";" v
+        print "H" n ",L" n ",1-1000," substr(gaps, 2) ",,good"
+      }
+      for (v = 1; v <= 1000; v++) print "A," v > "w.csv" }' > h.csv
+    tmp/main withdraw h.csv w.csv --volumes 1-1000 -k 6
+
+- Right: an answer in README.md's 2 to 15 seconds. There are just 1,000 rows and no fatal pair, so
+  it's none of the slow cases listed there. `trim` takes 3 s on these files.
+- Seen: UNSAFE after **162 to 185 s**, with 905 groups of four. It takes 69 s with `-k 15`, and 68 s
+  if the others lack only 10%. Unlike the first review's bug 1, no row names more than one volume.
+
+**3. In a large consortium, fatal pairs take about 60 times as long as README.md says.** Two
+libraries have full sets, and each offers its first 100 volumes:
+
+    awk 'BEGIN { print "holding,library,volumes,gaps,bound,grade"
+      print "A,A,1-1000,,,good\nB,B,1-1000,,,good"
+      for (n = 2; n < 100; n++) print "H" n ",L" n "," n "-" 898+n ",,,good" }' > h.csv
+    awk 'BEGIN { print "holding,volumes"
+      for (v = 1; v <= 100; v++) print "A," v "\nB," v }' > w.csv
+    tmp/main withdraw h.csv w.csv --volumes 1-1000 -k 0
+
+- Right: seconds. This has 10,000 fatal pairs, and README.md says "160,000 of them take 15 seconds".
+  It takes 2 s with just A and B in h.csv, and the other libraries are in no run.
+- Seen: **105 to 114 s** for these 200 rows. With 400 volumes each, the 160,000 pairs took
+  **16 minutes**.
+
+**4. `withdraw` takes minutes if many numbers were never published.** This journal has 1,000
+volumes, numbered by twos, as it might be to leave room for each supplement next to its volume:
+
+    awk 'BEGIN { print "holding,library,volumes,gaps,bound,grade\nA,A,1-2000,,,good"
+      for (n = 1; n < 100; n++) print "H" n ",L" n "," 2*n+1 "-2000,,,good" }' > h.csv
+    { echo holding,volumes; seq -f A,%g 1 2 1999; } > w.csv
+    tmp/main withdraw h.csv w.csv --volumes 1-2000 -k 0 --unpublished "$(seq -s ';' 2 2 2000)"
+
+- Right: about 9 s, which is what the same books and rows take if they're numbered 1-1000.
+- Seen: **187 to 283 s**, for 1,000 lines that are each fatal alone.
+
+### For the owner to decide
+- **"Cancel line 5" may not be the spreadsheet's row 5.** A line break in a notes cell adds a line,
+  but not a row. Withdraw `B2,,"two⏎lines"`, `C1,25-30,`, `D1,28-30,` and `B1,7-10,` from the example
+  holdings, under the headings `holding,volumes,note`. The advice is to cancel line 5, which is D1.
+  Row 5 is B1, and canceling that still loses volumes 28-30. The table does show each line's holding.
+- **A file with no supplements can be told to renumber its supplements.** NOTES.md says that the
+  limit on bindings applies to books that only lack middle volumes. I reached it with 500 libraries
+  that bind 1,000 volumes in fours and lack 10% of them. The advice is then "number each supplement
+  next to its volume", which leaves nothing to change, though rule 8 promises that.
+- **`depends` is slow with many libraries, even for a short journal.** With 200 volumes and `-k 3`,
+  it takes 13 s for 500 nearly full sets, and 55 s for 1,000. README.md's Speed section doesn't say.
