@@ -1,10 +1,7 @@
 # Notes
 
 ## Open questions about the spec
-- **With `--only`, may a run use two bound books that share only a volume that isn't wanted,** such
-  as 1-3 and 3-5 for `--only 1-2,4-5`? Taken as: yes, as if the rows had been cut down by hand.
-- **May `--only` name a volume that's outside `--volumes`, but is in `--unpublished`?** Taken as:
-  yes, as a holding may. So `--volumes 1-4,7-12 --unpublished 5-6 --only 1-8` is accepted.
+None.
 
 ## Rules that must always hold
 The **wanted** volumes are the published ones in `--only`, or all the published ones without it.
