@@ -1,8 +1,10 @@
 // These tests run the real main on a simulated machine.
 import csv
+import random
 import server/scenarios { CommandResult, run_command, write_file }
 import ./model { Scope }
 import ./model_reports { Expected }
+import ./spellings { respelled }
 
 const example_holdings: [u8] = embed "../examples/holdings.csv"
 const example_withdrawals: [u8] = embed "../examples/withdrawals.csv"
@@ -987,6 +989,97 @@ test "withdraw calls trim's file safe, but not with any one book that stays" (
     for book in sorted.flat_map(line => (copy line.for_copies) + line.for_the_run) {
       write_file("more.csv", file + model_reports.withdrawal_row(world, [book]))
       expect outcome_of("withdraw h.csv more.csv {options}").lines[0].starts_with("UNSAFE")
+    }
+  })
+}
+
+// Writes the model's files with longer names, and spells each name and heading afresh.
+fn write_respelled(world: model.World, batch: model_reports.Batch, seed: u64) {
+  var rng = random.new(seed +% 2)
+  headings = "holding,library,volumes,gaps,bound,grade".split(',')
+  var holdings = headings.map(heading => respelled(edit rng, heading)).join(",")
+  for id, row in world.rows.lines() {
+    library = respelled(edit rng, "Boğaziçi Straße {world.holdings[id].library}")
+    rest = row.split(',').list()[2..].join(",")
+    holdings.add("\n{respelled(edit rng, "Périodique {id}")},{library},{rest}")
+  }
+
+  var withdrawals = "volumes,{respelled(edit rng, "holding")}"
+  for row in batch.file.lines()[1..] {
+    (listed, holding) = row.cut(',')
+    name = (holding else panic("a row has two cells")).upper_ascii().replace("H", "Périodique ")
+    withdrawals.add("\n{listed},{respelled(edit rng, name)}")
+  }
+
+  write_file("h.csv", holdings)
+  write_file("w.csv", withdrawals)
+}
+
+const not_digits = ascii_set_where(c => not c.is_digit())
+
+// The exit code, the first line and every number, including the one that ends each name.
+fn gist(outcome: Expected) -> (Int, Text, List<Text>) {
+  numbers = outcome.lines.map(line => {
+    line.split_in(not_digits).filter(digits => not digits.is_empty()).join(" ")
+  })
+
+  (outcome.exit_code, outcome.lines[0], numbers)
+}
+
+test "respelling the names changes no count or verdict" (seed: u64, copies: FewCopies)
+    with scenarios {
+  world = model.random_world(seed)
+  batch = model_reports.random_batch(world, seed)
+  options = model_reports.options(world)
+  with_tool(() => {
+    write_respelled(world, batch, seed)
+    expect gist(outcome_of("depends h.csv {options}")) == gist(model_reports.depends(world))
+    expect gist(outcome_of("withdraw h.csv w.csv {options} --copies {copies}"))
+      == gist(model_reports.withdraw(world, copies, batch))
+    expect gist(outcome_of("trim h.csv w.csv {options} --copies {copies}"))
+      == gist(model_reports.trim(world, copies, batch))
+  })
+}
+
+const different_names: [Str] = [
+  "",
+  "lina",
+  "li na",
+  "li-na",
+  "lina.",
+  "llna",
+  "liina",
+  "lína",
+  "lịna",
+  "lįna",
+  "liṅa",
+  "lí\u{307}na",
+  "li\u{2061}na",
+  "li\u{200a}n\u{2010}a",
+]
+
+test "two spellings match just if they're of one name" (seed: u64) with scenarios {
+  var rng = random.new(seed)
+  with_tool(() => {
+    for name in different_names[1..] {
+      other = if rng.below(2) == 0 {
+        name
+      } else {
+        different_names[rng.below(different_names.size)]
+      }
+
+      (one, two) = (respelled(edit rng, name), respelled(edit rng, other))
+      write_holdings("A,{one},1,,,good\nB,{two},2,,,good")
+      as_libraries = run_command("count h.csv --volumes 1-2 -k 0")
+      write_holdings("{one},Ash,1,,,good\n{two},Ash,2,,,good")
+      as_holdings = run_command("count h.csv --volumes 1-2 -k 0")
+      if other.is_empty() {
+        expect as_libraries.stderr.ends_with("the holding has no library\n")
+        expect as_holdings.stderr.ends_with("the holding has no name\n")
+      } else {
+        expect as_libraries.exit_code == if other == name { 0 } else { 1 }
+        expect as_holdings.stderr.contains("already has a holding") == (other == name)
+      }
     }
   })
 }
