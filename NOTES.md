@@ -21,6 +21,7 @@ The **wanted** volumes are the published ones in `--only`, or all the published 
     safe.
 12. Nothing stays needlessly: adding any one book that stays to that file would make it unsafe.
 13. If I don't give `--only`, it changes no answer and slows none.
+14. Respelling a name in a way that's ignored changes no count or verdict.
 
 ## Other rules
 - Two runs differ if they use different physical books. So a library's second copy of a volume makes
@@ -48,10 +49,9 @@ The **wanted** volumes are the published ones in `--only`, or all the published 
   which are best given in shelf order.
 - In a cell, `--unpublished` or `--only`, a number such as `1,005` is refused if the journal goes up
   to 1005, since it could be one volume or two. In `--volumes`, a comma always separates.
-- Names of libraries, holdings and columns match whatever their case and surrounding spaces. Any
-  other difference, even a typo, makes another library. That adds switches, so it can lose runs or
-  make a batch unsafe. It also counts as another library for `--copies`, so with 2 or more it can
-  make a batch safe, or let `trim` give up a book that should stay.
+- A typo in a library's name adds switches, so it can lose runs or make a batch unsafe.
+- A library is shown as its first row spells it. Two holdings whose names match are refused.
+- Invisible characters are ignored only in names, and not in a range or a grade.
 - Each of a file's columns has to be there just once, even if it's blank. Other headings may repeat.
 - A wholly blank row is skipped, even above the headings. Any other needs a cell for each heading.
 - The first mistake in a file stops the command, which gives its line.

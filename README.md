@@ -84,9 +84,10 @@ With N above 1, `withdraw` also gives the volumes that are in fewer than N libra
 those that the batch leaves short. It still shows every line and pair that it would without
 `--copies`.
 
-**Check how the libraries' names are spelled before you rely on `--copies`.** Case and surrounding
-spaces don't matter, but "Ashford" and "Ashfrod" count as two libraries. So with `--copies 2` or
-more, a typo can make `withdraw` call a batch safe when it isn't, or `trim` let a needed book go.
+**Check how the libraries' names are spelled before you rely on `--copies`.** Case and spacing
+don't matter (see "The files"), but "Ashford" and "Ashfrod" count as two libraries, and so do
+"Université" and "Universite". So with `--copies 2` or more, a typo can make `withdraw` call a batch
+safe when it isn't, or `trim` let a needed book go.
 
 ## Trimming a batch
 
@@ -132,6 +133,15 @@ Give a library several rows for second copies, or for volumes in different condi
 
 The withdrawals file has the columns `holding` and `volumes`. Leave `volumes` blank to withdraw the
 whole holding.
+
+Names of libraries, holdings and columns match in spite of these differences:
+- Case, and whether an accented letter was typed as one character or two. The letters i, I, İ and ı
+  are all one.
+- White space at either end. Inside a name, any stretch of it is one space, no-break spaces included.
+- The invisible characters U+00AD, U+200B to U+200F, U+202A to U+202E, U+2060 and U+FEFF. A name
+  with nothing else is blank.
+
+Any other difference, even an accent, makes another name.
 
 ## The limit on bindings
 

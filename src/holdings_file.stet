@@ -1,6 +1,6 @@
 // Reads the holdings file, and divides each holding into its books.
-import unicode
 import ./collection { Collection, Grade, LibraryId }
+import ./names
 import ./sheet { BadRow }
 import ./volumes { Volume, Volumes }
 
@@ -30,16 +30,16 @@ pub fn read(
 
   var collection = Collection.new(journal, unpublished, only)
   var first_lines = Map<Text, Int>(), library_ids = Map<Text, LibraryId>()
-  sheet.each_row(text, columns, (line, cells) => {
+  sheet.each_row(text, columns, name_count: 2, (line, cells) => {
     [name, library_name, listed, gaps, bound, grade] = cells else panic("one for each column")
-    if name.is_empty() { fail BadRow { message: "the holding has no name" } }
-    if library_name.is_empty() { fail BadRow { message: "the holding has no library" } }
-    first_line = first_lines.get_or_insert(unicode.name_key(name), line)
+    if names.is_blank(name) { fail BadRow { message: "the holding has no name" } }
+    if names.is_blank(library_name) { fail BadRow { message: "the holding has no library" } }
+    first_line = first_lines.get_or_insert(names.key(name), line)
     if first_line != line {
       fail BadRow { message: "line {first_line} already has a holding {name}" }
     }
 
-    library = library_ids.get_or_insert(unicode.name_key(library_name), collection.libraries.size)
+    library = library_ids.get_or_insert(names.key(library_name), collection.libraries.size)
     if library == collection.libraries.size { collection.libraries.push(library_name) }
 
     sheet.check_commas("volumes", listed, journal)

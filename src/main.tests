@@ -1,6 +1,7 @@
 // These tests run the real main on a simulated machine.
 import csv
 import random
+import unicode
 import server/scenarios { CommandResult, run_command, write_file }
 import ./model { Scope }
 import ./model_reports { Expected }
@@ -1015,12 +1016,13 @@ fn write_respelled(world: model.World, batch: model_reports.Batch, seed: u64) {
   write_file("w.csv", withdrawals)
 }
 
-const not_digits = ascii_set_where(c => not c.is_digit())
-
 // The exit code, the first line and every number, including the one that ends each name.
 fn gist(outcome: Expected) -> (Int, Text, List<Text>) {
   numbers = outcome.lines.map(line => {
-    line.split_in(not_digits).filter(digits => not digits.is_empty()).join(" ")
+    unicode
+      .split_where(line, c => not c.is_digit())
+      .filter(digits => not digits.is_empty())
+      .join(" ")
   })
 
   (outcome.exit_code, outcome.lines[0], numbers)

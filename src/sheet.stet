@@ -1,6 +1,7 @@
 // Reads the rows of a CSV file that came from a spreadsheet.
 import csv
 import unicode
+import ./names
 import ./volumes
 
 // A mistake in an input file.
@@ -17,15 +18,20 @@ pub fn check_commas(column: Str, text: Str, journal: volumes.Volumes) {
   volumes.check_commas(text, journal) catch e { fail BadRow { message: "{column}: {e.message()}" } }
 }
 
-// Calls `handle` with each row's line number and its cells for `columns`, in that order. Other
-// columns and blank rows are ignored.
-pub fn each_row(text: Str, columns: [Str], handle: fn(Int, List<Text>) fails BadRow) {
+// Calls `handle` with each row's line number and its cells for `columns`, in that order. The first
+// `name_count` of those hold names. Other columns and blank rows are ignored.
+pub fn each_row(
+  text: Str,
+  columns: [Str],
+  name_count: Size,
+  handle: fn(Int, List<Text>) fails BadRow,
+) {
   var reader = csv.reader(text, ',')
-  has_headings = next_filled_row(edit reader)
-  headings = if has_headings { reader.row.map(cell => unicode.name_key(cell)) } else { [] }
+  has_headings = next_filled_row(edit reader, _ => true)
+  headings = if has_headings { reader.row.map(cell => names.key(cell)) } else { [] }
   places = columns.map(column => place_of(column, headings, reader.line))
 
-  while next_filled_row(edit reader) {
+  while next_filled_row(edit reader, place => places[..name_count].has(place)) {
     if reader.row.size != headings.size {
       fail Mistake {
         line: reader.line,
@@ -41,12 +47,15 @@ pub fn each_row(text: Str, columns: [Str], handle: fn(Int, List<Text>) fails Bad
 }
 
 // Moves to the next row that isn't blank. Returns false if there's none.
-fn next_filled_row(edit reader: csv.Reader) -> Bool {
+fn next_filled_row(edit reader: csv.Reader, holds_a_name: fn(Size) -> Bool) -> Bool {
   loop {
     has_row = reader.next() catch e { fail Mistake { line: e.line, message: "{e.kind.message()}" } }
 
     if not has_row { return false }
-    if reader.row.any(cell => not unicode.trim(cell).is_empty()) { return true }
+    for place, cell in reader.row {
+      is_blank = if holds_a_name(place) { names.is_blank(cell) } else { unicode.trim(cell) == "" }
+      if not is_blank { return true }
+    }
   }
 }
 

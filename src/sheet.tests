@@ -5,7 +5,7 @@ type Rows = List<(Int, List<Text>)>
 
 fn rows_of(text: Str) -> Rows {
   var rows = Rows()
-  each_row(text, ["a", "b"], (line, cells) => rows.push((line, cells)))
+  each_row(text, ["a", "b"], name_count: 1, (line, cells) => rows.push((line, cells)))
   rows
 }
 

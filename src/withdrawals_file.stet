@@ -1,7 +1,7 @@
 // Reads the withdrawals file. Anything doubtful is refused, since a batch that's read as less than
 // the officer meant could be called safe when it isn't.
-import unicode
 import ./collection { BookId, Collection, HoldingId }
+import ./names
 import ./sheet { BadRow }
 import ./volumes { Volumes }
 import ./withdrawals { Withdrawal }
@@ -26,11 +26,11 @@ pub fn read(text: Str, collection: Collection) -> List<Withdrawal> {
   }
 
   var ids = Map<Text, HoldingId>()
-  for id, holding in collection.holdings { ids[unicode.name_key(holding.name)] = id }
+  for id, holding in collection.holdings { ids[names.key(holding.name)] = id }
 
   journal = collection.journal()
   var batch = List<Withdrawal>()
-  sheet.each_row(text, ["holding", "volumes"], (line, cells) => {
+  sheet.each_row(text, ["holding", "volumes"], name_count: 1, (line, cells) => {
     [name, named] = cells else panic("one for each column")
     sheet.check_commas("volumes", named, journal)
     batch.push(read_row(collection, ids, line, name, named))
@@ -41,7 +41,7 @@ pub fn read(text: Str, collection: Collection) -> List<Withdrawal> {
 
 spec fn is_index_of(ids: Map<Text, HoldingId>, collection: Collection) -> Bool {
   every key, id in ids {
-    id < collection.holdings.size and unicode.name_key(collection.holdings[id].name) == key
+    id < collection.holdings.size and names.key(collection.holdings[id].name) == key
   }
 }
 
@@ -54,7 +54,7 @@ fn read_row(
 ) -> Withdrawal {
   proved require is_index_of(ids, collection)
   claim if succeeds {
-    unicode.name_key(collection.holdings[result.holding].name) == unicode.name_key(name)
+    names.key(collection.holdings[result.holding].name) == names.key(name)
       and are_named(result.books, collection, result.holding, result.listed)
   }
 
@@ -65,7 +65,7 @@ fn read_row(
     every id, book in collection.books { result.books.has(id) == (book.holding == result.holding) }
   }
 
-  holding = ids.get(unicode.name_key(name))
+  holding = ids.get(names.key(name))
     else fail BadRow { message: "there's no holding called \"{name}\"" }
   whole = collection.holdings[holding]
   listed = if named.is_empty() { whole.listed } else { sheet.volumes_cell("volumes", named) }

@@ -49,3 +49,9 @@ test "reads the books that a random batch was written from" (seed: u64) {
   expect batch.map(withdrawal => withdrawal.books.map(id => Int(id)))
     == written.withdrawals.map(withdrawal => withdrawal.books)
 }
+
+test "a row with just an invisible name is blank, but an invisible range is still refused" {
+  expect withdrawn("\u{200b},\nA2,") == "9"
+  expect withdrawn("A2,\u{200b}").starts_with("2: volumes: ")
+  expect withdrawn(",\u{200b}") == "2: there's no holding called \"\""
+}
