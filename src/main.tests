@@ -128,6 +128,52 @@ test "withdraw flags two withdrawals that jointly destroy the last run" with sce
   })
 }
 
+test "a line break in a note doesn't move the line to cancel" with scenarios {
+  with_tool(() => {
+    write_file(
+      "w.csv",
+      "holding,volumes,note\nB2,,\"two\nlines\"\nC1,25-30,\nD1,28-30,\nB1,7-10,\n",
+    )
+    expect run_command("withdraw {example} w.csv -k 3") == printed(1, """
+      UNSAFE: these withdrawals would destroy the last complete run.
+      Complete runs with at most 3 switches: 165
+      Left after the whole batch: 0
+
+      Line  Holding  Library  Volumes  Runs left if alone
+         2  B2       Bayview  1-3                     165
+         3  C1       Corwin   25-30                    45  fatal with others
+         4  D1       Dunmore  28-30                    49  fatal with others
+         5  B1       Bayview  7-10                     91
+
+      What destroys the last run:
+        After lines 3, 4 together, no library has a copy of volumes 28-30.
+
+      Cancel line 4, and any others can go ahead. This run would remain:
+        1-10          Ashford  A1  good
+        11-14, 19-20  Bayview  B1  fine
+        21-30         Dunmore  D1  fair
+      """)
+  })
+}
+
+test "a mistake's line counts a blank row, but not a line break in a note" with scenarios {
+  with_tool(() => {
+    write_file(
+      "h.csv",
+      """
+        holding,library,volumes,gaps,bound,grade,note
+        A,Ashford,1-5,,,good,"one
+        two
+        three"
+
+        B,Bayview,1-5,,,mint,
+        """,
+    )
+    expect run_command("count h.csv --volumes 1-5 -k 1")
+      == refused("h.csv: line 4: grade: \"mint\" isn't poor, fair, good or fine")
+  })
+}
+
 test "withdraw judges by the switch limit and the lowest grade" with scenarios {
   with_tool(() => {
     write_holdings("A,Ash,1-2,,,good\nB,Bay,1,,,poor")
