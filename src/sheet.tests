@@ -14,7 +14,10 @@ fn pick(edit rng: random.Rng, choices: [Str]) -> Text { copy choices[rng.below(c
 fn add_blank_rows(edit rng: random.Rng, edit lines: List<Text>) {
   while rng.below(3) == 0 {
     var cells = List<Text>()
-    for _ in 0..rng.below(9) { cells.push(pick(edit rng, ["", " ", "\t", "\"\""])) }
+    for _ in 0..rng.below(9) {
+      cells.push(pick(edit rng, ["", " ", "\t", "\"\"", "\"\n\""]))
+    }
+
     lines.push(cells.join(","))
   }
 }
@@ -22,7 +25,7 @@ fn add_blank_rows(edit rng: random.Rng, edit lines: List<Text>) {
 test "the same rows are read, whatever other columns and blank rows a file has" (seed: u64) {
   var rng = random.new(seed), headings: List<Text> = ["a", " B"]
   for _ in 0..rng.below(5) {
-    headings.push(pick(edit rng, ["notes", "Notes", "ab", " ", ""]))
+    headings.push(pick(edit rng, ["notes", "Notes", "ab", " ", "", "\"my\nnotes\""]))
   }
 
   var order = List.filled_by(headings.size, at => at)
@@ -35,10 +38,37 @@ test "the same rows are read, whatever other columns and blank rows a file has" 
     add_blank_rows(edit rng, edit lines)
     var cells: List<Text> = ["H{row}", pick(edit rng, ["", "1-4"])]
     expected.push((lines.size + 1, cells))
-    for _ in 2..headings.size { cells.push(pick(edit rng, ["", "a", "\"damp, foxed\""])) }
+    for _ in 2..headings.size {
+      cells.push(pick(edit rng, ["", "a", "\"damp, foxed\"", "\"a\n\r\nb\""]))
+    }
+
     lines.push(order.map(at => cells[at]).join(","))
   }
 
   add_blank_rows(edit rng, edit lines)
   expect rows_of(lines.join(pick(edit rng, ["\n", "\r\n"]))) == expected
+}
+
+test "any mistake in valid CSV is reported at its row of the spreadsheet" (seed: u64) {
+  var rng = random.new(seed), lines = List<Text>()
+  (headings, mistaken) = each(
+    ("a,b,\"my\nnotes\"", "bad,\"1\n\","),
+    ("a,b,\"my\nnotes\"", "\"one\ncell\""),
+    ("", "a,\"c\n\""),
+    ("", "a,b,\"b\n\""),
+  )
+  add_blank_rows(edit rng, edit lines)
+  if not headings.is_empty() {
+    lines.push(headings)
+    for _ in 0..rng.below(5) {
+      lines.push("H,,{pick(edit rng, ["", "\"a\nb\"", "\"a\r\n\r\nb\"", "\"a\rb\""])}")
+      add_blank_rows(edit rng, edit lines)
+    }
+  }
+
+  lines.push(mistaken)
+  text = lines.join(pick(edit rng, ["\n", "\r\n"]))
+  expect each_row(text, ["a", "b"], name_count: 1, (_, cells) => {
+    if cells[0] == "bad" { fail BadRow { message: "it's bad" } }
+  }) fails Mistake { line, .. } and line == lines.size
 }

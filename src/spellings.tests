@@ -3,7 +3,7 @@ import random
 import unicode
 
 const letters_i: [Str] = ["i", "I", "İ", "ı", "I\u{307}", "i\u{307}"]
-const spaces = " \t\u{85}\u{a0}\u{1680}\u{2003}\u{2007}\u{202f}\u{3000}"
+const spaces = " \t\n\r\u{85}\u{a0}\u{1680}\u{2003}\u{2007}\u{202f}\u{3000}"
 
 const invisibles = "\u{ad}\u{200b}\u{200c}\u{200d}\u{200e}\u{200f}"
   + "\u{202a}\u{202b}\u{202c}\u{202d}\u{202e}\u{2060}\u{feff}"
