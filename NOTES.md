@@ -22,6 +22,7 @@ The **wanted** volumes are the published ones in `--only`, or all the published 
 12. Nothing stays needlessly: adding any one book that stays to that file would make it unsafe.
 13. If I don't give `--only`, it changes no answer and slows none.
 14. Respelling a name in a way that's ignored changes no count or verdict.
+15. A line that I'm told to cancel is that row of my spreadsheet.
 
 ## Other rules
 - Two runs differ if they use different physical books. So a library's second copy of a volume makes

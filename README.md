@@ -120,6 +120,9 @@ Both are CSV in UTF-8, with a row of headings. Other columns are ignored. In a s
 the cells as text, or it may turn 1-12 into a date. Separate ranges with commas or semicolons,
 and write a volume such as 1005 without a comma.
 
+A **line** in a report or a message is the spreadsheet's row. Blank rows count, and a line break
+inside a cell doesn't. Only a file that isn't valid CSV is reported by its line of text.
+
 | Holdings column | Has |
 |-|-|
 | `holding` | a name that no other row has, such as a shelfmark |

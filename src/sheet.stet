@@ -4,7 +4,8 @@ import unicode
 import ./names
 import ./volumes
 
-// A mistake in an input file.
+// A mistake in an input file. Here and everywhere, a line is a row of the spreadsheet, though a
+// cell may have line breaks. Only a file that isn't valid CSV is counted by its lines of text.
 pub data Mistake { line: Int, message: Text }
 
 // What's wrong with the row that's being read.
@@ -29,19 +30,19 @@ pub fn each_row(
   var reader = csv.reader(text, ',')
   has_headings = next_filled_row(edit reader, _ => true)
   headings = if has_headings { reader.row.map(cell => names.key(cell)) } else { [] }
-  places = columns.map(column => place_of(column, headings, reader.line))
+  places = columns.map(column => place_of(column, headings, reader.row_number))
 
   while next_filled_row(edit reader, place => places[..name_count].has(place)) {
     if reader.row.size != headings.size {
       fail Mistake {
-        line: reader.line,
+        line: reader.row_number,
         message: "a row has a different number of cells than the header "
           + "(a cell with a comma needs quotes)",
       }
     }
 
-    handle(reader.line, places.map(place => copy unicode.trim(reader.row[place]))) catch e {
-      fail Mistake { line: reader.line, message: e.message }
+    handle(reader.row_number, places.map(place => copy unicode.trim(reader.row[place]))) catch e {
+      fail Mistake { line: reader.row_number, message: e.message }
     }
   }
 }
