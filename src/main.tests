@@ -737,6 +737,14 @@ test "bad input is refused with 2" with scenarios {
   })
 }
 
+test "a message spells out the code that hides text" with scenarios {
+  with_tool(() => {
+    write_file("w.csv", "holding,volumes\n\u{1b}[8mQ,1\n")
+    expect run_command("withdraw {example} w.csv -k 3")
+      == refused("w.csv: line 2: there's no holding called \"\\x1b[8mQ\"")
+  })
+}
+
 test "withdrawing the only copy of volume 1,005 isn't taken for volumes 1 and 5" with scenarios {
   with_tool(() => {
     write_holdings("A,Ash,1-1010,,,good\nB,Bay,1-900,,,good")
