@@ -745,6 +745,37 @@ test "a message spells out the code that hides text" with scenarios {
   })
 }
 
+test "every message spells out any escape code in what it quotes" (numbers: [u8], is_color: Bool)
+    with scenarios {
+  code = "[{numbers.first_items(3).map(number => "{number}").join(":")}{if is_color { "m" } else { "J" }}"
+  (rows, withdrawn, options) = each(
+    ("A,Ash,1-2,,,good", "@,", ""),
+    ("A,Ash,1-2,,,good", "A,@", ""),
+    ("@,Ash,1,,,good", "@,2", ""),
+    ("@,Ash,1-2,,1-2,good", "@,1", ""),
+    ("@,Ash,1,,,good\n@,Ash,2,,,good", "", ""),
+    ("A,Ash,@,,,good", "", ""),
+    ("A,Ash,1,@,,good", "", ""),
+    ("A,Ash,1,,@,good", "", ""),
+    ("A,Ash,1,,,@", "", ""),
+    ("", "", "--volumes @"),
+    ("", "", "--unpublished @"),
+    ("", "", "--only @"),
+  )
+  with_tool(() => {
+    var messages = List<Text>()
+    for text in ["PLAIN", "\u{1b}{code}Q\u{1b}{code}"] {
+      write_holdings(rows.replace("@", text))
+      write_file("w.csv", "holding,volumes\n{withdrawn.replace("@", text)}")
+      outcome = run_command("withdraw h.csv w.csv --volumes 1-2 -k 0 {options.replace("@", text)}")
+      messages.push(outcome.stderr)
+    }
+
+    expect messages[0].contains("PLAIN")
+    expect messages[1] == messages[0].replace("PLAIN", "\\x1b{code}Q\\x1b{code}")
+  })
+}
+
 test "withdrawing the only copy of volume 1,005 isn't taken for volumes 1 and 5" with scenarios {
   with_tool(() => {
     write_holdings("A,Ash,1-1010,,,good\nB,Bay,1-900,,,good")
