@@ -75,7 +75,7 @@ The **wanted** volumes are the published ones in `--only`, or all the published 
 - `trim` keeps the last copy of a volume "for copies", even without `--copies`. A book that's below
   `--min-grade` can always go.
 - `trim --csv` writes names exactly as in the holdings, even with an escape code or a leading `=`.
-  Tables and messages show no escape code.
+  A message spells the escape character out as `\x1b`, and a table shows U+FFFD in its place.
 - The advice lets earlier withdrawals go ahead first. No cancellation in it is needless, but another
   order might need fewer.
 - A fatal group of three or more is shown only for a cancellation that no single line or pair

@@ -145,16 +145,19 @@ fn answer(options: Options) -> Report {
   }
 }
 
+// io.print_error spells out every code but those for colors and styles, one of which hides text.
+fn print_message(text: Str) { io.print_error(text.replace("\u{1b}", "\\x1b")) }
+
 fn main() -> u8 {
   options = cli.read<Options>("runs") catch e { return cli.report(e) }
   outcome = answer(options) catch refusal {
-    io.print_error("runs: {refusal.message}")
+    print_message("runs: {refusal.message}")
     return 2
   }
 
   // Where a withdrawals file is expected, nothing else may be printed.
   if options.command is :trim(_, _, trimming) and trimming.csv and not outcome.passes {
-    io.print_error(outcome.text.trim_end())
+    print_message(outcome.text.trim_end())
     return 1
   }
 
