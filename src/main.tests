@@ -823,6 +823,26 @@ test "a comma that can't be inside one of the journal's volumes separates two" w
   })
 }
 
+fn too_many_volumes(line: Int) -> CommandResult {
+  refused("h.csv: line {line}: with this row, the file holds more than 10,000,000 volumes")
+}
+
+test "a huge range is refused, unless its gaps leave little of it" with scenarios {
+  count = "count h.csv --volumes 1-99999999999 --only 1-10 -k 0"
+  with_tool(() => {
+    write_holdings("A,Ashford,1-10,,,good\nB,Bayview,1-99999999999,11-99999999999,,good\n")
+    expect run_command(count) == printed(0, """
+      Complete runs of volumes 1-10 with at most 0 switches: 2
+
+      Switches  Runs
+             0     2
+      """)
+
+    write_holdings("A,Ashford,1-10,,,good\nB,Bayview,1-99999999999,,,good\n")
+    expect run_command(count) == too_many_volumes(3)
+  })
+}
+
 // Returns a bound cell such as "1+101;2+102".
 fn supplements(count: Size) -> Text { List.filled_by(count, at => "{at + 1}+{at + 101}").join(";") }
 
