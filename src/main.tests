@@ -843,6 +843,31 @@ test "a huge range is refused, unless its gaps leave little of it" with scenario
   })
 }
 
+type Excess = Int where 1 <= it <= 9_000_000_000_000_000_000
+
+test "every command refuses the row that passes the limit on volumes, by however much" (
+  seed: u64,
+  excess: Excess,
+  is_bound: Bool,
+) with scenarios {
+  world = model.random_world(seed, each(Scope.all))
+  place = random.new(seed +% 1).below(world.holdings.size + 1)
+  so_far = world.books.sum(book => if book.holding < place { book.volumes.size } else { 0 })
+  added = "1001-{1000 + 10_000_000 - so_far + excess}"
+  var rows = world.rows.lines().map(row => copy row)
+  rows.insert(place, "X,Extra,{added},,{if is_bound { added } else { "" }},poor")
+  options = "{model_reports.options(world)} --volumes {added}"
+  with_tool(() => {
+    write_holdings(rows.join("\n"))
+    write_file("w.csv", "holding,volumes\n")
+    commands: [Str] = ["count", "list", "depends", "withdraw", "trim"]
+    for at, command in commands {
+      files = if at < 3 { "h.csv" } else { "h.csv w.csv" }
+      expect run_command("{command} {files} {options}") == too_many_volumes(place + 2)
+    }
+  })
+}
+
 // Returns a bound cell such as "1+101;2+102".
 fn supplements(count: Size) -> Text { List.filled_by(count, at => "{at + 1}+{at + 101}").join(";") }
 
