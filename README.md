@@ -134,6 +134,10 @@ inside a cell doesn't. Only a file that isn't valid CSV is reported by its line 
 
 Give a library several rows for second copies, or for volumes in different condition.
 
+The rows may hold **10,000,000 volumes** in all. That counts each row's volumes, bound or loose,
+wanted or not, less its gaps and any that were never published. Every command refuses a file with
+more, and gives the line that passes the limit. `--volumes` itself may be as long as you like.
+
 The withdrawals file has the columns `holding` and `volumes`. Leave `volumes` blank to withdraw the
 whole holding.
 

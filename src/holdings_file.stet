@@ -6,6 +6,9 @@ import ./volumes { Volume, Volumes }
 
 const columns: [Str] = ["holding", "library", "volumes", "gaps", "bound", "grade"]
 
+// A file's rows may hold this many volumes in all. Each takes memory, though a range doesn't.
+const max_volumes = 10_000_000
+
 // `journal` is every volume number that the journal spans, including the `unpublished` ones. With
 // no `only`, all the published ones are wanted.
 pub fn read(
@@ -13,6 +16,7 @@ pub fn read(
   journal: Volumes,
   unpublished: Volumes,
   only: Volumes? = none,
+  limit: Int = max_volumes,
 ) -> Collection {
   claim if succeeds {
     every volume: Int {
@@ -29,7 +33,7 @@ pub fn read(
   }
 
   var collection = Collection.new(journal, unpublished, only)
-  var first_lines = Map<Text, Int>(), library_ids = Map<Text, LibraryId>()
+  var first_lines = Map<Text, Int>(), library_ids = Map<Text, LibraryId>(), room = limit
   sheet.each_row(text, columns, name_count: 2, (line, cells) => {
     [name, library_name, listed, gaps, bound, grade] = cells else panic("one for each column")
     if names.is_blank(name) { fail BadRow { message: "the holding has no name" } }
@@ -45,7 +49,7 @@ pub fn read(
     sheet.check_commas("volumes", listed, journal)
     sheet.check_commas("gaps", gaps, journal)
     sheet.check_commas("bound", bound, journal)
-    add_row(edit collection, name, library, listed, gaps, bound, grade)
+    add_row(edit collection, edit room, name, library, listed, gaps, bound, grade)
   })
 
   collection
@@ -53,6 +57,7 @@ pub fn read(
 
 fn add_row(
   edit collection: Collection,
+  edit room: Int,
   name: Str,
   library: LibraryId,
   listed_cell: Str,
@@ -99,7 +104,7 @@ fn add_row(
     bindings: parse_bindings(bound_cell),
   }
 
-  contents = divide(shelf, collection.unpublished)
+  contents = divide(shelf, collection.unpublished, edit room)
   collection.add_holding(name, library, parse_grade(grade_cell), shelf.listed, contents)
 }
 
@@ -152,8 +157,9 @@ spec fn are_books_of(books: [List<Volume>], shelf: Shelf, unpublished: Volumes) 
     }
 }
 
-// Returns the volumes in each book of one holding, in order of their first volumes.
-fn divide(shelf: Shelf, unpublished: Volumes) -> List<List<Volume>> {
+// Returns the volumes in each book of one holding, in order of their first volumes. `room` is
+// how many more volumes the file may hold.
+fn divide(shelf: Shelf, unpublished: Volumes, edit room: Int) -> List<List<Volume>> {
   claim if succeeds { are_books_of(result, shelf, unpublished) }
 
   require_within("gaps", shelf.gaps, shelf.listed, unpublished, "the holding's volumes")
@@ -162,6 +168,14 @@ fn divide(shelf: Shelf, unpublished: Volumes) -> List<List<Volume>> {
     fail BadRow { message: "the holding has no published volume" }
   }
 
+  // This has to come before any volumes are listed.
+  if held.count() > room {
+    fail BadRow {
+      message: "with this row, the file holds more than {max_volumes.with_commas()} volumes",
+    }
+  }
+
+  room -= Int(held.count())
   var books = List<List<Volume>>(), in_a_binding = Set<Volume>()
   for done, binding in shelf.bindings {
     invariant every at in 0..done { is_kept(shelf.bindings[at], books, shelf, unpublished) }

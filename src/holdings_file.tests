@@ -114,3 +114,34 @@ test "a blank row is skipped, wherever it is and however many cells it has" {
   expect mistake_in("{blank}\n{heading}A1,Ash,1,,,good\n") == "no mistake"
   expect mistake_in("{blank}\n\nholding,volumes\n") == "3: there's no column called \"library\""
 }
+
+test "a file is refused just if its rows hold too many volumes, at the row that passes the limit" (
+  seed: u64,
+) {
+  world = model.random_world(seed, each(model.Scope.all))
+  collection = world.collection
+  only = world.only.map(named => volumes.parse(model.ranges(named)))
+  holding_of_each_volume = world.books.flat_map(book => book.volumes.map(_ => book.holding))
+  for limit in 0..=holding_of_each_volume.size {
+    var refused_at: Int? = none
+    _ = read(
+      heading + world.rows,
+      collection.journal(),
+      collection.unpublished,
+      only,
+      limit,
+    ) catch Mistake(e) {
+      refused_at = e.line
+    }
+
+    expect refused_at == holding_of_each_volume.get(limit).map(holding => holding + 2)
+  }
+}
+
+test "a row with every possible volume is refused" {
+  all = "0-{Int.max_value()}"
+  expect read("{heading}A,Ash,{all},,,good", volumes.parse(all), volumes.parse("")) fails Mistake {
+    line: 2,
+    ..,
+  }
+}

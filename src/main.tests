@@ -856,7 +856,9 @@ test "every command refuses the row that passes the limit on volumes, by however
   added = "1001-{1000 + 10_000_000 - so_far + excess}"
   var rows = world.rows.lines().map(row => copy row)
   rows.insert(place, "X,Extra,{added},,{if is_bound { added } else { "" }},poor")
-  options = "{model_reports.options(world)} --volumes {added}"
+
+  // In a journal this long, "97,100" would be refused as doubtful.
+  options = "{model_reports.options(world).replace(",", ";")} --volumes {added}"
   with_tool(() => {
     write_holdings(rows.join("\n"))
     write_file("w.csv", "holding,volumes\n")

@@ -20,6 +20,9 @@ pub fn Volumes.is_empty(self) -> Bool { @spans.is_empty() }
 
 pub fn Volumes.last(self) -> Volume? { @spans.last()?.last }
 
+// There may be one more than an Int can hold.
+pub fn Volumes.count(self) -> i128 { @spans.sum(span => i128(span.last - span.first) + 1) }
+
 // Returns the lowest of these volumes that's above `volume`.
 pub fn Volumes.first_after(self, volume: Volume) -> Volume? {
   claim if result is some(next) { @has(next) and next > volume }
