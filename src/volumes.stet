@@ -31,22 +31,42 @@ pub fn Volumes.first_after(self, volume: Volume) -> Volume? {
   max(span.first, volume + 1)
 }
 
-// Returns these volumes apart from those in `cut`.
-pub fn Volumes.without_span(self, cut: Span) -> Volumes {
-  claim every volume: Int { result.has(volume) == (@has(volume) and not cut.has(volume)) }
-
-  var spans = List<Span>()
-  for span in @spans {
-    if span.first < cut.first {
-      spans.push(Span { ..span, last: min(span.last, cut.first - 1) })
-    }
-
-    if span.last > cut.last {
-      spans.push(Span { ..span, first: max(span.first, cut.last + 1) })
-    }
+// Touches only the spans that `cut` meets, since a row may have thousands of gaps.
+fn Volumes.remove(edit self, cut: Span) {
+  claim every volume: Int {
+    @has(volume) == ((old self).has(volume) and not cut.has(volume))
   }
 
-  Volumes { spans }
+  start = @spans.partition_point(span => span.last < cut.first)
+  end = @spans.partition_point(span => span.first <= cut.last)
+  if start >= end { return }
+
+  first = @spans[start].first
+  last = @spans[end - 1].last
+  spec before = @spans
+  prove every span in before[..start] { span.last < cut.first }
+  prove every span in before[end..] { span.first > cut.last }
+  prove every span in before[start..end] { first <= span.first and span.last <= last }
+  prove before[start].last >= cut.first and before[end - 1].first <= cut.last
+  @spans.remove_range(start, end)
+  prove every volume: Int {
+    @spans.any(span => span.has(volume))
+      == (before.any(span => span.has(volume)) and not first <= volume <= last)
+  }
+
+  spec rest = @spans
+  if last > cut.last { @spans.insert(start, Span { first: cut.last + 1, last }) }
+  prove every volume: Int {
+    @spans.any(span => span.has(volume))
+      == (rest.any(span => span.has(volume)) or cut.last < volume <= last)
+  }
+
+  spec more = @spans
+  if first < cut.first { @spans.insert(start, Span { first, last: cut.first - 1 }) }
+  prove every volume: Int {
+    @spans.any(span => span.has(volume))
+      == (more.any(span => span.has(volume)) or first <= volume < cut.first)
+  }
 }
 
 // Returns these volumes apart from those in `cuts`, which may overlap and be in any order.
@@ -55,8 +75,8 @@ pub fn Volumes.without(self, cuts: [Span]) -> Volumes {
     result.has(volume) == (@has(volume) and not cuts.any(cut => cut.has(volume)))
   }
 
-  var rest = self
-  for cut in cuts { rest = rest.without_span(cut) }
+  var rest = copy self
+  for cut in cuts { rest.remove(cut) }
   rest
 }
 
