@@ -1,24 +1,59 @@
 #!/bin/sh
-# A full set that's offered a volume at a time is judged in README.md's 15 seconds, though the other
-# sets have scattered gaps. This allows 60, for a slow or busy machine.
+# A full set that's offered a volume at a time is judged in README.md's 15 seconds, however the other
+# sets are scattered. This allows 60, for a slow or busy machine.
 set -eu
 
-# Writes h.csv and w.csv. A holds volumes 1-1000 and offers each in a row of its own, and each of 99
-# other libraries lacks about 30% of them.
-awk 'BEGIN {
-  print "holding,library,volumes,gaps,bound,grade\nA,A,1-1000,,,good" > "h.csv"
-  print "holding,volumes" > "w.csv"
-  seed = 1
-  for (n = 1; n < 100; n++) {
-    gaps = ""
-    for (v = 1; v <= 1000; v++) if ((seed = seed * 16807 % 2147483647) % 10 < 3) gaps = gaps ";" v
-    print "H" n ",L" n ",1-1000," substr(gaps, 2) ",,good" > "h.csv"
-  }
-  for (v = 1; v <= 1000; v++) print "A," v > "w.csv"
-}'
+# Writes h.csv and w.csv, from SEED. A holds volumes 1-1000, and offers each in a row of its own, in
+# ORDER of volume or random. Each of 99 other libraries lacks about TENTHS of the volumes, and binds
+# the last two of each BOUND, unless that's 0.
+draw() {
+  awk -v seed="$1" -v order="$2" -v tenths="$3" -v bound="$4" '
+    function below(n) { seed = seed * 16807 % 2147483647; return seed % n }
+    BEGIN {
+      print "holding,library,volumes,gaps,bound,grade\nA,A,1-1000,,,good" > "h.csv"
+      for (n = 1; n < 100; n++) {
+        gaps = books = ""
+        for (v = 1; v <= 1000; v++) {
+          if (below(10) < tenths) gaps = gaps ";" v
+          if (bound && v > 1 && (v + n) % bound == 0) books = books ";" v - 1 "-" v
+        }
+        print "H" n ",L" n ",1-1000," substr(gaps, 2) "," substr(books, 2) ",good" > "h.csv"
+      }
+      for (v = 1; v <= 1000; v++) print (order == "volume" ? v : below(1000000)), "A," v
+    }' | sort -n | cut -d ' ' -f 2 > rows
+  { echo holding,volumes; cat rows; } > w.csv
+}
 
-code=0
-timeout 60 "$PROGRAM" withdraw h.csv w.csv --volumes 1-1000 -k 6 > out || code=$?
-[ "$code" = 1 ] || { echo "exit code $code, not 1 (124 means over 60 s)"; exit 1; }
-grep -q "^Cancel lines $(seq -s ', ' 97 1001), and" out
-[ "$(grep -c '^  After lines .* together, a complete run takes at least 7 switches\.$' out)" = 905 ]
+# Judges the batch in FILE with a limit of SWITCHES, and expects CODE.
+judge() {
+  code=0
+  timeout 60 "$PROGRAM" withdraw h.csv "$1" --volumes 1-1000 -k "$2" > out || code=$?
+  [ "$code" = "$3" ] || { echo "exit code $code, not $3 (124 means over 60 s)"; exit 1; }
+}
+
+# Takes draw's arguments, and then the switch limit. Each line to cancel ends a fatal group, and the
+# rest are safe together.
+check() {
+  echo "$*"
+  draw "$@"
+  judge w.csv "$5" 1
+  mv out unsafe
+  grep '^Cancel' unsafe | grep -o '[0-9][0-9]*' > canceled
+  sed -n 's/^  After .* \([0-9]*\) together, .*/\1/p' unsafe | sort -nu | cmp - canceled
+  awk 'NR == FNR { canceled[$1]; next } !(FNR in canceled)' canceled w.csv > rest.csv
+  judge rest.csv "$5" 0
+}
+
+check 1 volume 3 0 6
+seq 97 1001 | cmp - canceled
+[ "$(grep -c 'together, a complete run takes at least 7 switches\.$' unsafe)" = 905 ]
+
+awk 'function below(n) { seed = seed * 16807 % 2147483647; return seed % n }
+  BEGIN {
+    seed = 1
+    for (n = 0; n < 4; n++) {
+      bound = n < 2 ? 0 : 3 + below(5)
+      print 1 + below(1000), (n % 2 ? "volume" : "random"), 1 + below(5), bound, 6 + below(10)
+    }
+  }' > shapes
+while read -r shape; do check $shape; done < shapes
