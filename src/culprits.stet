@@ -106,7 +106,7 @@ fn first_layer(survey: Survey, books: [BookId]) -> Size? {
 }
 
 // It needn't be wanted. With no books, any volume will do.
-fn first_volume(survey: Survey, books: [BookId]) -> Int {
+pub fn first_volume(survey: Survey, books: [BookId]) -> Int {
   books.map(id => survey.collection.books[id].volumes[0]).min() else 0
 }
 

@@ -1,39 +1,14 @@
 // Finds the runs with the fewest switches.
-part search_proof
+part nearest, search_proof
 
-import ./choices { Layer, Source, Step }
-import ./collection { Collection, Usable }
+import ./choices { Junction, Layer, Step }
+import ./collection { Collection, LibraryId, Usable }
 import ./paths
 import ./run { Pick, Run }
 
 // For each step of a layer, the fewest switches between it and the end of a run. That's none if its
 // book isn't usable, or if no run can be finished from there.
 pub type Distances = List<Int?>
-
-fn lower(edit nearest: Map<Source, Int>, source: Source, distance: Int) {
-  claim is_at_most(nearest.get(source), distance)
-  claim every other: Source, bound: Int {
-    if is_at_most((old nearest).get(other), bound) { is_at_most(nearest.get(other), bound) }
-  }
-
-  edit best = nearest.get_or_insert(source, distance)
-  best = min(best, distance)
-}
-
-// Returns the least distance from each junction, both in all and for each library.
-fn nearest_by_source(steps: [Step], distances: Distances) -> Map<Source, Int> {
-  require distances.size == steps.size
-  claim covers(result, steps, distances, steps.size)
-
-  var nearest = Map<Source, Int>()
-  for at, step in steps {
-    distance = distances[at] else continue
-    lower(edit nearest, (step.from, none), distance)
-    lower(edit nearest, (step.from, some(step.library)), distance)
-  }
-
-  nearest
-}
 
 pub fn last_distances(steps: [Step], usable: Usable) -> Distances {
   steps.map(step => if usable[step.book] { 0 } else { none })
@@ -49,16 +24,8 @@ pub fn distances_before(
   require next_distances.size == next.size
   claim misses_no_step(steps, result, usable, next, next_distances)
 
-  nearest = nearest_by_source(next, next_distances)
-  steps.map(step => {
-    if not usable[step.book] { return none }
-    switching = (try nearest.get((step.to, none))) + 1
-    if nearest.get((step.to, some(step.library))) is some(staying) {
-      min(staying, switching)
-    } else {
-      switching
-    }
-  })
+  nearest = Nearest.of(next, next_distances)
+  steps.map(step => if usable[step.book] { nearest.distance_of(step) } else { none })
 }
 
 fn all_distances(layers: [Layer], usable: Usable) -> List<Distances> {

@@ -31,3 +31,9 @@ test "lists a few of a vast number of runs at once" {
     3,
   ).size == 3
 }
+
+test "stays in one library, though there are far more libraries than books of a volume" {
+  rows = List.filled_by(40, at => "H{at},L{at},{2 * at + 1}-{2 * at + 3},,,good").join("\n")
+  collection = model.collection_of(rows, "1-81")
+  expect fewest_switches(choices.lay_out(collection), collection.graded_at_least(:poor)) == 39
+}

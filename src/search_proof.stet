@@ -11,12 +11,18 @@ spec fn is_least(fewest: Int?, distances: [Int?]) -> Bool {
   }
 }
 
+// The junction has a lesser distance, or else has this one by way of this library.
+spec fn Nearest.accounts_for(self, junction: Junction, library: LibraryId, distance: Int) -> Bool {
+  junction < @by_junction.size
+    and @by_junction[junction] is some(least)
+    and (least < distance or least == distance and @within(junction, library) == least)
+}
+
 // `nearest` takes account of the first `count` steps.
-spec fn covers(nearest: Map<Source, Int>, steps: [Step], distances: [Int?], count: Int) -> Bool {
+spec fn covers(nearest: Nearest, steps: [Step], distances: [Int?], count: Int) -> Bool {
   count <= steps.size and count <= distances.size and every at in 0..count {
     if distances[at] is some(distance) {
-      is_at_most(nearest.get((steps[at].from, none)), distance)
-        and is_at_most(nearest.get((steps[at].from, some(steps[at].library))), distance)
+      nearest.accounts_for(steps[at].from, steps[at].library, distance)
     }
   }
 }

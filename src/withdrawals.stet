@@ -290,8 +290,8 @@ pub fn judge(agreement: Agreement, batch: [Withdrawal]) -> Verdict {
     to_cancel.push(at)
     proof is_not_ruinous(left, survey, batch, approved)
     if not fatal_groups.any(group => explains(group, at, approved)) {
-      group = minimal_fatal_group(agreement, batch, at, approved)
-      if survivor(survey, batch, group) is none { ruinous_groups.add(group) }
+      (group, leaves_no_run) = minimal_fatal_group(agreement, batch, at, approved)
+      if leaves_no_run { ruinous_groups.add(group) }
       fatal_groups.push(group)
     }
   }
@@ -346,155 +346,217 @@ fn ruinous_singles_and_pairs(survey: Survey, batch: [Withdrawal], today: Run) ->
     group.size <= 2 and is_to_blame_for_ruin(survey, batch, group)
   }
 
-  var singles = Set<Size>(), fallbacks = Map<Size, Run>()
-  for at, withdrawal in batch {
-    invariant every earlier: Size {
-      singles.has(earlier) == (earlier < at and is_ruinous(survey, batch, [earlier]))
-    }
-
-    invariant every first, fallback in fallbacks {
-      first < at and survives(fallback, survey, batch, [first])
-    }
-
-    invariant every earlier in 0..at {
-      outlives(today, batch[earlier]) or singles.has(earlier) or fallbacks.has(earlier)
-    }
-
-    proof is_not_ruinous(today, survey, batch, [at])
-    if not breaks(withdrawal, today) { continue }
-    if survivor(survey, batch, [at]) is some(run) { fallbacks[at] = run } else { singles.add(at) }
-  }
-
-  var groups = Set<Group>()
+  singles = ruinous_singles(survey, batch)
+  pairs = ruinous_pairs(survey, batch, today, singles)
   proof is_not_ruinous(today, survey, batch, [])
-  for at in singles {
-    invariant every group in groups {
-      group.size <= 2 and is_to_blame_for_ruin(survey, batch, group)
-    }
-
-    invariant every single in singles { _rest.has(single) or groups.has([single]) }
-
+  prove every at in singles { is_to_blame_for_ruin(survey, batch, [at]) } by {
     prove [at].filter(other => other != at) == []
-    groups.add([at])
   }
 
-  for first, fallback in fallbacks {
-    invariant every group in groups {
-      group.size <= 2 and is_to_blame_for_ruin(survey, batch, group)
-    }
+  singles.keys().map(at => [at]) + pairs
+}
 
-    invariant every single in singles { groups.has([single]) }
-    invariant every one, _ in fallbacks {
-      _rest.has(one) or every other in 0..batch.size {
-        if is_ruinous_pair(survey, batch, one, other) { groups.has(pair_of(one, other)) }
-      }
-    }
+// Withdrawals of nearby volumes are the likeliest to leave a run when they're tried together.
+fn by_volume(survey: Survey, batch: [Withdrawal]) -> Group {
+  claim every at: Size { result.has(at) == (at < batch.size) }
 
-    partners = ruinous_partners(survey, batch, first, fallback, singles)
-    prove every second in partners {
-      is_to_blame_for_ruin(survey, batch, pair_of(first, second))
-    } by {
-      more_is_worse(survey, batch, [first, second], [second, first])
-      more_is_worse(survey, batch, [first, second], [first])
-      pair_is_to_blame(survey, batch, min(first, second), max(first, second))
-    }
+  starts = batch.map(withdrawal => culprits.first_volume(survey, withdrawal.books))
+  all = everything_in(batch)
+  prove every at in 0..batch.size { all[at] == at }
+  all.sorted_by(at => starts[at])
+}
 
-    groups.extend(partners.map(second => pair_of(first, second)))
+fn ruinous_singles(survey: Survey, batch: [Withdrawal]) -> Set<Size> {
+  claim every at: Size {
+    result.has(at) == (at < batch.size and is_ruinous(survey, batch, [at]))
   }
 
+  Set.of(still_suspect(survey, batch, [], by_volume(survey, batch)))
+}
+
+// At least one of a ruinous pair has to break the run that there is `today`.
+fn ruinous_pairs(
+  survey: Survey,
+  batch: [Withdrawal],
+  today: Run,
+  singles: Set<Size>,
+) -> List<Group> {
+  proved require is_acceptable(today, survey)
+  proved require every at in 0..batch.size { singles.has(at) == is_ruinous(survey, batch, [at]) }
+  claim every pair in result { pair.size == 2 and is_to_blame_for_ruin(survey, batch, pair) }
+  claim every second in 0..batch.size {
+    every first in 0..second {
+      if is_ruinous_pair(survey, batch, first, second) { result.has([first, second]) }
+    }
+  }
+
+  harmless = by_volume(survey, batch).filter(at => not singles.has(at))
+  breaking = harmless.filter(at => breaks(batch[at], today))
+  others = harmless.filter(at => not breaks(batch[at], today))
+  pairs = pairs_among(survey, batch, breaking) + pairs_between(survey, batch, breaking, others)
   prove every second in 0..batch.size {
     every first in 0..second {
-      if is_ruinous_pair(survey, batch, first, second) { groups.has([first, second]) }
+      if is_ruinous_pair(survey, batch, first, second) { pairs.has([first, second]) }
     }
   } by {
     is_not_ruinous(today, survey, batch, [first, second])
-    more_is_worse(survey, batch, [first, second], [second, first])
-    prove is_ruinous_pair(survey, batch, second, first)
-    prove fallbacks.has(first) or fallbacks.has(second)
+    prove breaking.has(first) or others.has(first)
+    prove breaking.has(second) or others.has(second)
+    prove breaking.has(first) or breaking.has(second)
   }
 
-  groups.keys()
+  pairs
 }
 
 fn pair_of(one: Size, other: Size) -> Group { [min(one, other), max(one, other)] }
 
-// Returns the withdrawals that are ruinous only together with `first`, which leaves `fallback`.
-fn ruinous_partners(
-  survey: Survey,
-  batch: [Withdrawal],
-  first: Size,
-  fallback: Run,
-  singles: Set<Size>,
-) -> Group {
-  proved require survives(fallback, survey, batch, [first])
-  proved require every at in 0..batch.size { singles.has(at) == is_ruinous(survey, batch, [at]) }
-  claim every second: Size {
-    result.has(second) == (second < batch.size and is_ruinous_pair(survey, batch, first, second))
+// Returns the ruinous pairs of these withdrawals.
+fn pairs_among(survey: Survey, batch: [Withdrawal], suspects: [Size]) -> List<Group> {
+  proved require are_harmless_alone(survey, batch, suspects)
+  claim has_pairs_between(result, survey, batch, suspects, suspects)
+  claim every pair in result { pair.size == 2 and is_to_blame_for_ruin(survey, batch, pair) }
+
+  if suspects.size < 2 { return [] }
+  if survivor(survey, batch, suspects) is not none {
+    prove every at in suspects { not is_ruinous(survey, batch, suspects + [at]) } by {
+      more_is_worse(survey, batch, suspects + [at], suspects)
+    }
+
+    proof only_suspects_pair_up(survey, batch, suspects, suspects, [])
+    return []
   }
 
-  proof is_not_ruinous(fallback, survey, batch, [first])
-  all = everything_in(batch)
-  var partners = Group()
-  var suspects = all.filter(at => not singles.has(at) and breaks(batch[at], fallback))
+  earlier = suspects[..suspects.size / 2]
+  later = suspects[suspects.size / 2..]
+  prove every at in suspects { earlier.has(at) or later.has(at) }
+  pairs_among(survey, batch, earlier)
+    + pairs_among(survey, batch, later)
+    + pairs_between(survey, batch, earlier, later)
+}
+
+// Returns the ruinous pairs of one of `firsts` and one of `suspects`. One run can clear many
+// suspects for many of the firsts, so those are tried all together, and then by halves.
+fn pairs_between(
+  survey: Survey,
+  batch: [Withdrawal],
+  firsts: [Size],
+  suspects: [Size],
+) -> List<Group> {
+  proved require are_harmless_alone(survey, batch, firsts),
+    are_harmless_alone(survey, batch, suspects)
+  claim has_pairs_between(result, survey, batch, firsts, suspects)
+  claim every pair in result { pair.size == 2 and is_to_blame_for_ruin(survey, batch, pair) }
+
+  if firsts.is_empty() or suspects.is_empty() { return [] }
+  left = still_suspect(survey, batch, firsts, suspects)
+  proof only_suspects_pair_up(survey, batch, firsts, suspects, left)
+  if firsts is [only] {
+    prove every second in left { is_to_blame_for_ruin(survey, batch, pair_of(only, second)) } by {
+      more_is_worse(survey, batch, firsts + [second], [only, second])
+      more_is_worse(survey, batch, [only, second], [second, only])
+      more_is_worse(survey, batch, [only, second], [only])
+      pair_is_to_blame(survey, batch, min(only, second), max(only, second))
+    }
+
+    pairs = left.map(second => pair_of(only, second))
+    prove every second in left { pairs.has(pair_of(only, second)) }
+    return pairs
+  }
+
+  half = firsts.size / 2
+  prove every at in firsts { firsts[..half].has(at) or firsts[half..].has(at) }
+  pairs_between(survey, batch, firsts[..half], left)
+    + pairs_between(survey, batch, firsts[half..], left)
+}
+
+// Returns those of `all` that are ruinous together with all of `firsts`. If there are several
+// firsts, it gives up once that stops paying, and returns the untried ones too.
+fn still_suspect(survey: Survey, batch: [Withdrawal], firsts: [Size], all: [Size]) -> Group {
+  proved require every at in all { at < batch.size }
+  claim every at in all {
+    if is_ruinous(survey, batch, firsts + [at]) { result.has(at) }
+  }
+
+  claim every at in result {
+    all.has(at) and (firsts.size > 1 or is_ruinous(survey, batch, firsts + [at]))
+  }
+
+  fallback = survivor(survey, batch, firsts) else {
+    prove every at in all { is_ruinous(survey, batch, firsts + [at]) } by {
+      more_is_worse(survey, batch, firsts, firsts + [at])
+    }
+
+    return all
+  }
+
+  prove every at in all {
+    if is_ruinous(survey, batch, firsts + [at]) { not outlives(fallback, batch[at]) }
+  } by {
+    is_not_ruinous(fallback, survey, batch, firsts + [at])
+  }
+
+  var partners = Group(), suspects = all.filter(at => breaks(batch[at], fallback))
 
   // Most suspects are harmless, so more of them are tried at once for as long as a run survives.
-  var at_once = 1
+  var at_once = 1, runs_found = 1
   while suspects.last() is some(second) {
     invariant at_once >= 1
-    invariant every at in suspects { at < batch.size and not singles.has(at) }
-    invariant every at in partners {
-      at < batch.size and is_ruinous_pair(survey, batch, first, at)
+    invariant every at in suspects { all.has(at) }
+    invariant every at in partners { all.has(at) and is_ruinous(survey, batch, firsts + [at]) }
+    invariant every at in all {
+      if is_ruinous(survey, batch, firsts + [at]) { suspects.has(at) or partners.has(at) }
     }
 
-    invariant every at in 0..batch.size {
-      if is_ruinous_pair(survey, batch, first, at) { suspects.has(at) or partners.has(at) }
-    }
-
+    if firsts.size > 1 and partners.size > runs_found { break }
     tried = min(at_once, suspects.size)
-    group = [first] + suspects.last_items(tried)
+    group = (copy firsts) + suspects.last_items(tried)
     if survivor(survey, batch, group) is some(run) {
-      prove every at in 0..batch.size {
-        if is_ruinous(survey, batch, [first, at]) { not outlives(run, batch[at]) }
+      prove every at in all {
+        if is_ruinous(survey, batch, firsts + [at]) { not outlives(run, batch[at]) }
       } by {
-        is_not_ruinous(run, survey, batch, [first, at])
+        is_not_ruinous(run, survey, batch, firsts + [at])
       }
 
       suspects.retain(at => breaks(batch[at], run))
       at_once = tried * 2
+      runs_found += 1
     } else if tried > 1 {
       at_once = tried / 2
     } else {
-      proof more_is_worse(survey, batch, group, [first, second])
+      proof more_is_worse(survey, batch, group, firsts + [second])
       partners.push(second)
       _ = suspects.pop()
     }
   }
 
-  partners
+  suspects + partners.reversed()
 }
 
 // `approved` is safe, but not once `last_straw` is added. Returns a fatal group of those, from
-// which none can be left out.
+// which none can be left out, and whether it's ruinous.
 fn minimal_fatal_group(
   agreement: Agreement,
   batch: [Withdrawal],
   last_straw: Size,
   approved: [Size],
-) -> Group {
+) -> (Group, Bool) {
   proved require last_straw < batch.size, not is_fatal(agreement, batch, approved)
-  claim is_to_blame(agreement, batch, result) and explains(result, last_straw, approved)
+  claim is_to_blame(agreement, batch, result.0) and explains(result.0, last_straw, approved)
+  claim result.1 == is_ruinous(agreement.survey, batch, result.0)
 
   survey = agreement.survey
   books = batch.map(withdrawal => withdrawal.books)
-  found = if survivor(survey, batch, (copy approved) + [last_straw]) is some(run) {
+  all = (copy approved) + [last_straw]
+  found = if is_short_after(agreement, batch, all, last_straw)
+      and survivor(survey, batch, all) is some(run) {
     culprits.find_by_copies(agreement, books, last_straw, approved, run)
   } else {
     culprits.find(agreement, books, last_straw, approved)
   }
 
   group = found.map(culprit => culprit.at) + [last_straw]
-  is_unsafe =
-    is_short_after(agreement, batch, group, last_straw) or survivor(survey, batch, group) is none
+  leaves_no_run = survivor(survey, batch, group) is none
+  is_unsafe = leaves_no_run or is_short_after(agreement, batch, group, last_straw)
   if not explains(group, last_straw, approved) or not is_unsafe {
     panic("the search blamed a group that doesn't explain the cancellation")
   }
@@ -517,5 +579,5 @@ fn minimal_fatal_group(
 
   proof only_the_newcomer_runs_short(agreement, batch, approved, group, last_straw)
   proof more_is_deadlier(agreement, batch, group.filter(at => at != last_straw), approved)
-  group
+  (group, leaves_no_run)
 }

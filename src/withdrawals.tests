@@ -146,3 +146,35 @@ test "it agrees on enough batches to meet fatal groups of each size" {
   for seed in 0..1_000 { sizes.add(compare_with_model(u64(seed), scope)) }
   expect sizes.has_all(Set.of([0, 1, 2, 3, 4]))
 }
+
+test "in a batch with a row for each book, just the ruinous rows and pairs are found" (seed: u64) {
+  var rng = random.new(seed), rows = "A,A,1-16,,,good"
+  for library in 0..1 + rng.below(4) {
+    var held: List<Int> = [1 + rng.below(16)]
+    for volume in 1..=16 {
+      if rng.below(3) > 0 { held.push(volume) }
+    }
+
+    rows.add("\nH{library},L{library},{held.map(volume => "{volume}").join(";")},,,good")
+  }
+
+  survey = Survey.new(model.collection_of(rows, "1-16"), :poor, rng.below(6))
+  var batch = List<Withdrawal>()
+  for id, book in survey.collection.books.first_items(24) {
+    batch.push(Withdrawal { line: id, holding: book.holding, listed: Volumes.of([]), books: [id] })
+  }
+
+  rng.shuffle(edit batch)
+  is_single = everything_in(batch).map(at => survivor(survey, batch, [at]) is none)
+  var expected = List<Group>()
+  for second in 0..batch.size {
+    if is_single[second] { expected.push([second]) }
+    for first in 0..second {
+      if is_single[first] or is_single[second] { continue }
+      if survivor(survey, batch, [first, second]) is none { expected.push([first, second]) }
+    }
+  }
+
+  today = survivor(survey, batch, []) else panic("A is a run")
+  expect ruinous_singles_and_pairs(survey, batch, today).sorted() == expected.sorted()
+}

@@ -17,6 +17,60 @@ proof fn pair_is_to_blame(survey: Survey, batch: [Withdrawal], first: Size, seco
     == is_ruinous_pair(survey, batch, first, second)
 }
 
+spec fn are_harmless_alone(survey: Survey, batch: [Withdrawal], suspects: [Size]) -> Bool {
+  every at in suspects { at < batch.size and not is_ruinous(survey, batch, [at]) }
+}
+
+// One of the two is in `ones`, and the other is in `others`.
+spec fn is_between(first: Size, second: Size, ones: [Size], others: [Size]) -> Bool {
+  ones.has(first) and others.has(second) or ones.has(second) and others.has(first)
+}
+
+spec fn has_pairs_between(
+  pairs: [Group],
+  survey: Survey,
+  batch: [Withdrawal],
+  ones: [Size],
+  others: [Size],
+) -> Bool {
+  every second in 0..batch.size {
+    every first in 0..second {
+      if is_between(first, second, ones, others) and is_ruinous(survey, batch, [first, second]) {
+        pairs.has([first, second])
+      }
+    }
+  }
+}
+
+// What's harmless with all of `firsts` is harmless with each of them.
+proof fn only_suspects_pair_up(
+  survey: Survey,
+  batch: [Withdrawal],
+  firsts: [Size],
+  all: [Size],
+  left: [Size],
+) {
+  require every at in all {
+    if is_ruinous(survey, batch, firsts + [at]) { left.has(at) }
+  }
+
+  claim every second in 0..batch.size {
+    every first in 0..second {
+      if is_between(first, second, firsts, all) and is_ruinous(survey, batch, [first, second]) {
+        is_between(first, second, firsts, left)
+      }
+    }
+  } by {
+    if firsts.has(first) {
+      more_is_worse(survey, batch, [first, second], firsts + [second])
+    }
+
+    if firsts.has(second) {
+      more_is_worse(survey, batch, [first, second], firsts + [first])
+    }
+  }
+}
+
 // Withdrawing more never ends a shortage, and so never makes a group safe.
 proof fn more_is_deadlier(agreement: Agreement, batch: [Withdrawal], fewer: [Size], more: [Size]) {
   require every at in fewer { more.has(at) }
