@@ -22,6 +22,8 @@ pub fn key(name: Str) -> Text {
 
 // Once a name is in lower case and its accents are split off, İ is an i and a dot above.
 fn with_one_i(lower: Str) -> Text {
+  if lower.is_ascii() { return lower }
+
   var text = ""
   for c in unicode.nfd(lower).chars {
     if c == dot_above and would_dot_an_i(text) { continue }
