@@ -184,7 +184,9 @@ this many supplements are accepted:
 
 With 1,000 volumes, 100 libraries and 15 switches, `count` and `list` take a tenth of a second, and
 `depends` and `withdraw` 2 to 15 seconds, even for a batch of 9,000 rows. With every holding
-offered, `withdraw --copies 3` takes 1 to 14 seconds, and `trim` under 7. These are much slower:
+offered, `withdraw --copies 3` takes 1 to 14 seconds, and `trim` under 7. A full set that's offered
+a volume at a time takes about 6 seconds with `-k 6`, if the other sets lack a scattered 30%. These
+are much slower:
 - `depends` and `withdraw` if most libraries have second copies of the whole journal. They take
   about 50 seconds if each of the 100 has two full sets.
 - Bindings that are near the limit above. Up to `-k 15` they can take about 4 GB, and `depends`,
@@ -193,7 +195,15 @@ offered, `withdraw --copies 3` takes 1 to 14 seconds, and `trim` under 7. These 
   volumes.
 - A very high switch limit. At the size above, `depends` takes 15 seconds with `-k 100`, and over
   8 GB with `-k 999`.
-- A batch with a great many fatal pairs, since each is listed. 160,000 of them take 15 seconds.
+- A batch with a great many fatal pairs, since each is checked and listed. 10,000 of them take 30
+  seconds at the size above, and 160,000 take 10 seconds with 400 volumes in two libraries.
+- A full set that's offered a volume at a time, if the others are mostly gaps and the switch limit
+  is low. With `-k 6` it takes 30 seconds if they lack 90%, and with `-k 4`, 50 if they lack 70%.
+- Thousands of rows that each name volumes that are far apart. `withdraw` takes over 3 minutes on
+  2,000 rows like `1;441;881`, but under a second if each book has its own row.
+- Thousands of holdings, or a very long series. `depends` takes about a minute for 1,000 nearly full
+  sets of 200 volumes, and `trim` 30 seconds if ten sets of 15,000 are all offered. One set of
+  10,000,000 takes each command 10 to 20 seconds, and 3 to 4 GB.
 
 ## What's proved, and what's tested
 
@@ -261,5 +271,7 @@ of up to 18 volumes, 14 holdings and 8 withdrawals, both with `--only` and witho
 
 No proof says that a good file is accepted. It's tested on random input that other columns and blank
 rows change nothing, that a number such as `1,005` is refused, and that a file is too tangled just if
-its points are over the limit. Which other files and options are refused, which book is blamed, how
-the tables line up and the speed are only tested by examples. Memory was measured by hand.
+its points are over the limit. So are the rules for matching names, the line numbers, the limit on
+volumes, and that a message spells out an escape code. Which other files and options are refused,
+which book is blamed, how the tables line up and the speed are only tested by examples. Memory was
+measured by hand.
