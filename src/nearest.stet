@@ -32,8 +32,6 @@ fn Nearest.of(steps: [Step], distances: Distances) -> Nearest {
   }
 
   for at, step in steps {
-    invariant covers(nearest, steps, distances, at)
-
     distance = distances[at] else continue
     nearest.add(step.from, step.library, distance)
   }

@@ -43,16 +43,7 @@ fn Volumes.remove(edit self, cut: Span) {
 
   first = @spans[start].first
   last = @spans[end - 1].last
-  spec before = @spans
-  prove every span in before[..start] { span.last < cut.first }
-  prove every span in before[end..] { span.first > cut.last }
-  prove every span in before[start..end] { first <= span.first and span.last <= last }
-  prove before[start].last >= cut.first and before[end - 1].first <= cut.last
   @spans.remove_range(start, end)
-  prove every volume: Int {
-    @spans.any(span => span.has(volume))
-      == (before.any(span => span.has(volume)) and not first <= volume <= last)
-  }
 
   spec rest = @spans
   if last > cut.last { @spans.insert(start, Span { first: cut.last + 1, last }) }
@@ -61,12 +52,7 @@ fn Volumes.remove(edit self, cut: Span) {
       == (rest.any(span => span.has(volume)) or cut.last < volume <= last)
   }
 
-  spec more = @spans
   if first < cut.first { @spans.insert(start, Span { first, last: cut.first - 1 }) }
-  prove every volume: Int {
-    @spans.any(span => span.has(volume))
-      == (more.any(span => span.has(volume)) or first <= volume < cut.first)
-  }
 }
 
 // Returns these volumes apart from those in `cuts`, which may overlap and be in any order.

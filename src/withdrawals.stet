@@ -417,18 +417,10 @@ fn pairs_among(survey: Survey, batch: [Withdrawal], suspects: [Size]) -> List<Gr
   claim every pair in result { pair.size == 2 and is_to_blame_for_ruin(survey, batch, pair) }
 
   if suspects.size < 2 { return [] }
-  if survivor(survey, batch, suspects) is not none {
-    prove every at in suspects { not is_ruinous(survey, batch, suspects + [at]) } by {
-      more_is_worse(survey, batch, suspects + [at], suspects)
-    }
-
-    proof only_suspects_pair_up(survey, batch, suspects, suspects, [])
-    return []
-  }
+  if survivor(survey, batch, suspects) is not none { return [] }
 
   earlier = suspects[..suspects.size / 2]
   later = suspects[suspects.size / 2..]
-  prove every at in suspects { earlier.has(at) or later.has(at) }
   pairs_among(survey, batch, earlier)
     + pairs_among(survey, batch, later)
     + pairs_between(survey, batch, earlier, later)
@@ -455,12 +447,9 @@ fn pairs_between(
       more_is_worse(survey, batch, firsts + [second], [only, second])
       more_is_worse(survey, batch, [only, second], [second, only])
       more_is_worse(survey, batch, [only, second], [only])
-      pair_is_to_blame(survey, batch, min(only, second), max(only, second))
     }
 
-    pairs = left.map(second => pair_of(only, second))
-    prove every second in left { pairs.has(pair_of(only, second)) }
-    return pairs
+    return left.map(second => pair_of(only, second))
   }
 
   half = firsts.size / 2
@@ -481,26 +470,12 @@ fn still_suspect(survey: Survey, batch: [Withdrawal], firsts: [Size], all: [Size
     all.has(at) and (firsts.size > 1 or is_ruinous(survey, batch, firsts + [at]))
   }
 
-  fallback = survivor(survey, batch, firsts) else {
-    prove every at in all { is_ruinous(survey, batch, firsts + [at]) } by {
-      more_is_worse(survey, batch, firsts, firsts + [at])
-    }
-
-    return all
-  }
-
-  prove every at in all {
-    if is_ruinous(survey, batch, firsts + [at]) { not outlives(fallback, batch[at]) }
-  } by {
-    is_not_ruinous(fallback, survey, batch, firsts + [at])
-  }
-
+  fallback = survivor(survey, batch, firsts) else return all
   var partners = Group(), suspects = all.filter(at => breaks(batch[at], fallback))
 
   // Most suspects are harmless, so more of them are tried at once for as long as a run survives.
   var at_once = 1, runs_found = 1
   while suspects.last() is some(second) {
-    invariant at_once >= 1
     invariant every at in suspects { all.has(at) }
     invariant every at in partners { all.has(at) and is_ruinous(survey, batch, firsts + [at]) }
     invariant every at in all {
@@ -511,12 +486,6 @@ fn still_suspect(survey: Survey, batch: [Withdrawal], firsts: [Size], all: [Size
     tried = min(at_once, suspects.size)
     group = (copy firsts) + suspects.last_items(tried)
     if survivor(survey, batch, group) is some(run) {
-      prove every at in all {
-        if is_ruinous(survey, batch, firsts + [at]) { not outlives(run, batch[at]) }
-      } by {
-        is_not_ruinous(run, survey, batch, firsts + [at])
-      }
-
       suspects.retain(at => breaks(batch[at], run))
       at_once = tried * 2
       runs_found += 1

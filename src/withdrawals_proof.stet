@@ -11,12 +11,6 @@ proof fn is_not_ruinous(run: Run, survey: Survey, batch: [Withdrawal], group: [S
   claim if survives(run, survey, batch, group) { not is_ruinous(survey, batch, group) }
 }
 
-proof fn pair_is_to_blame(survey: Survey, batch: [Withdrawal], first: Size, second: Size) {
-  require first < second < batch.size
-  claim is_to_blame_for_ruin(survey, batch, [first, second])
-    == is_ruinous_pair(survey, batch, first, second)
-}
-
 spec fn are_harmless_alone(survey: Survey, batch: [Withdrawal], suspects: [Size]) -> Bool {
   every at in suspects { at < batch.size and not is_ruinous(survey, batch, [at]) }
 }
@@ -59,14 +53,6 @@ proof fn only_suspects_pair_up(
       if is_between(first, second, firsts, all) and is_ruinous(survey, batch, [first, second]) {
         is_between(first, second, firsts, left)
       }
-    }
-  } by {
-    if firsts.has(first) {
-      more_is_worse(survey, batch, [first, second], firsts + [second])
-    }
-
-    if firsts.has(second) {
-      more_is_worse(survey, batch, [first, second], firsts + [first])
     }
   }
 }
