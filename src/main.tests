@@ -1151,8 +1151,10 @@ fn write_respelled(world: model.World, batch: model_reports.Batch, seed: u64) {
 // The exit code, the first line and every number, including the one that ends each name.
 fn gist(outcome: Expected) -> (Int, Text, List<Text>) {
   numbers = outcome.lines.map(line => {
+    // A name is shown as it was typed, so there may be an invisible character inside its number.
+    ascii = line.bytes.filter(byte => byte < 128).utf8_lossy()
     unicode
-      .split_where(line, c => not c.is_digit())
+      .split_where(ascii, c => not c.is_digit())
       .filter(digits => not digits.is_empty())
       .join(" ")
   })
