@@ -78,6 +78,26 @@ test "list shows the runs with the fewest switches" with scenarios {
   })
 }
 
+test "list puts the higher row of the file first, where tied runs first differ" with scenarios {
+  with_tool(() => {
+    write_holdings("B,Bay,2-5,,,fair\nA,Ash,1-4,,,good\n")
+    expect run_command("list h.csv --volumes 1-5 -k 2 --top 2") == printed(0, """
+      Complete runs with at most 2 switches: 4
+      With the fewest, 1 switch: 4
+
+      Run 1
+        1    Ash  A  good
+        2-5  Bay  B  fair
+
+      Run 2
+        1-2  Ash  A  good
+        3-5  Bay  B  fair
+
+      ... and 2 more. Raise --top to see them.
+      """)
+  })
+}
+
 test "depends ranks the holdings by the runs that use them" with scenarios {
   with_tool(() => {
     expect run_command("depends {example} -k 2 --min-grade fair") == printed(0, """
@@ -100,6 +120,32 @@ test "depends ranks the holdings by the runs that use them" with scenarios {
       A        Ash      1-9      good    511    99%
       A2       Ash      1-9      good    511    99%
       B        Bay      1-9      good      1    <1%
+      """)
+  })
+}
+
+test "depends puts a little-used holding last, though it's first in the file" with scenarios {
+  with_tool(() => {
+    write_holdings("B,Bay,1-8,,1-8,fine\nA,Ash,1-8,,,good\nA2,Ash,1-8,,,fair\n")
+    expect run_command("depends h.csv --volumes 1-8 -k 0") == printed(0, """
+      Complete runs with at most 0 switches: 257
+
+      Holding  Library  Volumes  Grade  Runs  Share
+      A        Ash      1-8      good    255    99%
+      A2       Ash      1-8      fair    255    99%
+      B        Bay      1-8      fine      1    <1%
+      """)
+  })
+}
+
+test "withdraw approves nothing if any run would split a bound book" with scenarios {
+  with_tool(() => {
+    write_holdings("A,Ash,1-2,,1-2,good\nB,Bay,2-3,,2-3,good\n")
+    write_file("w.csv", "holding,volumes\nA,\n")
+    expect run_command("withdraw h.csv w.csv --volumes 1-3 -k 2") == printed(1, """
+      NOT JUDGED: there's no complete run even before these withdrawals.
+      Complete runs with at most 2 switches: 0
+      Why: every volume is held, but any complete run would split a bound book.
       """)
   })
 }
@@ -426,6 +472,26 @@ test "trim keeps a bound book whole, and under the first line that names it" wit
   })
 }
 
+test "trim takes a line's books by their first volume, and not their last" with scenarios {
+  with_tool(() => {
+    write_holdings("A,Ash,1-6,,2+6,good\nB,Bay,2-6,3;5,,good\n")
+    write_file("w.csv", "holding,volumes\nA,2;4;6\n")
+    expect run_command("trim h.csv w.csv --volumes 1-6 -k 3") == printed(0, """
+      Complete runs with at most 3 switches: 3
+      Volumes that can go: 2 of 3
+
+      Line  Holding  Library  Can go  Stays for copies  Stays for the run
+         2  A        Ash      2, 6    -                 4
+
+      This run would remain:
+        1    Ash  A  good
+        2    Bay  B  good
+        3-5  Ash  A  good
+        6    Bay  B  good
+      """)
+  })
+}
+
 test "trim --csv prints just a withdrawals file" with scenarios {
   with_tool(() => {
     write_holdings(with_a_shelfmark)
@@ -666,6 +732,39 @@ test "a group of three is blamed among books that go past the last wanted volume
   })
 }
 
+test "withdraw --only blames the lines that start earliest, even at an unwanted volume"
+    with scenarios {
+  with_tool(() => {
+    write_holdings("""
+      A,Ash,2,,,good
+      B,Bay,2,,,good
+      C,Cove,2-3,,2-3,good
+      D,Dun,1;3,,1+3,good
+      E,Elm,1;3-4,,1+3,good
+      """)
+    write_file("w.csv", "holding,volumes\nA,\nB,\nD,\nE,4\nE,1;3\nC,\n")
+    expect run_command("withdraw h.csv w.csv --volumes 1-4 --only 2-3 -k 1") == printed(1, """
+      UNSAFE: these withdrawals would destroy the last complete run.
+      Complete runs of volumes 2-3 with at most 1 switch: 5
+      Left after the whole batch: 0
+
+      Line  Holding  Library  Volumes  Runs left if alone
+         2  A        Ash      2                         3
+         3  B        Bay      2                         3
+         4  D        Dun      1, 3                      3  fatal with others
+         5  E        Elm      4                         5
+         6  E        Elm      1, 3                      3  fatal with others
+         7  C        Cove     2-3                       4  fatal with others
+
+      What destroys the last run:
+        After lines 4, 6, 7 together, no library has a copy of volume 3.
+
+      Cancel line 7, and any others can go ahead. This run would remain:
+        2-3  Cove  C  good
+      """)
+  })
+}
+
 test "--only excuses no mistake in the rest of a file" with scenarios {
   with_tool(() => {
     expect run_command("count holdings.csv --volumes 1-29 -k 1 --only 1-8")
@@ -773,6 +872,14 @@ test "every message spells out any escape code in what it quotes" (numbers: [u8]
 
     expect messages[0].contains("PLAIN")
     expect messages[1] == messages[0].replace("PLAIN", "\\x1b{code}Q\\x1b{code}")
+  })
+}
+
+test "a doubtful comma is reported before a range that goes outside the journal" with scenarios {
+  with_tool(() => {
+    write_holdings("A,Ash,1-1200,,\"1,005\",good\n")
+    expect run_command("count h.csv --volumes 1-1010 -k 1")
+      == refused("h.csv: line 2: bound: \"1,005\" could be one volume or two, so write 1005 or 1;5")
   })
 }
 
@@ -916,6 +1023,22 @@ test "five supplements in four libraries are answered" with scenarios {
     write_four_libraries(5)
     expect run_command("count h.csv --volumes 1-105 -k 2") == printed(0, """
       Complete runs with at most 2 switches: 54,724
+
+      Switches    Runs
+             0       4
+             2  54,720
+      """)
+  })
+}
+
+test "a book's unwanted volumes don't count towards the limit on bindings" with scenarios {
+  listed = "1-105;1001-1100;2001-2100;3001-3100;4001-4100;5001-5100"
+  bound = "1+101+1001-1100;2+102+2001-2100;3+103+3001-3100;4+104+4001-4100;5+105+5001-5100"
+  rest = "{listed},,{bound},good"
+  with_tool(() => {
+    write_holdings("A1,Ashford,{rest}\nB1,Bayview,{rest}\nC1,Corwin,{rest}\nD1,Dunmore,{rest}\n")
+    expect run_command("count h.csv --volumes 1-5100 --only 1-105 -k 2") == printed(0, """
+      Complete runs of volumes 1-105 with at most 2 switches: 54,724
 
       Switches    Runs
              0       4
