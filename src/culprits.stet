@@ -1,5 +1,5 @@
 // Narrows a fatal set of withdrawals to a group from which none can be left out. Nothing here is
-// proved, so withdrawals.stet checks the answer.
+// proved, so larger_groups.stet checks the answer.
 //
 // That means sparing withdrawals to see if the rest are safe, perhaps thousands of times. Searching
 // the whole journal each time would take minutes. So the distances to both of its ends are kept,

@@ -1,0 +1,166 @@
+// Finds the withdrawals, and the pairs of them, that destroy the last run.
+part of withdrawals
+
+// A ruinous group has to break every run, so each run that's found rules out most of the
+// candidates.
+fn ruinous_singles_and_pairs(survey: Survey, batch: [Withdrawal], today: Run) -> List<Group> {
+  proved require is_acceptable(today, survey)
+  claim has_ruinous_singles_and_pairs(result, survey, batch)
+  claim every group in result {
+    group.size <= 2 and is_to_blame_for_ruin(survey, batch, group)
+  }
+
+  singles = ruinous_singles(survey, batch)
+  pairs = ruinous_pairs(survey, batch, today, singles)
+  proof is_not_ruinous(today, survey, batch, [])
+  prove every at in singles { is_to_blame_for_ruin(survey, batch, [at]) } by {
+    prove [at].filter(other => other != at) == []
+  }
+
+  singles.keys().map(at => [at]) + pairs
+}
+
+// Withdrawals of nearby volumes are the likeliest to leave a run when they're tried together.
+fn by_volume(survey: Survey, batch: [Withdrawal]) -> Group {
+  claim every at: Size { result.has(at) == (at < batch.size) }
+
+  starts = batch.map(withdrawal => culprits.first_volume(survey, withdrawal.books))
+  all = everything_in(batch)
+  prove every at in 0..batch.size { all[at] == at }
+  all.sorted_by(at => starts[at])
+}
+
+fn ruinous_singles(survey: Survey, batch: [Withdrawal]) -> Set<Size> {
+  claim every at: Size {
+    result.has(at) == (at < batch.size and is_ruinous(survey, batch, [at]))
+  }
+
+  Set.of(still_suspect(survey, batch, [], by_volume(survey, batch)))
+}
+
+// At least one of a ruinous pair has to break the run that there is `today`.
+fn ruinous_pairs(
+  survey: Survey,
+  batch: [Withdrawal],
+  today: Run,
+  singles: Set<Size>,
+) -> List<Group> {
+  proved require is_acceptable(today, survey)
+  proved require every at in 0..batch.size { singles.has(at) == is_ruinous(survey, batch, [at]) }
+  claim every pair in result { pair.size == 2 and is_to_blame_for_ruin(survey, batch, pair) }
+  claim every second in 0..batch.size {
+    every first in 0..second {
+      if is_ruinous_pair(survey, batch, first, second) { result.has([first, second]) }
+    }
+  }
+
+  harmless = by_volume(survey, batch).filter(at => not singles.has(at))
+  breaking = harmless.filter(at => breaks(batch[at], today))
+  others = harmless.filter(at => not breaks(batch[at], today))
+  pairs = pairs_among(survey, batch, breaking) + pairs_between(survey, batch, breaking, others)
+  prove every second in 0..batch.size {
+    every first in 0..second {
+      if is_ruinous_pair(survey, batch, first, second) { pairs.has([first, second]) }
+    }
+  } by {
+    is_not_ruinous(today, survey, batch, [first, second])
+    prove breaking.has(first) or others.has(first)
+    prove breaking.has(second) or others.has(second)
+    prove breaking.has(first) or breaking.has(second)
+  }
+
+  pairs
+}
+
+fn pair_of(one: Size, other: Size) -> Group { [min(one, other), max(one, other)] }
+
+// Returns the ruinous pairs of these withdrawals.
+fn pairs_among(survey: Survey, batch: [Withdrawal], suspects: [Size]) -> List<Group> {
+  proved require are_harmless_alone(survey, batch, suspects)
+  claim has_pairs_between(result, survey, batch, suspects, suspects)
+  claim every pair in result { pair.size == 2 and is_to_blame_for_ruin(survey, batch, pair) }
+
+  if suspects.size < 2 { return [] }
+  if survivor(survey, batch, suspects) is not none { return [] }
+
+  earlier = suspects[..suspects.size / 2]
+  later = suspects[suspects.size / 2..]
+  pairs_among(survey, batch, earlier)
+    + pairs_among(survey, batch, later)
+    + pairs_between(survey, batch, earlier, later)
+}
+
+// Returns the ruinous pairs of one of `firsts` and one of `suspects`. One run can clear many
+// suspects for many of the firsts, so those are tried all together, and then by halves.
+fn pairs_between(
+  survey: Survey,
+  batch: [Withdrawal],
+  firsts: [Size],
+  suspects: [Size],
+) -> List<Group> {
+  proved require are_harmless_alone(survey, batch, firsts),
+    are_harmless_alone(survey, batch, suspects)
+  claim has_pairs_between(result, survey, batch, firsts, suspects)
+  claim every pair in result { pair.size == 2 and is_to_blame_for_ruin(survey, batch, pair) }
+
+  if firsts.is_empty() or suspects.is_empty() { return [] }
+  left = still_suspect(survey, batch, firsts, suspects)
+  proof only_suspects_pair_up(survey, batch, firsts, suspects, left)
+  if firsts is [only] {
+    prove every second in left { is_to_blame_for_ruin(survey, batch, pair_of(only, second)) } by {
+      more_is_worse(survey, batch, firsts + [second], [only, second])
+      more_is_worse(survey, batch, [only, second], [second, only])
+      more_is_worse(survey, batch, [only, second], [only])
+    }
+
+    return left.map(second => pair_of(only, second))
+  }
+
+  half = firsts.size / 2
+  prove every at in firsts { firsts[..half].has(at) or firsts[half..].has(at) }
+  pairs_between(survey, batch, firsts[..half], left)
+    + pairs_between(survey, batch, firsts[half..], left)
+}
+
+// Returns those of `all` that are ruinous together with all of `firsts`. If there are several
+// firsts, it gives up once that stops paying, and returns the untried ones too.
+fn still_suspect(survey: Survey, batch: [Withdrawal], firsts: [Size], all: [Size]) -> Group {
+  proved require every at in all { at < batch.size }
+  claim every at in all {
+    if is_ruinous(survey, batch, firsts + [at]) { result.has(at) }
+  }
+
+  claim every at in result {
+    all.has(at) and (firsts.size > 1 or is_ruinous(survey, batch, firsts + [at]))
+  }
+
+  fallback = survivor(survey, batch, firsts) else return all
+  var partners = Group(), suspects = all.filter(at => breaks(batch[at], fallback))
+
+  // Most suspects are harmless, so more of them are tried at once for as long as a run survives.
+  var at_once = 1, runs_found = 1
+  while suspects.last() is some(second) {
+    invariant every at in suspects { all.has(at) }
+    invariant every at in partners { all.has(at) and is_ruinous(survey, batch, firsts + [at]) }
+    invariant every at in all {
+      if is_ruinous(survey, batch, firsts + [at]) { suspects.has(at) or partners.has(at) }
+    }
+
+    if firsts.size > 1 and partners.size > runs_found { break }
+    tried = min(at_once, suspects.size)
+    group = (copy firsts) + suspects.last_items(tried)
+    if survivor(survey, batch, group) is some(run) {
+      suspects.retain(at => breaks(batch[at], run))
+      at_once = tried * 2
+      runs_found += 1
+    } else if tried > 1 {
+      at_once = tried / 2
+    } else {
+      proof more_is_worse(survey, batch, group, firsts + [second])
+      partners.push(second)
+      _ = suspects.pop()
+    }
+  }
+
+  suspects + partners.reversed()
+}

@@ -1,0 +1,107 @@
+// The terms in which the claims about withdrawals are stated.
+part of withdrawals
+
+// The run is complete, is graded well enough, and keeps within the switch limit.
+spec fn is_acceptable(run: Run, survey: Survey) -> Bool { survey.accepts(run, survey.usable) }
+
+// The run needs none of the withdrawal's books.
+spec fn outlives(run: Run, withdrawal: Withdrawal) -> Bool {
+  every pick in run.picks { not withdrawal.books.has(pick.book) }
+}
+
+// The run is acceptable, and needs nothing that the withdrawals in `group` take.
+spec fn survives(run: Run, survey: Survey, batch: [Withdrawal], group: [Size]) -> Bool {
+  is_acceptable(run, survey) and every at in group { at < batch.size and outlives(run, batch[at]) }
+}
+
+// The group destroys the last run: no acceptable run would be left after its withdrawals.
+spec fn is_ruinous(survey: Survey, batch: [Withdrawal], group: [Size]) -> Bool {
+  opaque
+
+  not any run: Run { survives(run, survey, batch, group) }
+}
+
+// The group is ruinous, and wouldn't be without any one of its withdrawals.
+spec fn is_to_blame_for_ruin(survey: Survey, batch: [Withdrawal], group: [Size]) -> Bool {
+  group.size > 0 and is_ruinous(survey, batch, group) and every spared in group {
+    spared < batch.size and not is_ruinous(survey, batch, group.filter(at => at != spared))
+  }
+}
+
+// The two withdrawals destroy the last run together, though each is harmless alone.
+spec fn is_ruinous_pair(survey: Survey, batch: [Withdrawal], first: Size, second: Size) -> Bool {
+  is_ruinous(survey, batch, [first, second])
+    and not is_ruinous(survey, batch, [first])
+    and not is_ruinous(survey, batch, [second])
+}
+
+// `groups` has each withdrawal that's ruinous alone, and each pair that's ruinous only together.
+spec fn has_ruinous_singles_and_pairs(
+  groups: [Group],
+  survey: Survey,
+  batch: [Withdrawal],
+) -> Bool {
+  (every at in 0..batch.size {
+    if is_ruinous(survey, batch, [at]) { groups.has([at]) }
+  })
+    and every second in 0..batch.size {
+      every first in 0..second {
+        if is_ruinous_pair(survey, batch, first, second) { groups.has([first, second]) }
+      }
+    }
+}
+
+// The books that would be usable after the withdrawals in `group`.
+spec fn remaining(survey: Survey, batch: [Withdrawal], group: [Size]) -> [Bool] {
+  range_list(0, survey.usable.size).map(book => {
+    survey.usable[book] and not any at in group { at < batch.size and batch[at].books.has(book) }
+  })
+}
+
+// Some volume would be short of copies after the withdrawals in `group`.
+pub spec fn leaves_short(agreement: Agreement, batch: [Withdrawal], group: [Size]) -> Bool {
+  opaque
+
+  agreement.has_shortage(remaining(agreement.survey, batch, group))
+}
+
+spec fn is_fatal(agreement: Agreement, batch: [Withdrawal], group: [Size]) -> Bool {
+  is_ruinous(agreement.survey, batch, group) or leaves_short(agreement, batch, group)
+}
+
+// The group is fatal, and wouldn't be without any one of its withdrawals.
+spec fn is_to_blame(agreement: Agreement, batch: [Withdrawal], group: [Size]) -> Bool {
+  group.size > 0 and is_fatal(agreement, batch, group) and every spared in group {
+    spared < batch.size and not is_fatal(agreement, batch, group.filter(at => at != spared))
+  }
+}
+
+// A pair that's ruinous only together is shown even if one of the two is fatal alone.
+spec fn may_be_shown(agreement: Agreement, batch: [Withdrawal], group: [Size]) -> Bool {
+  is_to_blame(agreement, batch, group)
+    or group.size <= 2 and is_to_blame_for_ruin(agreement.survey, batch, group)
+}
+
+// The two withdrawals are fatal together, though each is harmless alone.
+spec fn is_fatal_pair(
+  agreement: Agreement,
+  batch: [Withdrawal],
+  first: Size,
+  second: Size,
+) -> Bool {
+  is_fatal(agreement, batch, [first, second])
+    and not is_fatal(agreement, batch, [first])
+    and not is_fatal(agreement, batch, [second])
+}
+
+// `groups` has each withdrawal that's fatal alone, and each pair that's fatal only together.
+spec fn has_singles_and_pairs(groups: [Group], agreement: Agreement, batch: [Withdrawal]) -> Bool {
+  (every at in 0..batch.size {
+    if is_fatal(agreement, batch, [at]) { groups.has([at]) }
+  })
+    and every second in 0..batch.size {
+      every first in 0..second {
+        if is_fatal_pair(agreement, batch, first, second) { groups.has([first, second]) }
+      }
+    }
+}
