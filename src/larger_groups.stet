@@ -3,16 +3,17 @@
 part of withdrawals
 
 // `approved` is safe, but not once `last_straw` is added. Returns a fatal group of those, from
-// which none can be left out, and whether it's ruinous.
+// which none can be left out.
 fn minimal_fatal_group(
   agreement: Agreement,
   batch: [Withdrawal],
   last_straw: Size,
   approved: [Size],
-) -> (Group, Bool) {
+) -> FatalGroup {
   proved require last_straw < batch.size, not is_fatal(agreement, batch, approved)
-  claim is_to_blame(agreement, batch, result.0) and explains(result.0, last_straw, approved)
-  claim result.1 == is_ruinous(agreement.survey, batch, result.0)
+  claim is_to_blame(agreement, batch, result.members)
+  claim explains(result.members, last_straw, approved)
+  claim result.is_ruinous == is_ruinous(agreement.survey, batch, result.members)
 
   survey = agreement.survey
   books = batch.map(withdrawal => withdrawal.books)
@@ -49,5 +50,5 @@ fn minimal_fatal_group(
 
   proof only_the_newcomer_runs_short(agreement, batch, approved, group, last_straw)
   proof more_is_deadlier(agreement, batch, group.filter(at => at != last_straw), approved)
-  (group, leaves_no_run)
+  FatalGroup { members: group, is_ruinous: leaves_no_run }
 }

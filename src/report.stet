@@ -10,7 +10,7 @@ import ./run { Run }
 import ./survey { Survey }
 import ./trimming { Fate }
 import ./volumes { Volumes }
-import ./withdrawals { Danger, Group, Withdrawal }
+import ./withdrawals { Danger, FatalGroup, Group, Withdrawal }
 
 // `passes` is true if an acceptable run exists, and any batch that was judged is safe.
 pub data Report { text: Text, passes: Bool }
@@ -202,7 +202,7 @@ fn scarcity(agreement: Agreement) -> Text {
 }
 
 // Shows what the whole batch would leave, and what each withdrawal would if it were the only one.
-fn effects(agreement: Agreement, batch: [Withdrawal], fatal_groups: [Group]) -> Text {
+fn effects(agreement: Agreement, batch: [Withdrawal], fatal_groups: [FatalGroup]) -> Text {
   survey = agreement.survey
   all = withdrawals.everything_in(batch)
   runs = survey.count(survey.usable)
@@ -210,9 +210,9 @@ fn effects(agreement: Agreement, batch: [Withdrawal], fatal_groups: [Group]) -> 
   lost = dependence.runs_using(survey, batch.map(withdrawal => withdrawal.books))
   var flags = Map<Size, Str>()
   for group in fatal_groups {
-    for at in group {
+    for at in group.members {
       edit flag = flags.get_or_insert(at, "fatal with others")
-      if group.size == 1 { flag = "fatal alone" }
+      if group.members.size == 1 { flag = "fatal alone" }
     }
   }
 
@@ -252,9 +252,10 @@ fn advice(agreement: Agreement, batch: [Withdrawal], danger: Danger) -> Text {
   survey = agreement.survey
   heading = if agreement.copies > 1 { "What makes it unsafe" } else { "What destroys the last run" }
   var text = "\n{heading}:\n"
-  for group in danger.fatal_groups {
+  for fatal in danger.fatal_groups {
+    group = fatal.members
     how = if group.size == 1 { "alone" } else { "together" }
-    consequence = if danger.ruinous_groups.has(group) {
+    consequence = if fatal.is_ruinous {
       obstacle(survey, withdrawals.usable_after(survey, batch, group))
     } else {
       "too few libraries have {withdrawals.short_volumes(agreement, batch, group).phrase()}"

@@ -17,15 +17,17 @@ pub data Withdrawal { line: Int, holding: HoldingId, listed: Volumes, books: Lis
 // Some of a batch's withdrawals, by their positions in it.
 pub type Group = List<Size>
 
+// A group that leaves a volume short or, if it's ruinous, destroys the last run. It may do both.
+pub data FatalGroup { members: Group, is_ruinous: Bool }
+
 pub type Verdict = no_run_to_lose | safe(survivor: Run) | unsafe(Danger)
 
 pub data Danger {
   // Groups that leave a volume short or destroy the last run, though no part of one does. They
   // include every such group of one or two, and every pair that's ruinous only together. There can
   // be too many larger ones to list, so those only explain `to_cancel`.
-  fatal_groups: List<Group>,
-  ruinous_groups: Set<Group>,  // those of them that destroy the last run
-  is_ruinous: Bool,            // whether the whole batch does
+  fatal_groups: List<FatalGroup>,
+  is_ruinous: Bool,  // whether the whole batch destroys the last run
   // If these are canceled, the rest are safe together. None of them could be added to the rest.
   to_cancel: Group,
   survivor: Run,  // a run that the rest would leave
@@ -110,23 +112,17 @@ pub fn judge(agreement: Agreement, batch: [Withdrawal]) -> Verdict {
       and danger.is_ruinous == is_ruinous(agreement.survey, batch, everything_in(batch))
   }
 
-  // Every fatal withdrawal and fatal pair is flagged, as is every one that would be if copies
-  // didn't matter. No group is blamed wrongly, or for the wrong thing.
+  // Some group is flagged, and so is every one that has to be, and none wrongly.
   claim if result is :unsafe(danger) {
-    danger.fatal_groups.size > 0
-      and has_singles_and_pairs(danger.fatal_groups, agreement, batch)
-      and has_ruinous_singles_and_pairs(danger.fatal_groups, agreement.survey, batch)
-      and every group in danger.fatal_groups {
-        may_be_shown(agreement, batch, group)
-          and danger.ruinous_groups.has(group) == is_ruinous(agreement.survey, batch, group)
-      }
+    danger.fatal_groups.size > 0 and are_rightly_flagged(danger.fatal_groups, agreement, batch)
   }
 
   // No cancellation is needless: each is in a flagged group whose others all go ahead.
   claim if result is :unsafe(danger) {
     every canceled in danger.to_cancel {
       any group in danger.fatal_groups {
-        group.has(canceled) and every at in group { at == canceled or not danger.to_cancel.has(at) }
+        group.members.has(canceled)
+          and every at in group.members { at == canceled or not danger.to_cancel.has(at) }
       }
     }
   }
@@ -149,10 +145,7 @@ pub fn judge(agreement: Agreement, batch: [Withdrawal]) -> Verdict {
     return :no_run_to_lose
   }
 
-  proof is_not_ruinous(today, survey, batch, [])
-  ruinous = ruinous_singles_and_pairs(survey, batch, today)
-  var fatal_groups = fatal_singles_and_pairs(agreement, batch, ruinous)
-  var ruinous_groups = Set.of(ruinous)
+  var fatal_groups = small_fatal_groups(agreement, batch, today)
 
   // Earlier rows get the first chance to go ahead.
   var approved = Group(), to_cancel = Group(), left = today, usable = copy survey.usable
@@ -164,16 +157,9 @@ pub fn judge(agreement: Agreement, batch: [Withdrawal]) -> Verdict {
     invariant every earlier in 0..at { to_cancel.has(earlier) or approved.has(earlier) }
     invariant every earlier in approved { earlier < at and not to_cancel.has(earlier) }
     invariant every earlier in to_cancel { earlier < at }
-    invariant has_singles_and_pairs(fatal_groups, agreement, batch)
-    invariant has_ruinous_singles_and_pairs(fatal_groups, survey, batch)
-    invariant every group in ruinous_groups { is_ruinous(survey, batch, group) }
-    invariant every group in fatal_groups {
-      may_be_shown(agreement, batch, group)
-        and ruinous_groups.has(group) == is_ruinous(survey, batch, group)
-    }
-
+    invariant are_rightly_flagged(fatal_groups, agreement, batch)
     invariant every canceled in to_cancel {
-      any group in fatal_groups { explains(group, canceled, approved) }
+      any group in fatal_groups { explains(group.members, canceled, approved) }
     }
 
     var after = copy usable
@@ -187,10 +173,8 @@ pub fn judge(agreement: Agreement, batch: [Withdrawal]) -> Verdict {
 
     to_cancel.push(at)
     proof is_not_ruinous(left, survey, batch, approved)
-    if not fatal_groups.any(group => explains(group, at, approved)) {
-      (group, leaves_no_run) = minimal_fatal_group(agreement, batch, at, approved)
-      if leaves_no_run { ruinous_groups.add(group) }
-      fatal_groups.push(group)
+    if not fatal_groups.any(group => explains(group.members, at, approved)) {
+      fatal_groups.push(minimal_fatal_group(agreement, batch, at, approved))
     }
   }
 
@@ -199,16 +183,22 @@ pub fn judge(agreement: Agreement, batch: [Withdrawal]) -> Verdict {
     if to_cancel.size == 0 { more_is_deadlier(agreement, batch, all, approved) }
   }
 
-  prove any group in fatal_groups { explains(group, to_cancel[0], approved) }
+  prove any group in fatal_groups { explains(group.members, to_cancel[0], approved) }
   proof more_is_deadlier(agreement, batch, all.filter(at => not to_cancel.has(at)), approved)
-  fatal_groups.sort_by(group => (group.size, group[..]))
-  :unsafe(Danger {
-    fatal_groups,
-    ruinous_groups,
-    is_ruinous: after_all is none,
-    to_cancel,
-    survivor: left,
-  })
+  fatal_groups.sort_by(group => (group.members.size, group.members[..]))
+  :unsafe(Danger { fatal_groups, is_ruinous: after_all is none, to_cancel, survivor: left })
+}
+
+// Returns the fatal groups of one and of two. `today` is any acceptable run.
+fn small_fatal_groups(agreement: Agreement, batch: [Withdrawal], today: Run) -> List<FatalGroup> {
+  proved require is_acceptable(today, agreement.survey)
+  claim are_rightly_flagged(result, agreement, batch)
+
+  proof is_not_ruinous(today, agreement.survey, batch, [])
+  ruinous = ruinous_singles_and_pairs(agreement.survey, batch, today)
+  ruinous_set = Set.of(ruinous)
+  fatal_singles_and_pairs(agreement, batch, ruinous)
+    .map(members => FatalGroup { members, is_ruinous: ruinous_set.has(members) })
 }
 
 // `left` is the best run after the `approved` withdrawals. Returns the best one if the withdrawal

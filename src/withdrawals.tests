@@ -2,6 +2,8 @@ import random
 import ./collection { Grade }
 import ./model { Scope, World }
 
+fn flagged_in(danger: Danger) -> List<Group> { danger.fatal_groups.map(group => group.members) }
+
 // Proposes withdrawing each of the named holdings whole, and returns the fatal groups and the
 // advice.
 fn judged(rows: Str, journal: Str, max_switches: Int, holdings: [Size], copies: Int = 1) -> Text {
@@ -16,7 +18,7 @@ fn judged(rows: Str, journal: Str, max_switches: Int, holdings: [Size], copies: 
   match judge(Agreement.new(survey, copies), batch) {
     :no_run_to_lose => "no run"
     :safe(_) => "safe"
-    :unsafe(danger) => "{danger.fatal_groups}, cancel {danger.to_cancel}"
+    :unsafe(danger) => "{flagged_in(danger)}, cancel {danger.to_cancel}"
   }
 }
 
@@ -95,28 +97,27 @@ fn compare_with_model(seed: u64, scope: Scope) -> Int {
     :no_run_to_lose => expect runs.is_empty()
     :safe(run) => expect left_after(runs, batch, all).has(books_of(run))
     :unsafe(danger) => {
+      flagged = flagged_in(danger)
       expect not runs.is_empty() and left_after(runs, batch, all).is_empty()
-      for group in danger.fatal_groups {
+      for group in flagged {
         expect is_minimal_and_fatal(runs, batch, group)
-          and danger.fatal_groups.count(other => other == group) == 1
+          and flagged.count(other => other == group) == 1
       }
 
       for second in all {
-        expect danger.fatal_groups.has([second]) == is_minimal_and_fatal(runs, batch, [second])
+        expect flagged.has([second]) == is_minimal_and_fatal(runs, batch, [second])
         for first in 0..second {
-          expect danger.fatal_groups.has([first, second])
-            == is_minimal_and_fatal(runs, batch, [first, second])
+          expect flagged.has([first, second]) == is_minimal_and_fatal(runs, batch, [first, second])
         }
       }
 
       rest = all.filter(at => not danger.to_cancel.has(at))
       expect left_after(runs, batch, rest).has(books_of(danger.survivor))
       for canceled in danger.to_cancel {
-        expect danger.fatal_groups.any(group => group.all(at => at == canceled or rest.has(at)))
+        expect flagged.any(group => group.all(at => at == canceled or rest.has(at)))
       }
 
-      return danger.fatal_groups.map(group => group.size).max()
-        else panic("an unsafe batch has a fatal group")
+      return flagged.map(group => group.size).max() else panic("an unsafe batch has a fatal group")
     }
   }
 

@@ -105,3 +105,19 @@ spec fn has_singles_and_pairs(groups: [Group], agreement: Agreement, batch: [Wit
       }
     }
 }
+
+// Every fatal withdrawal and fatal pair is flagged, as is every one that would be if copies didn't
+// matter. No group is blamed wrongly, or for the wrong thing.
+spec fn are_rightly_flagged(
+  groups: [FatalGroup],
+  agreement: Agreement,
+  batch: [Withdrawal],
+) -> Bool {
+  flagged = groups.map(group => group.members)
+  has_singles_and_pairs(flagged, agreement, batch)
+    and has_ruinous_singles_and_pairs(flagged, agreement.survey, batch)
+    and every group in groups {
+      may_be_shown(agreement, batch, group.members)
+        and group.is_ruinous == is_ruinous(agreement.survey, batch, group.members)
+    }
+}
