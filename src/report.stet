@@ -10,7 +10,7 @@ import ./run { Run }
 import ./survey { Survey }
 import ./trimming { Fate }
 import ./volumes { Volumes }
-import ./withdrawals { Danger, FatalGroup, Group, Withdrawal }
+import ./withdrawals { Advice, FatalGroup, Group, Withdrawal }
 
 // `passes` is true if an acceptable run exists, and any batch that was judged is safe.
 pub data Report { text: Text, passes: Bool }
@@ -185,8 +185,8 @@ pub fn withdraw(agreement: Agreement, batch: [Withdrawal]) -> Report {
       }
 
       text = "UNSAFE: these withdrawals would {harm}.\n"
-        + effects(agreement, batch, danger.fatal_groups)
-        + advice(agreement, batch, danger)
+        + effects(agreement, batch, danger.advice.fatal_groups)
+        + advice_text(agreement, batch, danger.advice)
       Report { text, passes: false }
     }
   }
@@ -248,11 +248,11 @@ fn lines(batch: [Withdrawal], group: Group) -> Text {
   if group.size == 1 { "line {numbers}" } else { "lines {numbers}" }
 }
 
-fn advice(agreement: Agreement, batch: [Withdrawal], danger: Danger) -> Text {
+fn advice_text(agreement: Agreement, batch: [Withdrawal], advice: Advice) -> Text {
   survey = agreement.survey
   heading = if agreement.copies > 1 { "What makes it unsafe" } else { "What destroys the last run" }
   var text = "\n{heading}:\n"
-  for fatal in danger.fatal_groups {
+  for fatal in advice.fatal_groups {
     group = fatal.members
     how = if group.size == 1 { "alone" } else { "together" }
     consequence = if fatal.is_ruinous {
@@ -265,9 +265,9 @@ fn advice(agreement: Agreement, batch: [Withdrawal], danger: Danger) -> Text {
   }
 
   text.add(
-    "\nCancel {lines(batch, danger.to_cancel)}, and any others can go ahead. This run would remain:\n"
+    "\nCancel {lines(batch, advice.to_cancel)}, and any others can go ahead. This run would remain:\n"
   )
-  text + run_table(survey, danger.survivor)
+  text + run_table(survey, advice.survivor)
 }
 
 pub fn trim(agreement: Agreement, batch: [Withdrawal]) -> Report {

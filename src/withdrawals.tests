@@ -2,7 +2,7 @@ import random
 import ./collection { Grade }
 import ./model { Scope, World }
 
-fn flagged_in(danger: Danger) -> List<Group> { danger.fatal_groups.map(group => group.members) }
+fn flagged_in(advice: Advice) -> List<Group> { advice.fatal_groups.map(group => group.members) }
 
 // Proposes withdrawing each of the named holdings whole, and returns the fatal groups and the
 // advice.
@@ -18,7 +18,7 @@ fn judged(rows: Str, journal: Str, max_switches: Int, holdings: [Size], copies: 
   match judge(Agreement.new(survey, copies), batch) {
     :no_run_to_lose => "no run"
     :safe(_) => "safe"
-    :unsafe(danger) => "{flagged_in(danger)}, cancel {danger.to_cancel}"
+    :unsafe(Danger { advice, .. }) => "{flagged_in(advice)}, cancel {advice.to_cancel}"
   }
 }
 
@@ -96,8 +96,8 @@ fn compare_with_model(seed: u64, scope: Scope) -> Int {
   match judge(Agreement.new(survey, 1), batch) {
     :no_run_to_lose => expect runs.is_empty()
     :safe(run) => expect left_after(runs, batch, all).has(books_of(run))
-    :unsafe(danger) => {
-      flagged = flagged_in(danger)
+    :unsafe(Danger { advice, .. }) => {
+      flagged = flagged_in(advice)
       expect not runs.is_empty() and left_after(runs, batch, all).is_empty()
       for group in flagged {
         expect is_minimal_and_fatal(runs, batch, group)
@@ -111,9 +111,9 @@ fn compare_with_model(seed: u64, scope: Scope) -> Int {
         }
       }
 
-      rest = all.filter(at => not danger.to_cancel.has(at))
-      expect left_after(runs, batch, rest).has(books_of(danger.survivor))
-      for canceled in danger.to_cancel {
+      rest = all.filter(at => not advice.to_cancel.has(at))
+      expect left_after(runs, batch, rest).has(books_of(advice.survivor))
+      for canceled in advice.to_cancel {
         expect flagged.any(group => group.all(at => at == canceled or rest.has(at)))
       }
 

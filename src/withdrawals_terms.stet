@@ -121,3 +121,30 @@ spec fn are_rightly_flagged(
         and group.is_ruinous == is_ruinous(agreement.survey, batch, group.members)
     }
 }
+
+// Once the advised withdrawals are canceled, the survivor is left and no volume is short.
+spec fn is_safe_to_follow(advice: Advice, agreement: Agreement, batch: [Withdrawal]) -> Bool {
+  rest = everything_in(batch).filter(at => not advice.to_cancel.has(at))
+  is_acceptable(advice.survivor, agreement.survey)
+    and (every at, withdrawal in batch {
+      advice.to_cancel.has(at) or outlives(advice.survivor, withdrawal)
+    })
+    and not leaves_short(agreement, batch, rest)
+}
+
+// Each cancellation is in a flagged group whose others all go ahead.
+spec fn cancels_nothing_needlessly(advice: Advice) -> Bool {
+  every canceled in advice.to_cancel {
+    any group in advice.fatal_groups {
+      group.members.has(canceled)
+        and every at in group.members { at == canceled or not advice.to_cancel.has(at) }
+    }
+  }
+}
+
+spec fn is_sound(advice: Advice, agreement: Agreement, batch: [Withdrawal]) -> Bool {
+  is_safe_to_follow(advice, agreement, batch)
+    and advice.fatal_groups.size > 0
+    and are_rightly_flagged(advice.fatal_groups, agreement, batch)
+    and cancels_nothing_needlessly(advice)
+}
