@@ -35,7 +35,7 @@ fn ruinous_singles(survey: Survey, batch: [Withdrawal]) -> Set<Size> {
     result.has(at) == (at < batch.size and is_ruinous(survey, batch, [at]))
   }
 
-  Set.of(still_suspect(survey, batch, [], by_volume(survey, batch)))
+  Set.of(ruinous_with(survey, batch, [], by_volume(survey, batch)))
 }
 
 // At least one of a ruinous pair has to break the run that there is `today`.
@@ -104,63 +104,108 @@ fn pairs_between(
   claim every pair in result { pair.size == 2 and is_to_blame_for_ruin(survey, batch, pair) }
 
   if firsts.is_empty() or suspects.is_empty() { return [] }
-  left = still_suspect(survey, batch, firsts, suspects)
-  proof only_suspects_pair_up(survey, batch, firsts, suspects, left)
   if firsts is [only] {
-    prove every second in left { is_to_blame_for_ruin(survey, batch, pair_of(only, second)) } by {
+    partners = ruinous_with(survey, batch, firsts, suspects)
+    proof only_suspects_pair_up(survey, batch, firsts, suspects, partners)
+    prove every second in partners {
+      is_to_blame_for_ruin(survey, batch, pair_of(only, second))
+    } by {
       more_is_worse(survey, batch, firsts + [second], [only, second])
       more_is_worse(survey, batch, [only, second], [second, only])
       more_is_worse(survey, batch, [only, second], [only])
     }
 
-    return left.map(second => pair_of(only, second))
+    return partners.map(second => pair_of(only, second))
   }
 
+  left = still_suspect(survey, batch, firsts, suspects)
+  proof only_suspects_pair_up(survey, batch, firsts, suspects, left)
   half = firsts.size / 2
   prove every at in firsts { firsts[..half].has(at) or firsts[half..].has(at) }
   pairs_between(survey, batch, firsts[..half], left)
     + pairs_between(survey, batch, firsts[half..], left)
 }
 
-// Returns those of `all` that are ruinous together with all of `firsts`. If there are several
-// firsts, it gives up once that stops paying, and returns the untried ones too.
-fn still_suspect(survey: Survey, batch: [Withdrawal], firsts: [Size], all: [Size]) -> Group {
-  proved require every at in all { at < batch.size }
-  claim every at in all {
+// Returns just those suspects that are ruinous together with all of `firsts`.
+fn ruinous_with(survey: Survey, batch: [Withdrawal], firsts: [Size], suspects: [Size]) -> Group {
+  proved require every at in suspects { at < batch.size }
+  claim every at: Size {
+    result.has(at) == (suspects.has(at) and is_ruinous(survey, batch, firsts + [at]))
+  }
+
+  var sieve = Sieve.new(survey, batch, firsts, suspects)
+  while not sieve.undecided.is_empty() {
+    invariant sieve.is_sifting(survey, batch, firsts, suspects)
+
+    sieve.search_once(survey, batch, firsts)
+  }
+
+  sieve.uncleared()
+}
+
+// Returns those too, but may leave harmless ones among them, since it stops once searching doesn't
+// pay. A search that finds a run clears suspects for all the firsts at once. One that finds a
+// partner is wasted, as that suspect will be tried again with each half of the firsts.
+fn still_suspect(survey: Survey, batch: [Withdrawal], firsts: [Size], suspects: [Size]) -> Group {
+  proved require every at in suspects { at < batch.size }
+  claim every at in result { suspects.has(at) }
+  claim every at in suspects {
     if is_ruinous(survey, batch, firsts + [at]) { result.has(at) }
   }
 
-  claim every at in result {
-    all.has(at) and (firsts.size > 1 or is_ruinous(survey, batch, firsts + [at]))
+  var sieve = Sieve.new(survey, batch, firsts, suspects)
+  while not sieve.undecided.is_empty() and sieve.partners.size <= sieve.runs_found {
+    invariant sieve.is_sifting(survey, batch, firsts, suspects)
+
+    sieve.search_once(survey, batch, firsts)
   }
 
-  fallback = survivor(survey, batch, firsts) else return all
-  var partners = Group(), suspects = all.filter(at => breaks(batch[at], fallback))
-
-  // Most suspects are harmless, so more of them are tried at once for as long as a run survives.
-  var at_once = 1, runs_found = 1
-  while suspects.last() is some(second) {
-    invariant every at in suspects { all.has(at) }
-    invariant every at in partners { all.has(at) and is_ruinous(survey, batch, firsts + [at]) }
-    invariant every at in all {
-      if is_ruinous(survey, batch, firsts + [at]) { suspects.has(at) or partners.has(at) }
-    }
-
-    if firsts.size > 1 and partners.size > runs_found { break }
-    tried = min(at_once, suspects.size)
-    group = (copy firsts) + suspects.last_items(tried)
-    if survivor(survey, batch, group) is some(run) {
-      suspects.retain(at => breaks(batch[at], run))
-      at_once = tried * 2
-      runs_found += 1
-    } else if tried > 1 {
-      at_once = tried / 2
-    } else {
-      proof more_is_worse(survey, batch, group, firsts + [second])
-      partners.push(second)
-      _ = suspects.pop()
-    }
-  }
-
-  suspects + partners.reversed()
+  sieve.uncleared()
 }
+
+// Sorts suspects, from the last to the first, into those that are cleared by some run, and the
+// partners that are ruinous together with all of `firsts`.
+type Sieve {
+  undecided: Group,
+  partners: Group,
+  at_once: Int = 1,  // how many suspects the next search tries
+  runs_found: Int,
+}
+
+fn Sieve.new(survey: Survey, batch: [Withdrawal], firsts: [Size], suspects: [Size]) -> Sieve {
+  proved require every at in suspects { at < batch.size }
+  claim result.is_sifting(survey, batch, firsts, suspects)
+
+  if survivor(survey, batch, firsts) is some(run) {
+    Sieve { undecided: suspects.filter(at => breaks(batch[at], run)), partners: [], runs_found: 1 }
+  } else {
+    Sieve { undecided: [], partners: suspects.reversed(), runs_found: 0 }
+  }
+}
+
+// Most suspects are harmless, so more of them are tried at once for as long as a run survives.
+fn Sieve.search_once(edit self, survey: Survey, batch: [Withdrawal], firsts: [Size]) {
+  require not @undecided.is_empty()
+  claim every suspects: List<Size> {
+    if (old self).is_sifting(survey, batch, firsts, suspects) {
+      @is_sifting(survey, batch, firsts, suspects)
+    }
+  }
+
+  tried = min(@at_once, @undecided.size)
+  group = (copy firsts) + @undecided.last_items(tried)
+  if survivor(survey, batch, group) is some(run) {
+    @undecided.retain(at => breaks(batch[at], run))
+    @at_once = tried * 2
+    @runs_found += 1
+  } else if tried > 1 {
+    @at_once = tried / 2
+  } else {
+    partner = @undecided.remove(@undecided.size - 1)
+    proof more_is_worse(survey, batch, group, firsts + [partner])
+    @partners.push(partner)
+  }
+}
+
+// Returns the suspects that no run has cleared, in their first order.
+fn Sieve.uncleared(self) -> Group { (copy @undecided) + @partners.reversed() }

@@ -36,6 +36,24 @@ spec fn has_pairs_between(
   }
 }
 
+// The sieve has only suspects. Its partners are ruinous with `firsts`, and it has cleared none that
+// is.
+spec fn Sieve.is_sifting(
+  self,
+  survey: Survey,
+  batch: [Withdrawal],
+  firsts: [Size],
+  suspects: [Size],
+) -> Bool {
+  (every at in @undecided { suspects.has(at) })
+    and (every at in @partners {
+      suspects.has(at) and is_ruinous(survey, batch, firsts + [at])
+    })
+    and every at in suspects {
+      if is_ruinous(survey, batch, firsts + [at]) { @undecided.has(at) or @partners.has(at) }
+    }
+}
+
 // What's harmless with all of `firsts` is harmless with each of them.
 proof fn only_suspects_pair_up(
   survey: Survey,
