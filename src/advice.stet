@@ -22,6 +22,7 @@ fn advise(agreement: Agreement, batch: [Withdrawal], today: Run) -> Advice {
 
   survey = agreement.survey
   var fatal_groups = small_fatal_groups(agreement, batch, today)
+  spec small = fatal_groups
 
   // Earlier rows get the first chance to go ahead.
   var approved = Group(), to_cancel = Group(), left = today, usable = copy survey.usable
@@ -33,7 +34,8 @@ fn advise(agreement: Agreement, batch: [Withdrawal], today: Run) -> Advice {
     invariant every earlier in 0..at { to_cancel.has(earlier) or approved.has(earlier) }
     invariant every earlier in approved { earlier < at and not to_cancel.has(earlier) }
     invariant every earlier in to_cancel { earlier < at }
-    invariant are_rightly_flagged(fatal_groups, agreement, batch)
+    invariant every group in small { fatal_groups.has(group) }
+    invariant every group in fatal_groups { is_rightly_blamed(group, agreement, batch) }
     invariant every canceled in to_cancel {
       any group in fatal_groups { explains(group.members, canceled, approved) }
     }
@@ -63,6 +65,7 @@ fn advise(agreement: Agreement, batch: [Withdrawal], today: Run) -> Advice {
   prove any group in fatal_groups { explains(group.members, to_cancel[0], approved) }
   proof more_is_deadlier(agreement, batch, all.filter(at => not to_cancel.has(at)), approved)
   fatal_groups.sort_by(group => (group.members.size, group.members[..]))
+  proof still_rightly_flagged(agreement, batch, small, fatal_groups)
   Advice { fatal_groups, to_cancel, survivor: left }
 }
 

@@ -174,6 +174,22 @@ proof fn fatal_pair_is_to_blame(
     == is_ruinous_pair(agreement.survey, batch, first, second)
 }
 
+// Flagging more groups, or sorting them, loses no single or pair.
+proof fn still_rightly_flagged(
+  agreement: Agreement,
+  batch: [Withdrawal],
+  fewer: [FatalGroup],
+  more: [FatalGroup],
+) {
+  require are_rightly_flagged(fewer, agreement, batch), every group in fewer { more.has(group) }
+  require every group in more { is_rightly_blamed(group, agreement, batch) }
+  claim are_rightly_flagged(more, agreement, batch)
+
+  prove every members in fewer.map(group => group.members) {
+    more.map(group => group.members).has(members)
+  }
+}
+
 // So `--copies 1` changes no verdict, flag or advice.
 pub proof fn one_copy_is_just_a_run(agreement: Agreement, batch: [Withdrawal], group: [Size]) {
   require agreement.copies == 1

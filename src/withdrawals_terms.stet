@@ -106,8 +106,14 @@ spec fn has_singles_and_pairs(groups: [Group], agreement: Agreement, batch: [Wit
     }
 }
 
+// The group isn't blamed wrongly, or for the wrong thing.
+spec fn is_rightly_blamed(group: FatalGroup, agreement: Agreement, batch: [Withdrawal]) -> Bool {
+  may_be_shown(agreement, batch, group.members)
+    and group.is_ruinous == is_ruinous(agreement.survey, batch, group.members)
+}
+
 // Every fatal withdrawal and fatal pair is flagged, as is every one that would be if copies didn't
-// matter. No group is blamed wrongly, or for the wrong thing.
+// matter. Each flagged group is rightly blamed.
 spec fn are_rightly_flagged(
   groups: [FatalGroup],
   agreement: Agreement,
@@ -116,10 +122,7 @@ spec fn are_rightly_flagged(
   flagged = groups.map(group => group.members)
   has_singles_and_pairs(flagged, agreement, batch)
     and has_ruinous_singles_and_pairs(flagged, agreement.survey, batch)
-    and every group in groups {
-      may_be_shown(agreement, batch, group.members)
-        and group.is_ruinous == is_ruinous(agreement.survey, batch, group.members)
-    }
+    and every group in groups { is_rightly_blamed(group, agreement, batch) }
 }
 
 // Once the advised withdrawals are canceled, the survivor is left and no volume is short.
