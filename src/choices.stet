@@ -39,7 +39,7 @@ pub fn lay_out(collection: Collection, max_points: Int = tangle.max_points) -> L
     any book in collection.books { tangle.skips_a_wanted_volume(book, collection) }
   }
 
-  starting_at = by_first_volume(collection)
+  starting_at = by_first_wanted(collection)
   no_books = List<BookId>()
   var layers = List<Layer>(), junctions: Junctions = [[]]
   var budget = Budget.new(collection, max_points)
@@ -74,7 +74,7 @@ pub fn lay_out(collection: Collection, max_points: Int = tangle.max_points) -> L
   layers
 }
 
-fn by_first_volume(collection: Collection) -> Map<Volume, List<BookId>> {
+fn by_first_wanted(collection: Collection) -> Map<Volume, List<BookId>> {
   claim every volume: Volume {
     start_at(result.get(volume) else [], collection, volume, collection.books.size)
   }
@@ -85,7 +85,7 @@ fn by_first_volume(collection: Collection) -> Map<Volume, List<BookId>> {
       start_at(starting_at.get(volume) else [], collection, volume, id)
     }
 
-    if book.wanted().first() is some(first) { starting_at.get_or_insert(first, []).push(id) }
+    if book.first_wanted() is some(first) { starting_at.get_or_insert(first, []).push(id) }
   }
 
   starting_at

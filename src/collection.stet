@@ -23,7 +23,9 @@ pub type Book {
   pub readonly holding: HoldingId,
   pub readonly library: LibraryId,
   pub readonly volumes: List<Volume>,
-  cut_down: Box<List<Volume>>?,  // the wanted ones, unless the whole journal is wanted
+  // The wanted ones, or none if the whole journal is wanted. There can be millions of books, and
+  // giving each a second list made `count` a third slower. The box keeps this field small.
+  cut_down: Box<List<Volume>>?,
 }
   claim @volumes.size > 0 and volumes.is_rising(@volumes)
   claim if @cut_down is some(fewer) { volumes.is_rising(fewer) }
@@ -32,6 +34,12 @@ pub type Book {
 pub fn Book.wanted(self) -> [Volume] {
   if @cut_down is some(fewer) { fewer[..] } else { @volumes[..] }
 }
+
+// It needn't be wanted. Books are trimmed and blamed in this order, whatever --only says.
+pub fn Book.first_volume(self) -> Volume { @volumes[0] }
+
+// This is where a run starts to use the book. One with no wanted volume is in no run.
+pub fn Book.first_wanted(self) -> Volume? { @wanted().first() }
 
 // The volume is wanted, and the book has it.
 pub fn Book.supplies(self, volume: Int) -> Bool {
@@ -181,6 +189,17 @@ pub fn Collection.graded_at_least(self, lowest: Grade) -> Usable {
 
 pub fn Collection.volumes_in(self, books: [BookId]) -> Volumes {
   Volumes.of_list(books.flat_map(id => @books[id].volumes))
+}
+
+// Returns the lowest volume in these books, wanted or not. It's for sorting by, so with no books
+// any volume will do.
+pub fn Collection.first_volume_in(self, books: [BookId]) -> Volume {
+  books.map(id => @books[id].first_volume()).min() else 0
+}
+
+// Returns the lowest wanted volume in these books, if they have any.
+pub fn Collection.first_wanted_in(self, books: [BookId]) -> Volume? {
+  books.filter_map(id => @books[id].first_wanted()).min()
 }
 
 // Returns the consortium's gaps: the wanted volumes that no usable book has.

@@ -31,7 +31,7 @@ pub fn find(
   // A withdrawal that takes no wanted volume can't be to blame.
   by_volume = suspects
     .filter(at => first_layer(survey, batch[at]) is not none)
-    .sorted_by(at => first_volume(survey, batch[at]))
+    .sorted_by(at => survey.collection.first_volume_in(batch[at]))
   if not by_volume.is_empty() {
     narrow(agreement, batch, last_straw, by_volume, edit trial, edit culprits)
   }
@@ -59,7 +59,7 @@ pub fn find_by_copies(
   trial.withdraw(survey, batch[last_straw])
   for at in sharing { trial.withdraw(survey, batch[at]) }
 
-  for at in sharing.sorted_by(at => first_volume(survey, batch[at])).reversed() {
+  for at in sharing.sorted_by(at => survey.collection.first_volume_in(batch[at])).reversed() {
     trial.spare(survey, batch[at])
     if agreement.is_any_short(trial.usable, batch[last_straw]) { continue }
     trial.withdraw(survey, batch[at])
@@ -102,12 +102,7 @@ fn layer_of(survey: Survey, volume: Int) -> Size {
 
 // Returns none if the books have no wanted volume.
 fn first_layer(survey: Survey, books: [BookId]) -> Size? {
-  layer_of(survey, try books.filter_map(id => survey.collection.books[id].wanted().first()).min())
-}
-
-// It needn't be wanted. With no books, any volume will do.
-pub fn first_volume(survey: Survey, books: [BookId]) -> Int {
-  books.map(id => survey.collection.books[id].volumes[0]).min() else 0
+  layer_of(survey, try survey.collection.first_wanted_in(books))
 }
 
 // The collection with some books withdrawn.

@@ -30,7 +30,7 @@ pub fn runs_using(survey: Survey, groups: [List<BookId>]) -> List<Integer> {
   layers = survey.layers
   width = counting.tally_width(layers, survey.max_switches)
   finishes = ways_to_finish(survey, width)
-  starting_at = by_first_volume(survey, groups)
+  starting_at = by_first_wanted(survey, groups)
   no_groups = List<Size>()
 
   var counts = List.filled(groups.size, Integer.from_int(0))
@@ -54,7 +54,7 @@ pub fn runs_using(survey: Survey, groups: [List<BookId>]) -> List<Integer> {
         is_untouched(survey, group, at) == is_untouched(survey, group, at + 1)
       }
     } by {
-      is_met_at_its_first_volume(survey, group, at)
+      is_met_at_its_first_wanted(survey, group, at)
     }
 
     for done, id in starting {
@@ -80,7 +80,7 @@ pub fn runs_using(survey: Survey, groups: [List<BookId>]) -> List<Integer> {
 }
 
 // Returns the positions of the groups, by the first wanted volume that each has, if any.
-fn by_first_volume(survey: Survey, groups: [List<BookId>]) -> Map<Int, List<Size>> {
+fn by_first_wanted(survey: Survey, groups: [List<BookId>]) -> Map<Int, List<Size>> {
   claim every group in groups {
     every book in group { book < survey.collection.books.size }
   }
@@ -101,16 +101,12 @@ fn by_first_volume(survey: Survey, groups: [List<BookId>]) -> Map<Int, List<Size
         == (earlier < id and begins_at(survey, groups[earlier], volume))
     }
 
-    if group.filter_map(book => first_volume(survey, book)).min() is some(volume) {
+    if survey.collection.first_wanted_in(group) is some(volume) {
       starting_at.get_or_insert(volume, []).push(id)
     }
   }
 
   starting_at
-}
-
-fn first_volume(survey: Survey, book: BookId) -> Int? {
-  try survey.collection.books[book].wanted().first()
 }
 
 // Returns a tally for each step of each layer, whose item n is the ways to finish a run from that
@@ -175,7 +171,9 @@ fn count_first_uses(
     }
 
     others[book] = false
-    if first_volume(survey, book) is some(first) { last_start = max(last_start, first) }
+    if survey.collection.books[book].first_wanted() is some(first) {
+      last_start = max(last_start, first)
+    }
   }
 
   layers = survey.layers

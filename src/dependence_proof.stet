@@ -27,7 +27,7 @@ spec fn is_untouched(survey: Survey, group: [BookId], count: Int) -> Bool {
   }
 }
 
-proof fn is_met_at_its_first_volume(survey: Survey, group: [BookId], at: Int) {
+proof fn is_met_at_its_first_wanted(survey: Survey, group: [BookId], at: Int) {
   require 0 <= at < survey.layers.size, every book in group { book < survey.collection.books.size }
   claim if begins_at(survey, group, survey.layers[at].volume) {
     is_untouched(survey, group, at)

@@ -21,10 +21,10 @@ fn ruinous_singles_and_pairs(survey: Survey, batch: [Withdrawal], today: Run) ->
 }
 
 // Withdrawals of nearby volumes are the likeliest to leave a run when they're tried together.
-fn by_volume(survey: Survey, batch: [Withdrawal]) -> Group {
+fn by_first_volume(survey: Survey, batch: [Withdrawal]) -> Group {
   claim every at: Size { result.has(at) == (at < batch.size) }
 
-  starts = batch.map(withdrawal => culprits.first_volume(survey, withdrawal.books))
+  starts = batch.map(withdrawal => survey.collection.first_volume_in(withdrawal.books))
   all = everything_in(batch)
   prove every at in 0..batch.size { all[at] == at }
   all.sorted_by(at => starts[at])
@@ -35,7 +35,7 @@ fn ruinous_singles(survey: Survey, batch: [Withdrawal]) -> Set<Size> {
     result.has(at) == (at < batch.size and is_ruinous(survey, batch, [at]))
   }
 
-  Set.of(ruinous_with(survey, batch, [], by_volume(survey, batch)))
+  Set.of(ruinous_with(survey, batch, [], by_first_volume(survey, batch)))
 }
 
 // At least one of a ruinous pair has to break the run that there is `today`.
@@ -54,7 +54,7 @@ fn ruinous_pairs(
     }
   }
 
-  harmless = by_volume(survey, batch).filter(at => not singles.has(at))
+  harmless = by_first_volume(survey, batch).filter(at => not singles.has(at))
   breaking = harmless.filter(at => breaks(batch[at], today))
   others = harmless.filter(at => not breaks(batch[at], today))
   pairs = pairs_among(survey, batch, breaking) + pairs_between(survey, batch, breaking, others)

@@ -45,7 +45,7 @@ pub type Budget {
 pub fn Budget.new(collection: Collection, points: Int) -> Budget {
   var starts = Map<Volume, Int>()
   for book in collection.books {
-    if book.wanted().first() is some(first) { starts.increment(first) }
+    if book.first_wanted() is some(first) { starts.increment(first) }
   }
 
   Budget { points_left: points, starts, blame: List.filled(collection.books.size, 0) }
@@ -74,8 +74,8 @@ pub fn Budget.pay(edit self, collection: Collection, done: Volume, open: [BookId
   }
 }
 
-// A book that has the only copy of its first volume is open at every junction that it reaches, so
-// it multiplies nothing. Such a book is only named if there's no other.
+// A book that has the only copy of its first wanted volume is open at every junction that it
+// reaches, so it multiplies nothing. Such a book is only named if there's no other.
 fn Budget.most_to_blame(self, collection: Collection) -> BookId {
   var copies = Map<Volume, Int>()
   for book in collection.books {
@@ -83,6 +83,8 @@ fn Budget.most_to_blame(self, collection: Collection) -> BookId {
   }
 
   ids = List.filled_by(@blame.size, id => BookId(id)).filter(id => @blame[id] > 0)
-  ids.max_by(id => (copies[collection.books[id].wanted()[0]] > 1, @blame[id]))
-    else panic("a book was blamed for each point")
+  ids.max_by(id => {
+    first = collection.books[id].first_wanted() else panic("a book that skips has wanted volumes")
+    (copies[first] > 1, @blame[id])
+  }) else panic("a book was blamed for each point")
 }

@@ -203,7 +203,7 @@ fn offers_in(agreement: Agreement, batch: [Withdrawal]) -> List<Offer> {
       seen.has(id) == any earlier in 0..at { batch[earlier].books.has(id) }
     }
 
-    in_order = withdrawal.books.sorted_by(id => books[id].volumes[0])
+    in_order = withdrawal.books.sorted_by(id => books[id].first_volume())
     spec seen_before = seen
     spec offers_before = offers
     for done, book in in_order {
