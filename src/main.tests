@@ -1,17 +1,15 @@
 // These tests run the real main on a simulated machine.
 import csv
 import random
-import unicode
 import server/scenarios { CommandResult, run_command, write_file }
 import ./model { Scope }
 import ./model_reports { Expected }
-import ./spellings { respelled }
 
 const example_holdings: [u8] = embed "../examples/holdings.csv"
 const example_withdrawals: [u8] = embed "../examples/withdrawals.csv"
-const example = "holdings.csv --volumes 1-30 --unpublished 15-18"
+pub const example = "holdings.csv --volumes 1-30 --unpublished 15-18"
 
-fn with_tool(scene: fn()) {
+pub fn with_tool(scene: fn()) {
   files: [(Str, [u8])] = [
     ("holdings.csv", example_holdings),
     ("withdrawals.csv", example_withdrawals),
@@ -19,15 +17,15 @@ fn with_tool(scene: fn()) {
   scenarios.run(main, autostart: false, files: files, scene)
 }
 
-fn write_holdings(rows: Str) {
+pub fn write_holdings(rows: Str) {
   write_file("h.csv", "holding,library,volumes,gaps,bound,grade\n{rows}")
 }
 
-fn printed(exit_code: u8, text: Str) -> CommandResult {
+pub fn printed(exit_code: u8, text: Str) -> CommandResult {
   CommandResult { exit_code, stdout: "{text}\n" }
 }
 
-fn refused(message: Str) -> CommandResult {
+pub fn refused(message: Str) -> CommandResult {
   CommandResult { exit_code: 2, stderr: "runs: {message}\n" }
 }
 
@@ -346,66 +344,6 @@ test "--copies still shows a pair that destroys the last run" with scenarios {
         Cancel lines 4, 6, and any others can go ahead. This run would remain:
           1-8  Ashford  A1  good
         """)
-  })
-}
-
-test "a typo in a library's name makes another library for --copies" with scenarios {
-  (spelling, verdict) = each(("Ashford", "UNSAFE"), (" ASHFORD", "UNSAFE"), ("Ashfrod", "SAFE"))
-  with_tool(() => {
-    write_holdings("A1,Ashford,1-4,,,good\nA2,{spelling},1-4,,,good\nB1,Bayview,1-4,,,good")
-    write_file("w.csv", "holding,volumes\nB1,\n")
-    outcome = run_command("withdraw h.csv w.csv --volumes 1-4 -k 0 --copies 2")
-    expect outcome.stdout.starts_with(verdict)
-  })
-}
-
-test "a Turkish name is the same library in capitals" with scenarios {
-  with_tool(() => {
-    write_holdings("A,Boğaziçi,1-5,,,good\nB,BOĞAZİÇİ,1-5,,,good\nC,Ankara,1-5,,,good\n")
-    write_file("w.csv", "holding,volumes\nC,\n")
-    expect run_command("withdraw h.csv w.csv --volumes 1-5 -k 0 --copies 2") == printed(1, """
-      UNSAFE: these withdrawals would leave too few copies.
-      Complete runs with at most 0 switches: 33
-      Left after the whole batch: 32
-      Volumes in fewer than 2 libraries today: none
-      Volumes that the batch leaves short: 1-5
-
-      Line  Holding  Library  Volumes  Runs left if alone
-         2  C        Ankara   1-5                      32  fatal alone
-
-      What makes it unsafe:
-        After line 2 alone, too few libraries have volumes 1-5.
-
-      Cancel line 2, and any others can go ahead. This run would remain:
-        1-5  Boğaziçi  A  good
-      """)
-  })
-}
-
-test "a doubled space or an invisible character makes no other name" with scenarios {
-  with_tool(() => {
-    write_holdings("""
-      A,Ashford College,1-5,,,good
-      B,Ashford  College\u{200b},1-5,,,good
-      C,Ashford\u{a0}Col\u{ad}lege,1-5,,,good
-      D 1,Bayview,1-5,,,good
-      E,Corwin,1-2,,,good
-      """)
-    write_file("w.csv", "holding,volumes\nd  1\u{200e},\n")
-    expect run_command("trim h.csv w.csv --volumes 1-5 -k 0 --copies 2 --csv")
-      == printed(0, "holding,volumes\nD 1,1-2")
-  })
-}
-
-test "a dotless i makes no other name, but an accent does" with scenarios {
-  with_tool(() => {
-    write_holdings("A,Işık,1,,,good\nB,IŞIK,2,,,good\nC,Université,3,,,good\nD,Universite,4,,,good")
-    expect run_command("count h.csv --volumes 1-4 -k 3") == printed(0, """
-      Complete runs with at most 3 switches: 1
-
-      Switches  Runs
-             2     1
-      """)
   })
 }
 
@@ -1094,251 +1032,5 @@ test "thirty books that each lack a middle volume are answered" with scenarios {
       B1       Bayview  1-90     fair     31   100%  essential
       A1       Ashford  1-90     good     30    96%
       """)
-  })
-}
-
-fn outcome_of(command: Str) -> Expected {
-  outcome = run_command(command)
-  expect outcome.stderr == ""
-  Expected { exit_code: outcome.exit_code, lines: model_reports.unaligned(outcome.stdout) }
-}
-
-type Top = Int where 1 <= it <= 5
-
-test "count, list and depends print the model's answers" (seed: u64, top: Top) with scenarios {
-  world = model.random_world(seed, each(Scope.all))
-  options = model_reports.options(world)
-  with_tool(() => {
-    write_holdings(world.rows)
-    expect outcome_of("count h.csv {options}") == model_reports.count(world)
-    expect outcome_of("list h.csv {options} --top {top}") == model_reports.list(world, top)
-    expect outcome_of("depends h.csv {options}") == model_reports.depends(world)
-  })
-}
-
-// Returns what was printed.
-fn compare_withdraw(seed: u64, scope: Scope, copies: Int = 1) -> Text {
-  world = model.random_world(seed, scope)
-  batch = model_reports.random_batch(world, seed)
-  write_holdings(world.rows)
-  write_file("w.csv", batch.file)
-  outcome = outcome_of("withdraw h.csv w.csv {model_reports.options(world)} --copies {copies}")
-  expect outcome == model_reports.withdraw(world, copies, batch)
-  outcome.lines.join("\n")
-}
-
-test "withdraw prints the model's answer" (seed: u64) with scenarios {
-  scope = each(Scope.all)
-  with_tool(() => { _ = compare_withdraw(seed, scope) })
-}
-
-test "it does so on enough batches to meet each verdict, flag and reason" with scenarios {
-  set_time_limit(120s)
-  scope = each(Scope.all)
-  with_tool(() => {
-    var output = ""
-    for seed in 0..300 { output.add("\n{compare_withdraw(u64(seed), scope)}") }
-    phrases: [Str] = [
-      "\nSAFE",
-      "\nUNSAFE",
-      "fatal alone",
-      "fatal with others",
-      "Cancel lines",
-      "Why: no library has a copy graded",
-      "Why: a complete run takes",
-      "Why: every volume is held",
-      "together, no library has a copy",
-      "together, a complete run takes",
-      "together, every volume is held",
-    ]
-    for phrase in phrases { expect output.contains(phrase) }
-  })
-}
-
-type FewCopies = Int where 1 <= it <= 4
-
-test "withdraw --copies prints the model's answer" (seed: u64, copies: FewCopies) with scenarios {
-  scope = each(Scope.all)
-  with_tool(() => { _ = compare_withdraw(seed, scope, copies) })
-}
-
-test "it does so on enough batches to meet each way of being short" with scenarios {
-  set_time_limit(120s)
-  scope = each(Scope.all)
-  with_tool(() => {
-    var output = ""
-    for seed in 0..300 {
-      output.add("\n{compare_withdraw(u64(seed), scope, 2 + seed % 3 / 2)}")
-    }
-
-    phrases: [Str] = [
-      "\nSAFE",
-      "would leave too few copies",
-      "would destroy the last",
-      "alone, too few libraries",
-      "alone, a complete run takes",
-      "together, no library has a copy",
-    ]
-    for phrase in phrases { expect output.contains(phrase) }
-
-    // These are groups of two and of three.
-    short_groups = output.lines().filter(line => line.contains("together, too few libraries"))
-    for size in [2, 3] {
-      expect short_groups.any(line => line.cut_text("together").0.count(",") == size - 1)
-    }
-  })
-}
-
-// Returns what was printed.
-fn compare_trim(seed: u64, scope: Scope, copies: Int) -> Text {
-  world = model.random_world(seed, scope)
-  batch = model_reports.random_batch(world, seed)
-  write_holdings(world.rows)
-  write_file("w.csv", batch.file)
-  outcome = outcome_of("trim h.csv w.csv {model_reports.options(world)} --copies {copies}")
-  expect outcome == model_reports.trim(world, copies, batch)
-  outcome.lines.join("\n")
-}
-
-test "trim prints the model's answer" (seed: u64, copies: FewCopies) with scenarios {
-  scope = each(Scope.all)
-  with_tool(() => { _ = compare_trim(seed, scope, copies) })
-}
-
-test "it does so on enough batches to meet books that stay for the run" with scenarios {
-  set_time_limit(120s)
-  scope = each(Scope.all)
-  with_tool(() => {
-    var output = ""
-    for seed in 0..500 {
-      output.add("\n{compare_trim(u64(seed), scope, 1 + seed % 3 / 2)}")
-    }
-
-    // Only a row of the table has a holding for its second word, and its last cell is for the run.
-    rows = output.lines().filter(line => (line.words().get(1) else "").starts_with("H"))
-    expect rows.count(row => row[0].is_digit() and not row.ends_with("-")) >= 10
-  })
-}
-
-test "withdraw calls trim's file safe, but not with any one book that stays" (
-  seed: u64,
-  copies: FewCopies,
-) with scenarios {
-  world = model.random_world(seed, each(Scope.all))
-  if world.runs().is_empty() { return }
-
-  batch = model_reports.random_batch(world, seed)
-  sorted = model_reports.sort_out(world, copies, batch)
-  rows = sorted
-    .filter(line => not line.going.is_empty())
-    .map(line => model_reports.withdrawal_row(world, line.going))
-  options = "{model_reports.options(world)} --copies {copies}"
-  with_tool(() => {
-    write_holdings(world.rows)
-    write_file("w.csv", batch.file)
-    file = "holding,volumes\n{rows.join("")}"
-    expect run_command("trim h.csv w.csv {options} --csv")
-      == CommandResult { exit_code: 0, stdout: file }
-
-    write_file("trimmed.csv", file)
-    expect outcome_of("withdraw h.csv trimmed.csv {options}").lines[0].starts_with("SAFE")
-    for book in sorted.flat_map(line => (copy line.for_copies) + line.for_the_run) {
-      write_file("more.csv", file + model_reports.withdrawal_row(world, [book]))
-      expect outcome_of("withdraw h.csv more.csv {options}").lines[0].starts_with("UNSAFE")
-    }
-  })
-}
-
-// Writes the model's files with longer names, and spells each name and heading afresh.
-fn write_respelled(world: model.World, batch: model_reports.Batch, seed: u64) {
-  var rng = random.new(seed +% 2)
-  headings = "holding,library,volumes,gaps,bound,grade".split(',')
-  var holdings = headings.map(heading => respelled(edit rng, heading)).join(",")
-  for id, row in world.rows.lines() {
-    library = respelled(edit rng, "Boğaziçi Straße {world.holdings[id].library}")
-    rest = row.split(',').list()[2..].join(",")
-    holdings.add("\n{respelled(edit rng, "Périodique {id}")},{library},{rest}")
-  }
-
-  var withdrawals = "volumes,{respelled(edit rng, "holding")}"
-  for row in batch.file.lines()[1..] {
-    (listed, holding) = row.cut(',')
-    name = (holding else panic("a row has two cells")).upper_ascii().replace("H", "Périodique ")
-    withdrawals.add("\n{listed},{respelled(edit rng, name)}")
-  }
-
-  write_file("h.csv", holdings)
-  write_file("w.csv", withdrawals)
-}
-
-// The exit code, the first line and every number, including the one that ends each name.
-fn gist(outcome: Expected) -> (Int, Text, List<Text>) {
-  numbers = outcome.lines.map(line => {
-    // A name is shown as it was typed, so there may be an invisible character inside its number.
-    ascii = line.bytes.filter(byte => byte < 128).utf8_lossy()
-    unicode
-      .split_where(ascii, c => not c.is_digit())
-      .filter(digits => not digits.is_empty())
-      .join(" ")
-  })
-
-  (outcome.exit_code, outcome.lines[0], numbers)
-}
-
-test "respelling the names changes no count or verdict" (seed: u64, copies: FewCopies)
-    with scenarios {
-  world = model.random_world(seed)
-  batch = model_reports.random_batch(world, seed)
-  options = model_reports.options(world)
-  with_tool(() => {
-    write_respelled(world, batch, seed)
-    expect gist(outcome_of("depends h.csv {options}")) == gist(model_reports.depends(world))
-    expect gist(outcome_of("withdraw h.csv w.csv {options} --copies {copies}"))
-      == gist(model_reports.withdraw(world, copies, batch))
-    expect gist(outcome_of("trim h.csv w.csv {options} --copies {copies}"))
-      == gist(model_reports.trim(world, copies, batch))
-  })
-}
-
-const different_names: [Str] = [
-  "",
-  "lina",
-  "li na",
-  "li-na",
-  "lina.",
-  "llna",
-  "liina",
-  "lína",
-  "lịna",
-  "lįna",
-  "liṅa",
-  "lí\u{307}na",
-  "li\u{2061}na",
-  "li\u{200a}n\u{2010}a",
-]
-
-test "two spellings match just if they're of one name" (seed: u64) with scenarios {
-  var rng = random.new(seed)
-  with_tool(() => {
-    for name in different_names[1..] {
-      other = if rng.below(2) == 0 {
-        name
-      } else {
-        different_names[rng.below(different_names.size)]
-      }
-
-      (one, two) = (respelled(edit rng, name), respelled(edit rng, other))
-      write_holdings("A,{one},1,,,good\nB,{two},2,,,good")
-      as_libraries = run_command("count h.csv --volumes 1-2 -k 0")
-      write_holdings("{one},Ash,1,,,good\n{two},Ash,2,,,good")
-      as_holdings = run_command("count h.csv --volumes 1-2 -k 0")
-      if other.is_empty() {
-        expect as_libraries.stderr.ends_with("the holding has no library\n")
-        expect as_holdings.stderr.ends_with("the holding has no name\n")
-      } else {
-        expect as_libraries.exit_code == if other == name { 0 } else { 1 }
-        expect as_holdings.stderr.contains("already has a holding") == (other == name)
-      }
-    }
   })
 }
