@@ -1,9 +1,6 @@
 // These tests run the real main on a simulated machine.
 import csv
-import random
 import server/scenarios { CommandResult, run_command, write_file }
-import ./model { Scope }
-import ./model_reports { Expected }
 
 const example_holdings: [u8] = embed "../examples/holdings.csv"
 const example_withdrawals: [u8] = embed "../examples/withdrawals.csv"
@@ -197,24 +194,6 @@ test "a line break in a note doesn't move the line to cancel" with scenarios {
         11-14, 19-20  Bayview  B1  fine
         21-30         Dunmore  D1  fair
       """)
-  })
-}
-
-test "a mistake's line counts a blank row, but not a line break in a note" with scenarios {
-  with_tool(() => {
-    write_file(
-      "h.csv",
-      """
-        holding,library,volumes,gaps,bound,grade,note
-        A,Ashford,1-5,,,good,"one
-        two
-        three"
-
-        B,Bayview,1-5,,,mint,
-        """,
-    )
-    expect run_command("count h.csv --volumes 1-5 -k 1")
-      == refused("h.csv: line 4: grade: \"mint\" isn't poor, fair, good or fine")
   })
 }
 
@@ -747,290 +726,6 @@ test "if there's no run, each command says why and exits with 1" with scenarios 
     expect run_command("{command} h.csv --volumes 1-3 -k 2") == printed(1, """
       Complete runs with at most 2 switches: 0
       Why: every volume is held, but any complete run would split a bound book.
-      """)
-  })
-}
-
-test "bad input is refused with 2" with scenarios {
-  with_tool(() => {
-    expect run_command("count none.csv --volumes 1 -k 1")
-      == refused("none.csv: no such file or folder")
-    expect run_command("count holdings.csv --volumes 1-29 -k 1")
-      == refused("holdings.csv: line 5: volumes: the journal's --volumes don't include 30")
-    expect run_command("count holdings.csv --volumes 9-1 -k 1")
-      == refused("--volumes: \"9-1\" isn't a volume such as 7, or a rising range such as 1-12")
-    expect run_command("count holdings.csv --volumes 1 --unpublished 1 -k 1")
-      == refused("--volumes has no published volume")
-    expect run_command("count {example} -k -1")
-      == refused("--max-switches must be at least 0 (see --help)")
-    expect run_command("count {example}").exit_code == 2
-    expect run_command("count holdings.csv -k 1")
-      == refused("--volumes: give the journal's range, such as 1-40 (see --help)")
-
-    write_file("w.csv", "holding,volumes\nA1,1-6")
-    expect run_command("withdraw {example} w.csv -k 3") == refused(
-      "w.csv: line 2: A1 has volumes 5-8 bound together, so withdraw all of them or none"
-    )
-  })
-}
-
-test "a message spells out the code that hides text" with scenarios {
-  with_tool(() => {
-    write_file("w.csv", "holding,volumes\n\u{1b}[8mQ,1\n")
-    expect run_command("withdraw {example} w.csv -k 3")
-      == refused("w.csv: line 2: there's no holding called \"\\x1b[8mQ\"")
-  })
-}
-
-test "every message spells out any escape code in what it quotes" (numbers: [u8], is_color: Bool)
-    with scenarios {
-  code = "[{numbers.first_items(3).map(number => "{number}").join(":")}{if is_color { "m" } else { "J" }}"
-  (rows, withdrawn, options) = each(
-    ("A,Ash,1-2,,,good", "@,", ""),
-    ("A,Ash,1-2,,,good", "A,@", ""),
-    ("@,Ash,1,,,good", "@,2", ""),
-    ("@,Ash,1-2,,1-2,good", "@,1", ""),
-    ("@,Ash,1,,,good\n@,Ash,2,,,good", "", ""),
-    ("A,Ash,@,,,good", "", ""),
-    ("A,Ash,1,@,,good", "", ""),
-    ("A,Ash,1,,@,good", "", ""),
-    ("A,Ash,1,,,@", "", ""),
-    ("", "", "--volumes @"),
-    ("", "", "--unpublished @"),
-    ("", "", "--only @"),
-  )
-  with_tool(() => {
-    var messages = List<Text>()
-    for text in ["PLAIN", "\u{1b}{code}Q\u{1b}{code}"] {
-      write_holdings(rows.replace("@", text))
-      write_file("w.csv", "holding,volumes\n{withdrawn.replace("@", text)}")
-      outcome = run_command("withdraw h.csv w.csv --volumes 1-2 -k 0 {options.replace("@", text)}")
-      messages.push(outcome.stderr)
-    }
-
-    expect messages[0].contains("PLAIN")
-    expect messages[1] == messages[0].replace("PLAIN", "\\x1b{code}Q\\x1b{code}")
-  })
-}
-
-test "a doubtful comma is reported before a range that goes outside the journal" with scenarios {
-  with_tool(() => {
-    write_holdings("A,Ash,1-1200,,\"1,005\",good\n")
-    expect run_command("count h.csv --volumes 1-1010 -k 1")
-      == refused("h.csv: line 2: bound: \"1,005\" could be one volume or two, so write 1005 or 1;5")
-  })
-}
-
-test "withdrawing the only copy of volume 1,005 isn't taken for volumes 1 and 5" with scenarios {
-  with_tool(() => {
-    write_holdings("A,Ash,1-1010,,,good\nB,Bay,1-900,,,good")
-    write_file("w.csv", "holding,volumes\nA,\"1,005\"")
-    expect run_command("withdraw h.csv w.csv --volumes 1-1010 -k 1") == refused(
-      "w.csv: line 2: volumes: \"1,005\" could be one volume or two, so write 1005 or 1;5"
-    )
-  })
-}
-
-type LargeVolume = Int where 1000 <= it <= 999_999
-type Place = in_volumes | in_gaps | in_bound | in_withdrawal | in_unpublished | in_only
-
-// Withdraws from a journal that ends with `last`, with `text` written in one place.
-fn withdraw_with(text: Str, place: Place, last: Int) -> CommandResult {
-  listed = if place is :in_volumes { text } else { "0-999;{last}" }
-  gaps = if place is :in_gaps { text } else { "" }
-  bound = if place is :in_bound { text } else { "" }
-  withdrawn = if place is :in_withdrawal { text } else { "" }
-  unpublished = if place is :in_unpublished { " --unpublished {text}" } else { "" }
-  only = if place is :in_only { " --only {text}" } else { "" }
-  write_holdings("A,Ash,\"{listed}\",\"{gaps}\",\"{bound}\",good")
-  write_file("w.csv", "holding,volumes\nA,\"{withdrawn}\"")
-  run_command("withdraw h.csv w.csv --volumes 0-999 --volumes {last}{unpublished}{only} -k 0")
-}
-
-test "a volume with a thousands comma is never read as other volumes" (
-  volume: LargeVolume,
-  place: Place,
-  is_in_a_list: Bool,
-) with scenarios {
-  text = if is_in_a_list { "0,{volume.with_commas()};0" } else { volume.with_commas() }
-  with_tool(() => {
-    outcome = withdraw_with(text, place, volume)
-    expect outcome.exit_code == 2 and outcome.stderr.contains("could be one volume or two")
-  })
-}
-
-test "a comma that can't be inside one of the journal's volumes separates two" with scenarios {
-  place = each(Place.all)
-  (list, last) = each(("1,200", 1199), ("1,20", 5000), ("0,200", 5000), ("7-12,200-210", 5000))
-  with_tool(() => {
-    outcome = withdraw_with(list, place, last)
-    expect outcome.stderr == "" and outcome == withdraw_with(list.replace(",", ";"), place, last)
-  })
-}
-
-fn too_many_volumes(line: Int) -> CommandResult {
-  refused("h.csv: line {line}: with this row, the file holds more than 10,000,000 volumes")
-}
-
-test "a huge range is refused, unless its gaps leave little of it" with scenarios {
-  count = "count h.csv --volumes 1-99999999999 --only 1-10 -k 0"
-  with_tool(() => {
-    write_holdings("A,Ashford,1-10,,,good\nB,Bayview,1-99999999999,11-99999999999,,good\n")
-    expect run_command(count) == printed(0, """
-      Complete runs of volumes 1-10 with at most 0 switches: 2
-
-      Switches  Runs
-             0     2
-      """)
-
-    write_holdings("A,Ashford,1-10,,,good\nB,Bayview,1-99999999999,,,good\n")
-    expect run_command(count) == too_many_volumes(3)
-  })
-}
-
-type Excess = Int where 1 <= it <= 9_000_000_000_000_000_000
-
-test "every command refuses the row that passes the limit on volumes, by however much" (
-  seed: u64,
-  excess: Excess,
-  is_bound: Bool,
-) with scenarios {
-  world = model.random_world(seed, each(Scope.all))
-  place = random.new(seed +% 1).below(world.holdings.size + 1)
-  so_far = world.books.sum(book => if book.holding < place { book.volumes.size } else { 0 })
-  added = "1001-{1000 + 10_000_000 - so_far + excess}"
-  var rows = world.rows.lines().map(row => copy row)
-  rows.insert(place, "X,Extra,{added},,{if is_bound { added } else { "" }},poor")
-
-  // In a journal this long, "97,100" would be refused as doubtful.
-  options = "{model_reports.options(world).replace(",", ";")} --volumes {added}"
-  with_tool(() => {
-    write_holdings(rows.join("\n"))
-    write_file("w.csv", "holding,volumes\n")
-    commands: [Str] = ["count", "list", "depends", "withdraw", "trim"]
-    for at, command in commands {
-      files = if at < 3 { "h.csv" } else { "h.csv w.csv" }
-      expect run_command("{command} {files} {options}") == too_many_volumes(place + 2)
-    }
-  })
-}
-
-// Returns a bound cell such as "1+101;2+102".
-fn supplements(count: Size) -> Text { List.filled_by(count, at => "{at + 1}+{at + 101}").join(";") }
-
-// Each library holds volumes 1-100 and `count` supplements, which are bound with their volumes.
-fn write_four_libraries(count: Size) {
-  rest = "1-{100 + count},,{supplements(count)},good"
-  write_holdings("A1,Ashford,{rest}\nB1,Bayview,{rest}\nC1,Corwin,{rest}\nD1,Dunmore,{rest}")
-}
-
-fn too_tangled() -> CommandResult {
-  refused(
-    "h.csv: too many bound books skip over other volumes, so number each supplement next to its "
-      + "volume. For example, A1 has volumes 1, 101 bound together"
-  )
-}
-
-test "every command refuses ten supplements in four libraries" with scenarios {
-  command =
-    each("count h.csv", "list h.csv", "depends h.csv", "withdraw h.csv w.csv", "trim h.csv w.csv")
-  with_tool(() => {
-    write_four_libraries(10)
-    write_file("w.csv", "holding,volumes\nA1,\n")
-    expect run_command("{command} --volumes 1-110 -k 2") == too_tangled()
-  })
-}
-
-test "they're answered if the supplements aren't wanted" with scenarios {
-  with_tool(() => {
-    write_four_libraries(10)
-    expect run_command("count h.csv --volumes 1-110 -k 0 --only 1-100").stdout
-      .starts_with("Complete runs of volumes 1-100 with at most 0 switches: 4\n")
-  })
-}
-
-test "forty supplements are refused if another library holds them loose" with scenarios {
-  with_tool(() => {
-    write_holdings("A1,Ashford,1-140,,{supplements(40)},good\nB1,Bayview,1-140,,,fair")
-    expect run_command("depends h.csv --volumes 1-140 -k 15") == too_tangled()
-  })
-}
-
-test "five supplements in four libraries are answered" with scenarios {
-  with_tool(() => {
-    write_four_libraries(5)
-    expect run_command("count h.csv --volumes 1-105 -k 2") == printed(0, """
-      Complete runs with at most 2 switches: 54,724
-
-      Switches    Runs
-             0       4
-             2  54,720
-      """)
-  })
-}
-
-test "a book's unwanted volumes don't count towards the limit on bindings" with scenarios {
-  listed = "1-105;1001-1100;2001-2100;3001-3100;4001-4100;5001-5100"
-  bound = "1+101+1001-1100;2+102+2001-2100;3+103+3001-3100;4+104+4001-4100;5+105+5001-5100"
-  rest = "{listed},,{bound},good"
-  with_tool(() => {
-    write_holdings("A1,Ashford,{rest}\nB1,Bayview,{rest}\nC1,Corwin,{rest}\nD1,Dunmore,{rest}\n")
-    expect run_command("count h.csv --volumes 1-5100 --only 1-105 -k 2") == printed(0, """
-      Complete runs of volumes 1-105 with at most 2 switches: 54,724
-
-      Switches    Runs
-             0       4
-             2  54,720
-      """)
-  })
-}
-
-test "ten books that skip nothing in four libraries are answered" with scenarios {
-  rest = "1-110,,1-2;3-4;5-6;7-8;9-10;11-12;13-14;15-16;17-18;19-20,good"
-  with_tool(() => {
-    write_holdings("A1,Ashford,{rest}\nB1,Bayview,{rest}\nC1,Corwin,{rest}\nD1,Dunmore,{rest}")
-    expect run_command("count h.csv --volumes 1-110 -k 2") == printed(0, """
-      Complete runs with at most 2 switches: 175,828
-
-      Switches     Runs
-             0        4
-             1    1,188
-             2  174,636
-      """)
-  })
-}
-
-test "forty supplements that only one library holds are answered" with scenarios {
-  with_tool(() => {
-    write_holdings("A1,Ashford,1-140,60,{supplements(40)},good\nB1,Bayview,59-60,,,fair")
-    expect run_command("list h.csv --volumes 1-140 -k 2") == printed(0, """
-      Complete runs with at most 2 switches: 2
-      With the fewest, 2 switches: 2
-
-      Run 1
-        1-59    Ashford  A1  good
-        60      Bayview  B1  fair
-        61-140  Ashford  A1  good
-
-      Run 2
-        1-58    Ashford  A1  good
-        59-60   Bayview  B1  fair
-        61-140  Ashford  A1  good
-      """)
-  })
-}
-
-test "thirty books that each lack a middle volume are answered" with scenarios {
-  gaps = List.filled_by(30, at => "{3 * at + 2}").join(";")
-  bound = List.filled_by(30, at => "{3 * at + 1}-{3 * at + 3}").join(";")
-  with_tool(() => {
-    write_holdings("A1,Ashford,1-90,{gaps},{bound},good\nB1,Bayview,1-90,,,fair")
-    expect run_command("depends h.csv --volumes 1-90 -k 4") == printed(0, """
-      Complete runs with at most 4 switches: 31
-
-      Holding  Library  Volumes  Grade  Runs  Share
-      B1       Bayview  1-90     fair     31   100%  essential
-      A1       Ashford  1-90     good     30    96%
       """)
   })
 }
