@@ -141,7 +141,7 @@ test "the verdict agrees with the model" (seed: u64) {
   _ = compare_with_model(seed, each(Scope.all))
 }
 
-test "it agrees on enough batches to meet fatal groups of each size" {
+test "the verdict agrees with the model for fatal groups of each size" {
   scope = each(Scope.all)
   var sizes = Set<Int>()
   for seed in 0..1_000 { sizes.add(compare_with_model(u64(seed), scope)) }

@@ -26,28 +26,36 @@ test "count, list and depends print the model's answers" (seed: u64, top: Top) w
   })
 }
 
-// Returns what was printed.
-fn compare_withdraw(seed: u64, scope: Scope, copies: Int = 1) -> Text {
+type BatchCommand = withdraw | trim
+
+// Gives the command a random batch, and expects the model's answer. Returns what was printed.
+fn compare(command: BatchCommand, seed: u64, scope: Scope, copies: Int = 1) -> Text {
   world = model.random_world(seed, scope)
   batch = model_reports.random_batch(world, seed)
   write_holdings(world.rows)
   write_file("w.csv", batch.file)
-  outcome = outcome_of("withdraw h.csv w.csv {model_reports.options(world)} --copies {copies}")
-  expect outcome == model_reports.withdraw(world, copies, batch)
+  expected = match command {
+    :withdraw => model_reports.withdraw(world, copies, batch)
+    :trim => model_reports.trim(world, copies, batch)
+  }
+
+  outcome =
+    outcome_of("{command.name} h.csv w.csv {model_reports.options(world)} --copies {copies}")
+  expect outcome == expected
   outcome.lines.join("\n")
 }
 
 test "withdraw prints the model's answer" (seed: u64) with scenarios {
   scope = each(Scope.all)
-  with_tool(() => { _ = compare_withdraw(seed, scope) })
+  with_tool(() => { _ = compare(:withdraw, seed, scope) })
 }
 
-test "it does so on enough batches to meet each verdict, flag and reason" with scenarios {
+test "withdraw prints the model's answer for each verdict, flag and reason" with scenarios {
   set_time_limit(120s)
   scope = each(Scope.all)
   with_tool(() => {
     var output = ""
-    for seed in 0..300 { output.add("\n{compare_withdraw(u64(seed), scope)}") }
+    for seed in 0..300 { output.add("\n{compare(:withdraw, u64(seed), scope)}") }
     phrases: [Str] = [
       "\nSAFE",
       "\nUNSAFE",
@@ -69,16 +77,16 @@ type FewCopies = Int where 1 <= it <= 4
 
 test "withdraw --copies prints the model's answer" (seed: u64, copies: FewCopies) with scenarios {
   scope = each(Scope.all)
-  with_tool(() => { _ = compare_withdraw(seed, scope, copies) })
+  with_tool(() => { _ = compare(:withdraw, seed, scope, copies) })
 }
 
-test "it does so on enough batches to meet each way of being short" with scenarios {
+test "withdraw --copies prints the model's answer for each way of being short" with scenarios {
   set_time_limit(120s)
   scope = each(Scope.all)
   with_tool(() => {
     var output = ""
     for seed in 0..300 {
-      output.add("\n{compare_withdraw(u64(seed), scope, 2 + seed % 3 / 2)}")
+      output.add("\n{compare(:withdraw, u64(seed), scope, 2 + seed % 3 / 2)}")
     }
 
     phrases: [Str] = [
@@ -99,29 +107,18 @@ test "it does so on enough batches to meet each way of being short" with scenari
   })
 }
 
-// Returns what was printed.
-fn compare_trim(seed: u64, scope: Scope, copies: Int) -> Text {
-  world = model.random_world(seed, scope)
-  batch = model_reports.random_batch(world, seed)
-  write_holdings(world.rows)
-  write_file("w.csv", batch.file)
-  outcome = outcome_of("trim h.csv w.csv {model_reports.options(world)} --copies {copies}")
-  expect outcome == model_reports.trim(world, copies, batch)
-  outcome.lines.join("\n")
-}
-
 test "trim prints the model's answer" (seed: u64, copies: FewCopies) with scenarios {
   scope = each(Scope.all)
-  with_tool(() => { _ = compare_trim(seed, scope, copies) })
+  with_tool(() => { _ = compare(:trim, seed, scope, copies) })
 }
 
-test "it does so on enough batches to meet books that stay for the run" with scenarios {
+test "trim prints the model's answer where books stay for the run" with scenarios {
   set_time_limit(120s)
   scope = each(Scope.all)
   with_tool(() => {
     var output = ""
     for seed in 0..500 {
-      output.add("\n{compare_trim(u64(seed), scope, 1 + seed % 3 / 2)}")
+      output.add("\n{compare(:trim, u64(seed), scope, 1 + seed % 3 / 2)}")
     }
 
     // Only a row of the table has a holding for its second word, and its last cell is for the run.

@@ -78,7 +78,7 @@ test "every command refuses ten supplements in four libraries" with scenarios {
   })
 }
 
-test "they're answered if the supplements aren't wanted" with scenarios {
+test "ten supplements in four libraries are answered if they aren't wanted" with scenarios {
   with_tool(() => {
     write_four_libraries(10)
     expect run_command("count h.csv --volumes 1-110 -k 0 --only 1-100").stdout

@@ -1,6 +1,6 @@
 // Bad files and options, and the messages that they get.
 import server/scenarios { CommandResult, run_command, write_file }
-import /src/main { example, printed, refused, with_tool, write_holdings }
+import /src/main { example, refused, with_tool, write_holdings }
 
 test "bad input is refused with 2" with scenarios {
   with_tool(() => {

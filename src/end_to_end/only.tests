@@ -1,6 +1,6 @@
 // Asking about part of a journal, with --only.
-import server/scenarios { CommandResult, run_command, write_file }
-import /src/main { example, printed, refused, with_tool, write_holdings }
+import server/scenarios { run_command, write_file }
+import /src/main { printed, refused, with_tool, write_holdings }
 
 const twelve_volumes = "--volumes 1-12 --unpublished 5-6"
 const lacking_volume_9 = """

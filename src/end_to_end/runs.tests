@@ -1,6 +1,6 @@
 // The commands count, list and depends.
-import server/scenarios { CommandResult, run_command, write_file }
-import /src/main { example, printed, refused, with_tool, write_holdings }
+import server/scenarios { run_command }
+import /src/main { example, printed, with_tool, write_holdings }
 
 test "count gives the runs for each number of switches" with scenarios {
   with_tool(() => {

@@ -1,7 +1,7 @@
 // The command trim, and the withdrawals file that it writes with --csv.
 import csv
 import server/scenarios { CommandResult, run_command, write_file }
-import /src/main { example, printed, refused, spare_copies, with_tool, write_holdings }
+import /src/main { example, printed, spare_copies, with_tool, write_holdings }
 
 test "trim shows which books can go, and why the others stay" with scenarios {
   with_tool(() => {

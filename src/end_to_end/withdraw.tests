@@ -1,5 +1,5 @@
 // The command withdraw, with and without --copies.
-import server/scenarios { CommandResult, run_command, write_file }
+import server/scenarios { run_command, write_file }
 import /src/main { example, printed, refused, spare_copies, with_tool, write_holdings }
 
 test "withdraw flags two withdrawals that jointly destroy the last run" with scenarios {
