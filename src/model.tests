@@ -1,5 +1,5 @@
-// A slow, plain model of SPEC.md, and random consortia to compare it with the program on.
-// The model lists the runs one by one, and calls none of the code that it checks.
+// A slow, plain model of SPEC.md, and random consortia and batches to compare it with the
+// program on. The model lists the runs one by one, and calls none of the code that it checks.
 import random
 import ./collection { Collection }
 import ./holdings_file
@@ -146,6 +146,46 @@ pub fn random_world(seed: u64, scope: Scope = :whole) -> World {
     max_switches: rng.below((only else journal).size + 1),
     rows,
   }
+}
+
+pub data PlainWithdrawal { line: Int, holding: Int, listed: List<Int>, books: List<Int> }
+
+pub data Batch {
+  drawn: List<PlainWithdrawal> = [],        // one for each row, even if it takes no book
+  withdrawals: List<PlainWithdrawal> = [],  // those that take some. The others' rows are blank.
+  file: Text,
+}
+
+// Up to 8 withdrawals, which may overlap. Each takes a whole holding, or some of its books, and
+// its ranges may pass over gaps and volumes that were never published.
+pub fn random_batch(world: World, seed: u64) -> Batch {
+  var rng = random.new(seed +% 1), batch = Batch { file: "volumes,holding\n" }
+  if world.holdings.is_empty() { return batch }
+  for line in 2..2 + rng.below(9) {
+    holding = rng.below(world.holdings.size)
+    is_whole = rng.below(3) == 0
+    var listed = copy world.holdings[holding].listed, books = List<Int>()
+    for id, book in world.books {
+      if book.holding != holding { continue }
+      if is_whole or rng.below(3) > 0 {
+        books.push(id)
+      } else {
+        listed.retain(volume => not book.volumes.has(volume))
+      }
+    }
+
+    withdrawal = PlainWithdrawal { line, holding, listed, books }
+    batch.drawn.push(withdrawal)
+    if books.is_empty() {
+      batch.file.add(",\n")  // A blank row is skipped, but still has a line number.
+    } else {
+      cell = if is_whole { "" } else { ranges(listed, ";") }
+      batch.file.add("{cell},{["H", " h"][rng.below(2)]}{holding}\n")
+      batch.withdrawals.push(withdrawal)
+    }
+  }
+
+  batch
 }
 
 pub fn World.usable(self) -> List<Bool> { @books.map(book => book.grade >= @lowest_grade) }

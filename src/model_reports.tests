@@ -1,7 +1,6 @@
 // What each command should print, worked out from the model's list of runs. A table's cells are
 // separated by one space here, so compare these with output that has been through `unaligned`.
-import random
-import ./model { PlainRun, World, grade_names, ranges }
+import ./model { Batch, PlainRun, World, grade_names, ranges }
 
 pub data Expected { exit_code: Int, lines: List<Text> }
 
@@ -144,39 +143,6 @@ pub fn depends(world: World) -> Expected {
   ]
   for (_, row) in rows.sorted_by(((lost, _)) => -lost) { lines.push(row) }
   Expected { exit_code: 0, lines }
-}
-
-pub data PlainWithdrawal { line: Int, holding: Int, listed: List<Int>, books: List<Int> }
-pub data Batch { withdrawals: List<PlainWithdrawal>, file: Text }
-
-// Up to 8 withdrawals, which may overlap. Each takes a whole holding, or some of its books, and
-// its ranges may pass over gaps and volumes that were never published.
-pub fn random_batch(world: World, seed: u64) -> Batch {
-  var rng = random.new(seed +% 1), batch = Batch { withdrawals: [], file: "volumes,holding\n" }
-  if world.holdings.is_empty() { return batch }
-  for line in 2..2 + rng.below(9) {
-    holding = rng.below(world.holdings.size)
-    is_whole = rng.below(3) == 0
-    var listed = copy world.holdings[holding].listed, books = List<Int>()
-    for id, book in world.books {
-      if book.holding != holding { continue }
-      if is_whole or rng.below(3) > 0 {
-        books.push(id)
-      } else {
-        listed.retain(volume => not book.volumes.has(volume))
-      }
-    }
-
-    if books.is_empty() {
-      batch.file.add(",\n")  // A blank row is skipped, but still has a line number.
-    } else {
-      cell = if is_whole { "" } else { ranges(listed, ";") }
-      batch.file.add("{cell},{["H", " h"][rng.below(2)]}{holding}\n")
-      batch.withdrawals.push(PlainWithdrawal { line, holding, listed, books })
-    }
-  }
-
-  batch
 }
 
 // A group is some of a batch's withdrawals, by their positions in it.

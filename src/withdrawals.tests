@@ -1,6 +1,6 @@
 import random
 import ./collection { Grade }
-import ./model { Scope, World }
+import ./model { PlainWithdrawal, Scope }
 
 fn flagged_in(advice: Advice) -> List<Group> { advice.fatal_groups.map(group => group.members) }
 
@@ -69,27 +69,19 @@ test "a pair that destroys the last run is shown, even if both are fatal alone" 
   expect judged(two_copies, "1-3", 0, [0, 1], copies: 2) == "[[0], [1], [0, 1]], cancel [0, 1]"
 }
 
-// Up to 8 withdrawals, each of some of one holding's books. They may overlap.
-fn random_batch(world: World, seed: u64) -> List<Withdrawal> {
-  var rng = random.new(seed +% 1), batch = List<Withdrawal>()
-  if world.holdings.size == 0 { return batch }
-  for line in 0..rng.below(9) {
-    holding = rng.below(world.holdings.size)
-    var books = List<BookId>()
-    for id, book in world.books {
-      if book.holding == holding and rng.below(3) > 0 { books.push(id) }
-    }
-
-    batch.push(Withdrawal { line, holding, listed: Volumes.of([]), books })
+fn withdrawal_of(plain: PlainWithdrawal) -> Withdrawal {
+  Withdrawal {
+    line: plain.line,
+    holding: HoldingId(plain.holding),
+    listed: Volumes.of_list(plain.listed.map(volume => Volume(volume))),
+    books: plain.books.map(id => BookId(id)),
   }
-
-  batch
 }
 
 // Returns the size of the largest fatal group, or 0.
 fn compare_with_model(seed: u64, scope: Scope) -> Int {
   world = model.random_world(seed, scope)
-  batch = random_batch(world, seed)
+  batch = model.random_batch(world, seed).drawn.map(plain => withdrawal_of(plain))
   runs = world.runs().map(run => run.books)
   all = List.filled_by(batch.size, at => Size(at))
   survey = Survey.new(world.collection, Grade.all[world.lowest_grade], world.max_switches)

@@ -1,5 +1,4 @@
 import ./model
-import ./model_reports
 import ./sheet { Mistake }
 
 // Returns the volumes of each withdrawal, or the mistake.
@@ -44,7 +43,7 @@ test "a file that could be read as less than was meant is refused" {
 
 test "reads the books that a random batch was written from" (seed: u64) {
   world = model.random_world(seed)
-  written = model_reports.random_batch(world, seed)
+  written = model.random_batch(world, seed)
   batch = read(written.file, world.collection)
   expect batch.map(withdrawal => withdrawal.books.map(id => Int(id)))
     == written.withdrawals.map(withdrawal => withdrawal.books)

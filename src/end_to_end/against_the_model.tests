@@ -31,7 +31,7 @@ type BatchCommand = withdraw | trim
 // Gives the command a random batch, and expects the model's answer. Returns what was printed.
 fn compare(command: BatchCommand, seed: u64, scope: Scope, copies: Int = 1) -> Text {
   world = model.random_world(seed, scope)
-  batch = model_reports.random_batch(world, seed)
+  batch = model.random_batch(world, seed)
   write_holdings(world.rows)
   write_file("w.csv", batch.file)
   expected = match command {
@@ -134,7 +134,7 @@ test "withdraw calls trim's file safe, but not with any one book that stays" (
   world = model.random_world(seed, each(Scope.all))
   if world.runs().is_empty() { return }
 
-  batch = model_reports.random_batch(world, seed)
+  batch = model.random_batch(world, seed)
   sorted = model_reports.sort_out(world, copies, batch)
   rows = sorted
     .filter(line => not line.going.is_empty())
@@ -157,7 +157,7 @@ test "withdraw calls trim's file safe, but not with any one book that stays" (
 }
 
 // Writes the model's files with longer names, and spells each name and heading afresh.
-fn write_respelled(world: model.World, batch: model_reports.Batch, seed: u64) {
+fn write_respelled(world: model.World, batch: model.Batch, seed: u64) {
   var rng = random.new(seed +% 2)
   headings = "holding,library,volumes,gaps,bound,grade".split(',')
   var holdings = headings.map(heading => respelled(edit rng, heading)).join(",")
@@ -195,7 +195,7 @@ fn gist(outcome: Expected) -> (Int, Text, List<Text>) {
 test "respelling the names changes no count or verdict" (seed: u64, copies: FewCopies)
     with scenarios {
   world = model.random_world(seed)
-  batch = model_reports.random_batch(world, seed)
+  batch = model.random_batch(world, seed)
   options = model_reports.options(world)
   with_tool(() => {
     write_respelled(world, batch, seed)
