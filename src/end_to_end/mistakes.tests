@@ -136,3 +136,67 @@ test "a comma that can't be inside one of the journal's volumes separates two" w
     expect outcome.stderr == "" and outcome == withdraw_with(list.replace(",", ";"), place, last)
   })
 }
+
+fn doubtful(volume: Int) -> Text {
+  "\"{volume.with_commas()}\" could be one volume or two, so write {volume} or 1;{volume - 1000}"
+}
+
+fn not_a_range(text: Str) -> Text {
+  "\"{text}\" isn't a volume such as 7, or a rising range such as 1-12"
+}
+
+// Each row mends the mistake that the one above it was refused for.
+test "a holding with several mistakes is always refused for the same one" with scenarios {
+  (row, message): (Str, Text) = each(
+    (`,,"x;1,001","y;1,002","z;1,003",mint`, "the holding has no name"),
+    (`a,,"x;1,001","y;1,002","z;1,003",mint`, "the holding has no library"),
+    (`a,Bay,"x;1,001","y;1,002","z;1,003",mint`, "line 2 already has a holding a"),
+    (`B,Bay,"x;1,001","y;1,002","z;1,003",mint`, "volumes: {doubtful(1001)}"),
+    (`B,Bay,x,"y;1,002","z;1,003",mint`, "gaps: {doubtful(1002)}"),
+    (`B,Bay,x,y,"z;1,003",mint`, "bound: {doubtful(1003)}"),
+    ("B,Bay,x,y,z,mint", "volumes: {not_a_range("x")}"),
+    ("B,Bay,0-20000000,y,z,mint", "volumes: the journal's --volumes don't include 0"),
+    ("B,Bay,1-20000000,y,z,mint", "gaps: {not_a_range("y")}"),
+    ("B,Bay,1-20000000,0-20000000,z,mint", "bound: {not_a_range("z")}"),
+    ("B,Bay,1-20000000,0-20000000,0,mint", "gaps: the holding's volumes don't include 0"),
+    ("B,Bay,1-20000000,1-20000000,0,mint", "the holding has no published volume"),
+    ("B,Bay,1-20000000,,0,mint", "with this row, the file holds more than 10,000,000 volumes"),
+    ("B,Bay,1-9,,0;1-2;2-3,mint", "bound: the holding's volumes don't include 0"),
+    ("B,Bay,1-9,,1-2;2-3;0,mint", "bound: volume 2 is in two books"),
+    ("B,Bay,1-9,,1-2,mint", "grade: \"mint\" isn't poor, fair, good or fine"),
+  )
+  with_tool(() => {
+    write_holdings("A,Ash,1,,,good\n{row}")
+    expect run_command("count h.csv --volumes 1-20000000 -k 0")
+      == refused("h.csv: line 3: {message}")
+  })
+}
+
+test "a withdrawal with several mistakes is always refused for the same one" with scenarios {
+  (row, message): (Str, Text) = each(
+    (`B,"x;1,001"`, "volumes: {doubtful(1001)}"),
+    ("B,x", "there's no holding called \"B\""),
+    ("A,x;1;4", "volumes: {not_a_range("x")}"),
+    ("A,1;4", "A doesn't have volume 4"),
+  )
+  with_tool(() => {
+    write_holdings("A,Ash,1-3,,1-2,good")
+    write_file("w.csv", "holding,volumes\n{row}")
+    expect run_command("withdraw h.csv w.csv --volumes 1-2000 -k 0")
+      == refused("w.csv: line 2: {message}")
+  })
+}
+
+test "an option's ranges are all read before a comma in them is doubted" with scenarios {
+  option = each("--unpublished", "--only")
+  count = "count h.csv --volumes 1-2000 -k 0"
+  with_tool(() => {
+    write_holdings("A,Ash,1-2000,,,good")
+    expect run_command("{count} {option} 1,001 {option} x")
+      == refused("{option}: {not_a_range("x")}")
+    expect run_command("{count} {option} 7 {option} 1,001") == refused("{option}: {doubtful(1001)}")
+
+    // Two uses of an option are never taken for one number.
+    expect run_command("{count} {option} 1 {option} 200").exit_code == 0
+  })
+}
