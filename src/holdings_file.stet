@@ -1,10 +1,17 @@
 // Reads the holdings file, and divides each holding into its books.
 import ./collection { Collection, Grade, LibraryId }
 import ./names
-import ./sheet { BadRow }
+import ./sheet { BadRow, Column }
 import ./volumes { Volume, Volumes }
 
-const columns: [Str] = ["holding", "library", "volumes", "gaps", "bound", "grade"]
+const columns: [Column] = [
+  Column { heading: "holding", has_names: true },
+  Column { heading: "library", has_names: true },
+  Column { heading: "volumes" },
+  Column { heading: "gaps" },
+  Column { heading: "bound" },
+  Column { heading: "grade" },
+]
 
 // A file's rows may hold this many volumes in all. Each takes memory, though a range doesn't.
 const max_volumes = 10_000_000
@@ -34,7 +41,7 @@ pub fn read(
 
   var collection = Collection.new(journal, unpublished, only)
   var first_lines = Map<Text, Int>(), library_ids = Map<Text, LibraryId>(), room = limit
-  sheet.each_row(text, columns, name_count: 2, (line, cells) => {
+  sheet.each_row(text, columns, (line, cells) => {
     [name, library_name, listed, gaps, bound, grade] = cells else panic("one for each column")
     if names.is_blank(name) { fail BadRow { message: "the holding has no name" } }
     if names.is_blank(library_name) { fail BadRow { message: "the holding has no library" } }

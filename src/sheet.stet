@@ -19,20 +19,21 @@ pub fn check_commas(column: Str, text: Str, journal: volumes.Volumes) {
   volumes.check_commas(text, journal) catch e { fail BadRow { message: "{column}: {e.message()}" } }
 }
 
-// Calls `handle` with each row's line number and its cells for `columns`, in that order. The first
-// `name_count` of those hold names. Other columns and blank rows are ignored.
-pub fn each_row(
-  text: Str,
-  columns: [Str],
-  name_count: Size,
-  handle: fn(Int, List<Text>) fails BadRow,
-) {
+// A cell in a column of names is blank even if it has invisible characters.
+pub data Column { heading: Str, has_names: Bool = false }
+
+// Calls `handle` with each row's line number and its cells for `columns`, in that order. Other
+// columns and blank rows are ignored.
+pub fn each_row(text: Str, columns: [Column], handle: fn(Int, List<Text>) fails BadRow) {
   var reader = csv.reader(text, ',')
   has_headings = next_filled_row(edit reader, _ => true)
   headings = if has_headings { reader.row.map(cell => names.key(cell)) } else { [] }
-  places = columns.map(column => place_of(column, headings, reader.row_number))
+  places = columns.map(column => place_of(column.heading, headings, reader.row_number))
+  name_places = columns
+    .filter(column => column.has_names)
+    .map(column => place_of(column.heading, headings, reader.row_number))
 
-  while next_filled_row(edit reader, place => places[..name_count].has(place)) {
+  while next_filled_row(edit reader, place => name_places.has(place)) {
     if reader.row.size != headings.size {
       fail Mistake {
         line: reader.row_number,

@@ -1,11 +1,13 @@
 import random
 
+const a_and_b: [Column] = [Column { heading: "a", has_names: true }, Column { heading: "b" }]
+
 // Each row's line number, and its cells for the columns "a" and "b".
 type Rows = List<(Int, List<Text>)>
 
 fn rows_of(text: Str) -> Rows {
   var rows = Rows()
-  each_row(text, ["a", "b"], name_count: 1, (line, cells) => rows.push((line, cells)))
+  each_row(text, a_and_b, (line, cells) => rows.push((line, cells)))
   rows
 }
 
@@ -68,7 +70,14 @@ test "any mistake in valid CSV is reported at its row of the spreadsheet" (seed:
 
   lines.push(mistaken)
   text = lines.join(pick(edit rng, ["\n", "\r\n"]))
-  expect each_row(text, ["a", "b"], name_count: 1, (_, cells) => {
+  expect each_row(text, a_and_b, (_, cells) => {
     if cells[0] == "bad" { fail BadRow { message: "it's bad" } }
   }) fails Mistake { line, .. } and line == lines.size
+}
+
+test "an invisible character is blank just in a column of names, wherever that's listed" {
+  columns = [Column { heading: "a" }, Column { heading: "b", has_names: true }]
+  var lines = List<Int>()
+  each_row("a,b\n,\u{200b}\n\u{200b},\n", columns, (line, _) => lines.push(line))
+  expect lines == [3]
 }

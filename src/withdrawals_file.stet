@@ -2,9 +2,14 @@
 // the officer meant could be called safe when it isn't.
 import ./collection { BookId, Collection, HoldingId }
 import ./names
-import ./sheet { BadRow }
+import ./sheet { BadRow, Column }
 import ./volumes { Volumes }
 import ./withdrawals { Withdrawal }
+
+const columns: [Column] = [
+  Column { heading: "holding", has_names: true },
+  Column { heading: "volumes" },
+]
 
 // `books` are all of the holding's books that have a `named` volume, and it names the whole of
 // each.
@@ -30,7 +35,7 @@ pub fn read(text: Str, collection: Collection) -> List<Withdrawal> {
 
   journal = collection.journal()
   var batch = List<Withdrawal>()
-  sheet.each_row(text, ["holding", "volumes"], name_count: 1, (line, cells) => {
+  sheet.each_row(text, columns, (line, cells) => {
     [name, named] = cells else panic("one for each column")
     sheet.check_commas("volumes", named, journal)
     batch.push(read_row(collection, ids, line, name, named))
