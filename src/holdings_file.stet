@@ -1,7 +1,7 @@
 // Reads the holdings file, and divides each holding into its books.
 import ./collection { Collection, Grade, LibraryId }
 import ./names
-import ./sheet { BadRow, Column }
+import ./sheet { BadRow, Column, RangesCell }
 import ./volumes { Volume, Volumes }
 
 const columns: [Column] = [
@@ -53,25 +53,30 @@ pub fn read(
     library = library_ids.get_or_insert(names.key(library_name), collection.libraries.size)
     if library == collection.libraries.size { collection.libraries.push(library_name) }
 
-    sheet.check_commas("volumes", listed, journal)
-    sheet.check_commas("gaps", gaps, journal)
-    sheet.check_commas("bound", bound, journal)
-    add_row(edit collection, edit room, name, library, listed, gaps, bound, grade)
+    add_row(edit collection, edit room, Row {
+      name,
+      library,
+      listed: RangesCell.new("volumes", listed, journal),
+      gaps: RangesCell.new("gaps", gaps, journal),
+      bound: RangesCell.new("bound", bound, journal),
+      grade,
+    })
   })
 
   collection
 }
 
-fn add_row(
-  edit collection: Collection,
-  edit room: Int,
+// A row of the file, once its names have been checked.
+data Row {
   name: Str,
   library: LibraryId,
-  listed_cell: Str,
-  gaps_cell: Str,
-  bound_cell: Str,
-  grade_cell: Str,
-) {
+  listed: RangesCell,
+  gaps: RangesCell,
+  bound: RangesCell,
+  grade: Str,
+}
+
+fn add_row(edit collection: Collection, edit room: Int, row: Row) {
   // The new holding's books are the ones that its row describes, and no other book changes.
   claim (old collection.books).is_prefix_of(collection.books)
   claim if succeeds {
@@ -79,9 +84,9 @@ fn add_row(
     are_books_of(
       added.map(book => book.volumes),
       Shelf {
-        listed: volumes.parse(listed_cell),
-        gaps: volumes.parse(gaps_cell),
-        bindings: parse_bindings(bound_cell),
+        listed: volumes.parse(row.listed.text),
+        gaps: volumes.parse(row.gaps.text),
+        bindings: parse_bindings(row.bound),
       },
       collection.unpublished,
     ) and every book in added { book.holding == old collection.holdings.size }
@@ -91,13 +96,13 @@ fn add_row(
   claim if succeeds {
     collection.holdings.size == old collection.holdings.size + 1
       and collection.holdings.last() is some(holding)
-      and holding.name == name
-      and holding.library == library
-      and holding.listed == volumes.parse(listed_cell)
-      and holding.grade == parse_grade(grade_cell)
+      and holding.name == row.name
+      and holding.library == row.library
+      and holding.listed == volumes.parse(row.listed.text)
+      and holding.grade == parse_grade(row.grade)
   }
 
-  listed = sheet.volumes_cell("volumes", listed_cell)
+  listed = row.listed.parse()
   require_within(
     "volumes",
     listed,
@@ -105,14 +110,10 @@ fn add_row(
     collection.unpublished,
     "the journal's --volumes",
   )
-  shelf = Shelf {
-    listed,
-    gaps: sheet.volumes_cell("gaps", gaps_cell),
-    bindings: parse_bindings(bound_cell),
-  }
+  shelf = Shelf { listed, gaps: row.gaps.parse(), bindings: parse_bindings(row.bound) }
 
   contents = divide(shelf, collection.unpublished, edit room)
-  collection.add_holding(name, library, parse_grade(grade_cell), shelf.listed, contents)
+  collection.add_holding(row.name, row.library, parse_grade(row.grade), shelf.listed, contents)
 }
 
 fn parse_grade(text: Str) -> Grade {
@@ -223,8 +224,8 @@ fn divide(shelf: Shelf, unpublished: Volumes, edit room: Int) -> List<List<Volum
   books
 }
 
-fn parse_bindings(cell: Str) -> List<Volumes> {
-  volumes.list_items(cell).map(item => parse_binding(item))
+fn parse_bindings(cell: RangesCell) -> List<Volumes> {
+  volumes.list_items(cell.text).map(item => parse_binding(item))
 }
 
 // Reads one bound book: "3-5", or "3-5+9" if its volumes aren't consecutive.

@@ -63,20 +63,14 @@ Trimming is cli.Cli { copies as "--copies N" }
 // Why the command couldn't give an answer.
 data Refusal { message: Text }
 
-// An option that's given several times names all of their volumes.
-fn volumes_option(name: Str, uses: [Text]) -> Volumes {
-  volumes.parse(uses.filter(text => not text.is_blank()).join(",")) catch e {
-    fail Refusal { message: "{name}: {e.message()}" }
-  }
-}
-
-// The same, for when the journal is known, and so can show that a comma is doubtful.
-fn part_option(name: Str, uses: [Text], journal: Volumes) -> Volumes {
-  named = volumes_option(name, uses)
-  for text in uses {
-    volumes.check_commas(text, journal) catch e {
-      fail Refusal { message: "{name}: {e.message()}" }
-    }
+// An option that's given several times names all of their volumes. `journal` shows which commas are
+// doubtful, and is none for --volumes itself, where a comma always separates.
+fn volumes_option(name: Str, uses: [Text], journal: Volumes?) -> Volumes {
+  // Joining them with a comma could make a doubtful one.
+  text = uses.filter(one_use => not one_use.is_blank()).join(";")
+  named = volumes.parse(text) catch e { fail Refusal { message: "{name}: {e.message()}" } }
+  if journal is some(known) {
+    volumes.check_commas(text, known) catch e { fail Refusal { message: "{name}: {e.message()}" } }
   }
 
   named
@@ -85,7 +79,7 @@ fn part_option(name: Str, uses: [Text], journal: Volumes) -> Volumes {
 // Returns none if --only wasn't given. Like any range, it may name an unpublished volume.
 fn only_option(uses: [Text], journal: Volumes, unpublished: Volumes) -> Volumes? {
   if uses.is_empty() { return none }
-  only = part_option("--only", uses, journal)
+  only = volumes_option("--only", uses, journal)
   wanted = only.without(unpublished.spans)
   outside = wanted.without(journal.spans)
   if not outside.is_empty() {
@@ -105,8 +99,8 @@ fn read_file<T: Owned>(file: cli.File, parse: fn(Str) -> T fails Mistake) -> T {
 }
 
 fn read_survey(options: Options, holdings: cli.File) -> Survey {
-  journal = volumes_option("--volumes", options.volumes)
-  unpublished = part_option("--unpublished", options.unpublished, journal)
+  journal = volumes_option("--volumes", options.volumes, journal: none)
+  unpublished = volumes_option("--unpublished", options.unpublished, journal)
   if journal.without(unpublished.spans).is_empty() {
     fail Refusal { message: "--volumes has no published volume" }
   }

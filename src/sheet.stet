@@ -2,7 +2,7 @@
 import csv
 import unicode
 import ./names
-import ./volumes
+import ./volumes { Volumes }
 
 // A mistake in an input file. Here and everywhere, a line is a row of the spreadsheet, though a
 // cell may have line breaks. Only a file that isn't valid CSV is counted by its lines of text.
@@ -11,12 +11,19 @@ pub data Mistake { line: Int, message: Text }
 // What's wrong with the row that's being read.
 pub data BadRow { message: Text }
 
-pub fn volumes_cell(column: Str, text: Str) -> volumes.Volumes {
-  volumes.parse(text) catch e { fail BadRow { message: "{column}: {e.message()}" } }
+// A cell that lists volumes, and has no comma that could be inside one of them.
+//
+// It's made first and parsed later, since a doubtful comma anywhere in a row is reported before any
+// other mistake in the row's ranges.
+pub type RangesCell { column: Str, pub readonly text: Str }
+
+pub fn RangesCell.new(column: Str, text: Str, journal: Volumes) -> RangesCell {
+  volumes.check_commas(text, journal) catch e { fail BadRow { message: "{column}: {e.message()}" } }
+  RangesCell { column, text }
 }
 
-pub fn check_commas(column: Str, text: Str, journal: volumes.Volumes) {
-  volumes.check_commas(text, journal) catch e { fail BadRow { message: "{column}: {e.message()}" } }
+pub fn RangesCell.parse(self) -> Volumes {
+  volumes.parse(@text) catch e { fail BadRow { message: "{@column}: {e.message()}" } }
 }
 
 // A cell in a column of names is blank even if it has invisible characters.

@@ -2,7 +2,7 @@
 // the officer meant could be called safe when it isn't.
 import ./collection { BookId, Collection, HoldingId }
 import ./names
-import ./sheet { BadRow, Column }
+import ./sheet { BadRow, Column, RangesCell }
 import ./volumes { Volumes }
 import ./withdrawals { Withdrawal }
 
@@ -37,8 +37,7 @@ pub fn read(text: Str, collection: Collection) -> List<Withdrawal> {
   var batch = List<Withdrawal>()
   sheet.each_row(text, columns, (line, cells) => {
     [name, named] = cells else panic("one for each column")
-    sheet.check_commas("volumes", named, journal)
-    batch.push(read_row(collection, ids, line, name, named))
+    batch.push(read_row(collection, ids, line, name, RangesCell.new("volumes", named, journal)))
   })
 
   batch
@@ -55,7 +54,7 @@ fn read_row(
   ids: Map<Text, HoldingId>,
   line: Int,
   name: Str,
-  named: Str,
+  named: RangesCell,
 ) -> Withdrawal {
   proved require is_index_of(ids, collection)
   claim if succeeds {
@@ -63,17 +62,17 @@ fn read_row(
       and are_named(result.books, collection, result.holding, result.listed)
   }
 
-  claim if succeeds and not named.is_empty() { result.listed == volumes.parse(named) }
+  claim if succeeds and not named.text.is_empty() { result.listed == volumes.parse(named.text) }
 
   // A blank cell takes every book of the holding.
-  claim if succeeds and named.is_empty() {
+  claim if succeeds and named.text.is_empty() {
     every id, book in collection.books { result.books.has(id) == (book.holding == result.holding) }
   }
 
   holding = ids.get(names.key(name))
     else fail BadRow { message: "there's no holding called \"{name}\"" }
   whole = collection.holdings[holding]
-  listed = if named.is_empty() { whole.listed } else { sheet.volumes_cell("volumes", named) }
+  listed = if named.text.is_empty() { whole.listed } else { named.parse() }
   Withdrawal { line, holding, listed, books: books_named(collection, holding, listed) }
 }
 
