@@ -16,6 +16,19 @@ const columns: [Column] = [
 // A file's rows may hold this many volumes in all. Each takes memory, though a range doesn't.
 const max_volumes = 10_000_000
 
+// How many volumes a file may hold, and how many its rows have held so far.
+type Allowance { limit: Int, used: Int = 0 }
+
+fn Allowance.spend(edit self, held: Volumes) {
+  if held.count() > @limit - @used {
+    fail BadRow {
+      message: "with this row, the file holds more than {@limit.with_commas()} volumes",
+    }
+  }
+
+  @used += Int(held.count())
+}
+
 // `journal` is every volume number that the journal spans, including the `unpublished` ones. With
 // no `only`, all the published ones are wanted.
 pub fn read(
@@ -40,7 +53,8 @@ pub fn read(
   }
 
   var collection = Collection.new(journal, unpublished, only)
-  var first_lines = Map<Text, Int>(), library_ids = Map<Text, LibraryId>(), room = limit
+  var first_lines = Map<Text, Int>(), library_ids = Map<Text, LibraryId>()
+  var allowance = Allowance { limit }
   sheet.each_row(text, columns, (line, cells) => {
     [name, library_name, listed, gaps, bound, grade] = cells else panic("one for each column")
     if names.is_blank(name) { fail BadRow { message: "the holding has no name" } }
@@ -53,7 +67,7 @@ pub fn read(
     library = library_ids.get_or_insert(names.key(library_name), collection.libraries.size)
     if library == collection.libraries.size { collection.libraries.push(library_name) }
 
-    add_row(edit collection, edit room, Row {
+    add_row(edit collection, edit allowance, Row {
       name,
       library,
       listed: RangesCell.new("volumes", listed, journal),
@@ -76,7 +90,7 @@ data Row {
   grade: Str,
 }
 
-fn add_row(edit collection: Collection, edit room: Int, row: Row) {
+fn add_row(edit collection: Collection, edit allowance: Allowance, row: Row) {
   // The new holding's books are the ones that its row describes, and no other book changes.
   claim (old collection.books).is_prefix_of(collection.books)
   claim if succeeds {
@@ -112,7 +126,9 @@ fn add_row(edit collection: Collection, edit room: Int, row: Row) {
   )
   shelf = Shelf { listed, gaps: row.gaps.parse(), bindings: parse_bindings(row.bound) }
 
-  contents = divide(shelf, collection.unpublished, edit room)
+  held = shelf.held(collection.unpublished)
+  allowance.spend(held)  // This has to come before `divide` lists the volumes.
+  contents = divide(shelf, held, collection.unpublished)
   collection.add_holding(row.name, row.library, parse_grade(row.grade), shelf.listed, contents)
 }
 
@@ -126,6 +142,21 @@ data Shelf { listed: Volumes, gaps: Volumes, bindings: List<Volumes> }
 
 spec fn Shelf.holds(self, volume: Int, unpublished: Volumes) -> Bool {
   @listed.has(volume) and not @gaps.has(volume) and not unpublished.has(volume)
+}
+
+// Refuses gaps that are outside the holding, or that leave nothing of it.
+fn Shelf.held(self, unpublished: Volumes) -> Volumes {
+  claim if succeeds {
+    every volume: Int { result.has(volume) == @holds(volume, unpublished) }
+  }
+
+  require_within("gaps", @gaps, @listed, unpublished, "the holding's volumes")
+  held = @listed.without(@gaps.spans).without(unpublished.spans)
+  if held.is_empty() {
+    fail BadRow { message: "the holding has no published volume" }
+  }
+
+  held
 }
 
 // `inside` is all the volumes of `binding` that are held.
@@ -165,25 +196,11 @@ spec fn are_books_of(books: [List<Volume>], shelf: Shelf, unpublished: Volumes) 
     }
 }
 
-// Returns the volumes in each book of one holding, in order of their first volumes. `room` is
-// how many more volumes the file may hold.
-fn divide(shelf: Shelf, unpublished: Volumes, edit room: Int) -> List<List<Volume>> {
+// Returns the volumes in each book of one holding, in order of their first volumes.
+fn divide(shelf: Shelf, held: Volumes, unpublished: Volumes) -> List<List<Volume>> {
+  proved require every volume: Int { held.has(volume) == shelf.holds(volume, unpublished) }
   claim if succeeds { are_books_of(result, shelf, unpublished) }
 
-  require_within("gaps", shelf.gaps, shelf.listed, unpublished, "the holding's volumes")
-  held = shelf.listed.without(shelf.gaps.spans).without(unpublished.spans)
-  if held.is_empty() {
-    fail BadRow { message: "the holding has no published volume" }
-  }
-
-  // This has to come before any volumes are listed.
-  if held.count() > room {
-    fail BadRow {
-      message: "with this row, the file holds more than {max_volumes.with_commas()} volumes",
-    }
-  }
-
-  room -= Int(held.count())
   var books = List<List<Volume>>(), in_a_binding = Set<Volume>()
   for done, binding in shelf.bindings {
     invariant every at in 0..done { is_kept(shelf.bindings[at], books, shelf, unpublished) }

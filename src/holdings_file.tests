@@ -132,6 +132,7 @@ test "a file is refused just if its rows hold too many volumes, at the row that 
       limit,
     ) catch Mistake(e) {
       refused_at = e.line
+      expect e.message == "with this row, the file holds more than {limit} volumes"
     }
 
     expect refused_at == holding_of_each_volume.get(limit).map(holding => holding + 2)
