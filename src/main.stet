@@ -149,13 +149,12 @@ fn main() -> u8 {
     return 2
   }
 
-  // Where a withdrawals file is expected, nothing else may be printed.
-  if options.command is :trim(_, _, trimming) and trimming.csv and not outcome.passes {
-    print_message(outcome.text.trim_end())
-    return 1
+  match outcome.stream {
+    :standard_error => print_message(outcome.text.trim_end())
+    :standard_output => io.write_stdout(outcome.text) catch e {
+      return io.report(3, "runs: output was lost: {e}")
+    }
   }
-
-  io.write_stdout(outcome.text) catch e { return io.report(3, "runs: output was lost: {e}") }
 
   if outcome.passes { 0 } else { 1 }
 }

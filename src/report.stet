@@ -3,7 +3,7 @@ import big { Integer, Nat }
 import csv
 import unicode
 import ./agreement { Agreement }
-import ./collection { Usable }
+import ./collection { Collection, Usable }
 import ./counting
 import ./dependence
 import ./run { Run }
@@ -12,8 +12,10 @@ import ./trimming { Fate }
 import ./volumes { Volumes }
 import ./withdrawals { Advice, FatalGroup, Group, Withdrawal }
 
+pub type Stream = standard_output | standard_error
+
 // `passes` is true if an acceptable run exists, and any batch that was judged is safe.
-pub data Report { text: Text, passes: Bool }
+pub data Report { text: Text, passes: Bool, stream: Stream = :standard_output }
 
 fn with_commas(number: Integer) -> Text {
   digits = "{number}"
@@ -201,6 +203,26 @@ fn scarcity(agreement: Agreement) -> Text {
   "Volumes in fewer than {libraries} today: {volumes_or(agreement.scarce_volumes(), "none")}\n"
 }
 
+// Returns a table with a row for each withdrawal. It starts with the columns that say which one
+// that is, and then has `headings`, whose cells come from the withdrawal's position in the batch.
+fn batch_rows(
+  collection: Collection,
+  batch: [Withdrawal],
+  headings: [Text],
+  cells: fn(Size) -> List<Text>,
+) -> List<List<Text>> {
+  var rows: List<List<Text>> = [["Line", "Holding", "Library"]]
+  rows[0].extend(headings)
+  for at, withdrawal in batch {
+    holding = collection.holdings[withdrawal.holding]
+    var row: List<Text> = ["{withdrawal.line}", holding.name, collection.libraries[holding.library]]
+    row.append(cells(at))
+    rows.push(row)
+  }
+
+  rows
+}
+
 // Shows what the whole batch would leave, and what each withdrawal would if it were the only one.
 fn effects(agreement: Agreement, batch: [Withdrawal], fatal_groups: [FatalGroup]) -> Text {
   survey = agreement.survey
@@ -216,20 +238,11 @@ fn effects(agreement: Agreement, batch: [Withdrawal], fatal_groups: [FatalGroup]
     }
   }
 
-  collection = survey.collection
-  var rows: List<List<Text>> = [["Line", "Holding", "Library", "Volumes", "Runs left if alone"]]
-  for at, withdrawal in batch {
-    holding = collection.holdings[withdrawal.holding]
-    var row: List<Text> = [
-      "{withdrawal.line}",
-      holding.name,
-      collection.libraries[holding.library],
-      withdrawal.listed.text(),
-      with_commas(runs.sub(lost[at])),
-    ]
-    if flags.get(at) is some(flag) { row.push(flag) }
-    rows.push(row)
-  }
+  rows = batch_rows(survey.collection, batch, ["Volumes", "Runs left if alone"], at => {
+    var cells: List<Text> = [batch[at].listed.text(), with_commas(runs.sub(lost[at]))]
+    if flags.get(at) is some(flag) { cells.push(flag) }
+    cells
+  })
 
   var text = "{headline(survey, runs)}Left after the whole batch: {with_commas(left)}\n"
   if agreement.copies > 1 {
@@ -275,15 +288,9 @@ pub fn trim(agreement: Agreement, batch: [Withdrawal]) -> Report {
   trimmed = trimming.trim(agreement, batch) else return not_judged(survey)
   collection = survey.collection
   columns = Fate.all.map(fate => trimmed.books_that(fate, batch))
-  var rows: List<List<Text>> = [
-    ["Line", "Holding", "Library", "Can go", "Stays for copies", "Stays for the run"],
-  ]
-  for at, withdrawal in batch {
-    holding = collection.holdings[withdrawal.holding]
-    var row: List<Text> = ["{withdrawal.line}", holding.name, collection.libraries[holding.library]]
-    for books in columns { row.push(volumes_or(collection.volumes_in(books[at]), "-")) }
-    rows.push(row)
-  }
+  rows = batch_rows(collection, batch, ["Can go", "Stays for copies", "Stays for the run"], at => {
+    columns.map(books => volumes_or(collection.volumes_in(books[at]), "-"))
+  })
 
   going = columns[Int(Fate.goes)].sum(books => books.sum(id => collection.books[id].volumes.size))
   offered = trimmed.offers.sum(offer => collection.books[offer.book].volumes.size)
@@ -297,7 +304,9 @@ pub fn trim(agreement: Agreement, batch: [Withdrawal]) -> Report {
 
 // Gives a withdrawals file of what can go. Names go in unaltered, so that it can be read back.
 pub fn trim_as_csv(agreement: Agreement, batch: [Withdrawal]) -> Report {
-  trimmed = trimming.trim(agreement, batch) else return not_judged(agreement.survey)
+  // Where a withdrawals file is expected, nothing else may be printed.
+  trimmed = trimming.trim(agreement, batch)
+    else return Report { ..not_judged(agreement.survey), stream: :standard_error }
   collection = agreement.survey.collection
   var file = csv.Writer.for_programs(',', line_ending: :lf)
   file.write_row(["holding", "volumes"])
