@@ -1,13 +1,13 @@
 #!/bin/sh
 # A long batch of withdrawals is judged in seconds, whatever its shape. Each of these takes 1 to 3.
-set -eu
+. "$(dirname "$0")/helpers.sh"
+time_limit=30
 
 # Writes h.csv and w.csv, for a journal of 500 volumes. Each of the LIBRARIES holds a stretch of
 # HELD volumes, and withdraws about PERCENT of them, in rows of up to WIDTH volumes. The rows are
 # in ORDER of holding, of volume or random.
 draw() {
-  awk -v libraries="$1" -v held="$2" -v percent="$3" -v width="$4" -v order="$5" '
-    function below(n) { seed = seed * 16807 % 2147483647; return seed % n }
+  awk -v libraries="$1" -v held="$2" -v percent="$3" -v width="$4" -v order="$5" "$awk_below"'
     BEGIN {
       print "holding,library,volumes,gaps,bound,grade" > "h.csv"
       seed = 1
@@ -27,22 +27,11 @@ draw() {
   { echo holding,volumes; cat rows; } > w.csv
 }
 
-# Judges the batch in FILE with a limit of SWITCHES, and expects CODE.
-judge() {
-  code=0
-  timeout 30 "$PROGRAM" withdraw h.csv "$1" --volumes 1-500 -k "$2" > out || code=$?
-  [ "$code" = "$3" ] || { echo "exit code $code, not $3 (124 means over 30 s)"; exit 1; }
-}
-
-# Takes draw's arguments, and then the switch limit. The batch is unsafe, but not once the advised
-# lines are canceled.
+# Takes draw's arguments, and then the switch limit.
 check() {
   echo "$*"
   draw "$@"
-  judge w.csv "$6" 1
-  grep '^Cancel' out | tr -cs 0-9 '\n' > canceled
-  awk 'NR == FNR { canceled[$1]; next } !(FNR in canceled)' canceled w.csv > rest.csv
-  judge rest.csv "$6" 0
+  expect_advice_works --volumes 1-500 -k "$6"
 }
 
 check 20 500 30 1 holding 3

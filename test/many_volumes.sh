@@ -1,12 +1,10 @@
 #!/bin/sh
 # A file may hold 10,000,000 volumes, and one more is refused in a few seconds.
-set -eu
+. "$(dirname "$0")/helpers.sh"
 options="--volumes 1-99999999999 --unpublished 8 --only 1-3 -k 0"
 
 refused_at() {
-  code=0
-  timeout 30 "$PROGRAM" count h.csv $options 2> err || code=$?
-  [ "$code" = 2 ] || { echo "exit code $code (124 means over 30 s)"; exit 1; }
+  expect_exit 2 count h.csv $options
   grep -q "line $1: .* 10,000,000 volumes$" err
 }
 
@@ -14,9 +12,10 @@ awk 'BEGIN {
   print "holding,library,volumes,gaps,bound,grade"
   for (n = 0; n < 10000; n++) print "H" n ",L" n ",1-1002,7," (n % 2 ? "1-500" : "") ",good"
 }' > h.csv
-"$PROGRAM" count h.csv $options > out
+expect_exit 0 count h.csv $options
 grep -q '^Complete runs of volumes 1-3 with at most 0 switches: 10,000$' out
 
+time_limit=30
 echo X,Extra,2000,,,poor >> h.csv
 refused_at 10002
 

@@ -1,14 +1,14 @@
 #!/bin/sh
 # A full set that's offered a volume at a time is judged in README.md's 15 seconds, however the other
 # sets are scattered. This allows 60, for a slow or busy machine.
-set -eu
+. "$(dirname "$0")/helpers.sh"
+time_limit=60
 
 # Writes h.csv and w.csv, from SEED. A holds volumes 1-1000, and offers each in a row of its own, in
 # ORDER of volume or random. Each of 99 other libraries lacks about TENTHS of the volumes, and binds
 # the last two of each BOUND, unless that's 0.
 draw() {
-  awk -v seed="$1" -v order="$2" -v tenths="$3" -v bound="$4" '
-    function below(n) { seed = seed * 16807 % 2147483647; return seed % n }
+  awk -v seed="$1" -v order="$2" -v tenths="$3" -v bound="$4" "$awk_below"'
     BEGIN {
       print "holding,library,volumes,gaps,bound,grade\nA,A,1-1000,,,good" > "h.csv"
       for (n = 1; n < 100; n++) {
@@ -24,31 +24,20 @@ draw() {
   { echo holding,volumes; cat rows; } > w.csv
 }
 
-# Judges the batch in FILE with a limit of SWITCHES, and expects CODE.
-judge() {
-  code=0
-  timeout 60 "$PROGRAM" withdraw h.csv "$1" --volumes 1-1000 -k "$2" > out || code=$?
-  [ "$code" = "$3" ] || { echo "exit code $code, not $3 (124 means over 60 s)"; exit 1; }
-}
-
 # Takes draw's arguments, and then the switch limit. Each line to cancel ends a fatal group, and the
 # rest are safe together.
 check() {
   echo "$*"
   draw "$@"
-  judge w.csv "$5" 1
-  mv out unsafe
-  grep '^Cancel' unsafe | grep -o '[0-9][0-9]*' > canceled
+  expect_advice_works --volumes 1-1000 -k "$5"
   sed -n 's/^  After .* \([0-9]*\) together, .*/\1/p' unsafe | sort -nu | cmp - canceled
-  awk 'NR == FNR { canceled[$1]; next } !(FNR in canceled)' canceled w.csv > rest.csv
-  judge rest.csv "$5" 0
 }
 
 check 1 volume 3 0 6
 seq 97 1001 | cmp - canceled
 [ "$(grep -c 'together, a complete run takes at least 7 switches\.$' unsafe)" = 905 ]
 
-awk 'function below(n) { seed = seed * 16807 % 2147483647; return seed % n }
+awk "$awk_below"'
   BEGIN {
     seed = 1
     for (n = 0; n < 4; n++) {

@@ -1,6 +1,6 @@
 #!/bin/sh
 # Runs each command on a large consortium: 1,000 volumes, and 100 libraries that hold 300 each.
-set -eu
+. "$(dirname "$0")/helpers.sh"
 
 awk 'BEGIN {
   print "holding,library,volumes,gaps,bound,grade" > "h.csv"
@@ -16,16 +16,18 @@ awk 'BEGIN {
   print "X,900-1000" > "w.csv"
 }'
 
+options="--volumes 1-1000 -k 15"
 start=$(date +%s)
-"$PROGRAM" count h.csv --volumes 1-1000 -k 15 > count
-"$PROGRAM" list h.csv --volumes 1-1000 -k 15 > list
-"$PROGRAM" depends h.csv --volumes 1-1000 -k 15 > depends
-code=0
-"$PROGRAM" withdraw h.csv w.csv --volumes 1-1000 -k 15 > withdraw || code=$?
+expect_exit 0 count h.csv $options
+expect_exit 0 list h.csv $options
+mv out list
+expect_exit 0 depends h.csv $options
+mv out depends
+expect_exit 1 withdraw h.csv w.csv $options
+mv out withdraw
 echo "the four commands took $(( $(date +%s) - start )) s"
 
 # Only X and H99 have the last eight volumes, and filling X's gap takes a switch out and one back.
-[ "$code" = 1 ]
 grep -q '^  After lines 51, 52 together, no library has a copy of volumes 993-1000\.$' withdraw
 grep -q '^With the fewest, 2 switches' list
 [ "$(grep -c '^H[0-9]' depends)" = 100 ]

@@ -1,7 +1,8 @@
 #!/bin/sh
 # However the books are bound, a file gets its exact answer or a prompt refusal that names a book to
 # blame. Each of these takes under 5 seconds.
-set -eu
+. "$(dirname "$0")/helpers.sh"
+time_limit=30
 
 # Writes h.csv, and sets `last` to its last volume. LIBRARIES bind each of SHARED volumes with its
 # supplement, and LOOSE more hold them unbound. BETWEEN other volumes come before the supplements.
@@ -25,29 +26,35 @@ draw() {
     }' > h.csv
 }
 
-# Takes draw's arguments, and then "answered", "refused" or "either".
-check() {
-  draw "$@"
-  judge "$@"
+# The message in err ends as "H3 has volumes 2, 108 bound together" does. That holding's row has to
+# have the book, as 2+108.
+expect_a_shared_book_is_blamed() {
+  sed -n 's/.* \(H[0-9]*\) has volumes \([0-9]*\), \([0-9]*\) bound.*/\1 \2+\3/p' err > blamed
+  read -r holding book < blamed && grep -q "^$holding,.*[,;]$book[,;]" h.csv ||
+    fail "the wrong book is blamed: $(cat err)"
 }
 
-judge() {
+# Counts the runs in h.csv. Takes draw's arguments, and then "answered", "refused" or "either".
+expect_outcome() {
   echo "$*"
-  code=0
-  timeout 30 "$PROGRAM" count h.csv --volumes 1-$last -k 0 > out 2> err || code=$?
-  if [ "$code" = 0 ] && [ "$6" != refused ]; then
+  libraries=$1 loose=$3 sole=$5 outcome=$6
+  run count h.csv --volumes 1-$last -k 0
+  if [ "$code" = 0 ] && [ "$outcome" != refused ]; then
     # Each library that has the whole journal has one run with no switch.
-    runs=$(($5 > 0 ? 1 : $1 + $3))
+    runs=$((sole > 0 ? 1 : libraries + loose))
     [ "$(head -n 1 out | tr -d ,)" = "Complete runs with at most 0 switches: $runs" ]
-  elif [ "$code" = 2 ] && [ "$6" != answered ]; then
+  elif [ "$code" = 2 ] && [ "$outcome" != answered ]; then
     [ ! -s out ]
     grep -q 'number each supplement next to its volume' err
-    set -- "$@" $(sed -n 's/.* H\([0-9]*\) has volumes \([0-9]*\), \([0-9]*\) bound.*/\1 \2 \3/p' err)
-    grep -q "^H$7,.*[,;]$8+$9[,;]" h.csv || { echo "the wrong book is blamed: $(cat err)"; exit 1; }
+    expect_a_shared_book_is_blamed
   else
-    echo "exit code $code (124 means over 30 s): $(cat err)"
-    exit 1
+    fail "exit code $code: $(cat err)"
   fi
+}
+
+check() {
+  draw "$@"
+  expect_outcome "$@"
 }
 
 check 4 6 0 94 0 answered
@@ -64,10 +71,10 @@ check 4000 0 0 1000 0 answered
 # A hundred very thick books are tried with each combination, and clash only at their last volume.
 draw 2 13 0 8001 0
 for n in $(seq 100); do echo "T$n,T$n,14-$last,,14-8013+$last,good"; done >> h.csv
-judge 2 13 0 8001 0 refused
+expect_outcome 2 13 0 8001 0 refused
 
 # Shapes of every size, on both sides of the limit.
-awk 'function below(n) { seed = seed * 16807 % 2147483647; return seed % n }
+awk "$awk_below"'
   function up_to(most) { return int(most ^ (below(101) / 100)) }
   BEGIN {
     seed = 1
