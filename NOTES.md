@@ -77,7 +77,5 @@ These are the ones that neither SPEC.md nor README.md gives.
 - A file that's too tangled is refused before the withdrawals are read. The book that's named is the
   one that cost the most points, though the only copy of a first volume is named only as a last
   resort.
-- The limit on bindings wins even for a huge consortium whose books only lack middle volumes, and
-  for which `count` could have answered.
 - Points stop at the first volume that no run can get past. If they're within the limit that far,
   the answer is "no run", whatever is bound after it.
