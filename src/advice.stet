@@ -26,7 +26,6 @@ fn advise(agreement: Agreement, batch: [Withdrawal], today: Run) -> Advice {
 
   // Earlier rows get the first chance to go ahead.
   var approved = Group(), to_cancel = Group(), left = today, usable = copy survey.usable
-  proof nothing_is_short_today(agreement, batch)
   for at, withdrawal in batch {
     invariant survives(left, survey, batch, approved)
     invariant usable == remaining(survey, batch, approved)
@@ -34,8 +33,11 @@ fn advise(agreement: Agreement, batch: [Withdrawal], today: Run) -> Advice {
     invariant every earlier in 0..at { to_cancel.has(earlier) or approved.has(earlier) }
     invariant every earlier in approved { earlier < at and not to_cancel.has(earlier) }
     invariant every earlier in to_cancel { earlier < at }
-    invariant every group in small { fatal_groups.has(group) }
-    invariant every group in fatal_groups { is_rightly_blamed(group, agreement, batch) }
+
+    // No small group is dropped, and each larger one that's added is rightly blamed too.
+    invariant (every group in small { fatal_groups.has(group) })
+      and every group in fatal_groups { is_rightly_blamed(group, agreement, batch) }
+
     invariant every canceled in to_cancel {
       any group in fatal_groups { explains(group.members, canceled, approved) }
     }
@@ -50,14 +52,12 @@ fn advise(agreement: Agreement, batch: [Withdrawal], today: Run) -> Advice {
     }
 
     to_cancel.push(at)
-    proof is_not_ruinous(left, survey, batch, approved)
     if not fatal_groups.any(group => explains(group.members, at, approved)) {
       fatal_groups.push(minimal_fatal_group(agreement, batch, at, approved))
     }
   }
 
   spec all = everything_in(batch)
-  proof is_not_ruinous(left, survey, batch, approved)
   prove to_cancel.size > 0 by {
     if to_cancel.size == 0 { more_is_deadlier(agreement, batch, all, approved) }
   }

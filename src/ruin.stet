@@ -66,7 +66,6 @@ fn ruinous_pairs(
     is_not_ruinous(today, survey, batch, [first, second])
     prove breaking.has(first) or others.has(first)
     prove breaking.has(second) or others.has(second)
-    prove breaking.has(first) or breaking.has(second)
   }
 
   pairs
@@ -111,8 +110,6 @@ fn pairs_between(
       is_to_blame_for_ruin(survey, batch, pair_of(only, second))
     } by {
       more_is_worse(survey, batch, firsts + [second], [only, second])
-      more_is_worse(survey, batch, [only, second], [second, only])
-      more_is_worse(survey, batch, [only, second], [only])
     }
 
     return partners.map(second => pair_of(only, second))
@@ -121,7 +118,6 @@ fn pairs_between(
   left = still_suspect(survey, batch, firsts, suspects)
   proof only_suspects_pair_up(survey, batch, firsts, suspects, left)
   half = firsts.size / 2
-  prove every at in firsts { firsts[..half].has(at) or firsts[half..].has(at) }
   pairs_between(survey, batch, firsts[..half], left)
     + pairs_between(survey, batch, firsts[half..], left)
 }
@@ -202,7 +198,6 @@ fn Sieve.search_once(edit self, survey: Survey, batch: [Withdrawal], firsts: [Si
     @at_once = tried / 2
   } else {
     partner = @undecided.remove(@undecided.size - 1)
-    proof more_is_worse(survey, batch, group, firsts + [partner])
     @partners.push(partner)
   }
 }

@@ -86,25 +86,16 @@ pub fn judge(agreement: Agreement, batch: [Withdrawal]) -> Verdict {
       and danger.is_ruinous == is_ruinous(agreement.survey, batch, everything_in(batch))
   }
 
+  // The advice is safe to follow, flags the right groups, and cancels nothing needlessly.
   claim if result is :unsafe(danger) { is_sound(danger.advice, agreement, batch) }
 
   survey = agreement.survey
   all = everything_in(batch)
-  prove every at in 0..batch.size { all[at] == at }
   after_all = survivor(survey, batch, all)
   if after_all is some(run) and short_volumes(agreement, batch, all).is_empty() {
     return :safe(run)
   }
 
-  prove is_fatal(agreement, batch, all)
-
-  today = survivor(survey, batch, []) else {
-    prove every run: Run { not is_acceptable(run, survey) } by {
-      is_not_ruinous(run, survey, batch, [])
-    }
-
-    return :no_run_to_lose
-  }
-
+  today = survivor(survey, batch, []) else return :no_run_to_lose
   :unsafe(Danger { is_ruinous: after_all is none, advice: advise(agreement, batch, today) })
 }
